@@ -1,0 +1,76 @@
+// The routines that the command reads and writes.
+//
+// A routine's records all lie in one frame, and a local byte is named by its offset in that frame.
+// Records never touch, so two runs of bytes that touch are always in the same record.
+
+pub const max_frame_size = 1 << 32
+
+// An offset in a frame, or a number of bytes.
+pub type Offset = Int where 0 <= it <= max_frame_size
+
+// How many bytes a load or a store moves.
+pub type Width = Int where 1 <= it <= 8
+
+// A position in `Routine.variables`. A variable holds 64 bits, and starts at 0.
+pub type Variable = u32
+
+pub type Operand = variable(Variable) | constant(u64)
+
+// Arithmetic wraps, and is unsigned.
+pub table Operator | symbol: Str {
+  add              | "+"
+  subtract         | "-"
+  multiply         | "*"
+  bit_and          | "&"
+  bit_or           | "|"
+  bit_xor          | "^"
+  shift_left       | "<<"
+  shift_right      | ">>"
+  equal            | "=="
+  not_equal        | "!="
+  at_most          | "<="
+  less             | "<"
+}
+
+// Chooses one of `count` elements, which start `stride` bytes apart.
+pub data Index { variable: Variable, count: Offset, stride: Offset }
+
+pub type Place =
+  | local(offset: Offset)
+  | indexed(offset: Offset, index: Index)
+  | pointer(base: Variable, offset: u64)
+
+pub type Instruction =
+  | move(to: Variable, from: Operand)
+  | compute(to: Variable, left: Operand, operator: Operator, right: Operand)
+  | load(to: Variable, from: Place, width: Width)
+  | store(to: Place, from: Operand, width: Width)
+  | copy_block(to: Place, from: Place, size: Offset)
+  | fill(to: Place, byte: u8, size: Offset)
+  | address(to: Variable, offset: Offset, size: Offset)
+  | leave(results: List<Operand>)
+
+pub data Record { name: Text, start: Offset, size: Offset }
+
+pub data Routine {
+  name: Text,
+  parameter_count: Size = 0,  // The first variables are the parameters.
+  variables: List<Text> = [],
+  records: List<Record> = [],  // These are in order of their starts.
+  body: List<Instruction> = [],
+}
+
+pub data Program { routines: List<Routine> = [] }
+
+pub fn Record.end(self) -> Int { @start + @size }
+
+// Where a record starts if its declaration doesn't say, given where the one before it ends.
+pub fn default_start(previous_end: Int?) -> Int {
+  end = previous_end else return 0
+  (end + 1).round_up(16)
+}
+
+// Returns the record that holds the byte at this offset.
+pub fn Routine.record_at(self, offset: Int) -> read Record {
+  @records[@records.partition_point(record => record.end() <= offset)]
+}

@@ -1,0 +1,29 @@
+import cli
+import io
+import system
+import ./parser
+
+// Breaks each routine's local records into variables.
+data Options { file: cli.File? }
+
+Options is cli.Cli { file as "FILE" }
+
+const exit_bad_input: u8 = 2
+
+fn report_error(exit_code: u8, message: Str) -> u8 {
+  io.report(exit_code, "scalars: {system.unquoted_line(message)}")
+}
+
+fn main() -> u8 {
+  options = cli.read<Options>("scalars") catch e { return cli.report(e) }
+  input = io.reader_or_stdin(options.file?.path()).read_all() catch e {
+    return report_error(exit_bad_input, "{e}")
+  }
+
+  text = input.utf8() else return report_error(exit_bad_input, "the input isn't UTF-8")
+  _ = parser.parse(text) catch e {
+    return report_error(exit_bad_input, "line {e.line}: {e.message}")
+  }
+
+  0
+}

@@ -1,0 +1,281 @@
+// Turns text into routines, and refuses any whose known offsets leave their records.
+import ./ir {
+  Index, Instruction, Offset, Operand, Operator, Place, Program, Record, Routine, Variable, Width,
+}
+import ./tokens { Line, Mistake }
+
+const keywords = ["addr", "copy", "fill", "local", "return", "routine"]
+
+// Variables and records share one set of names.
+type Meaning = variable(Variable) | record(Size)
+
+// Where a name first appeared, and whether anything defines it.
+data Mention { line: Int, is_defined: Bool }
+
+// A routine whose closing brace hasn't been read yet.
+type Draft {
+  routine: Routine,
+  names: Map<Text, Meaning> = Map(),
+  variable_mentions: List<Mention> = [],
+}
+
+pub fn parse(text: Str) -> Program fails Mistake {
+  var program = Program {}, routine_numbers = Map<Text, Size>(), open: Draft? = none
+  lines = text.lines()
+  for index, line_text in lines {
+    var line = Line(index + 1, line_text)
+    if line.is_at_end() { continue }
+
+    if edit open is some(draft) {
+      if line.eat("}") {
+        program.routines.push(draft.finish(line))
+        open = none
+      } else {
+        draft.statement(edit line)
+      }
+    } else if line.eat_keyword("routine") {
+      name = line.name()
+      if routine_numbers.put(name, program.routines.size) is not none {
+        fail line.mistake("there's already a routine named `{name}`")
+      }
+
+      open = start_routine(name, edit line)
+    } else {
+      fail line.unexpected("`routine`")
+    }
+
+    line.skip_end()
+  }
+
+  if open is some(draft) {
+    fail Mistake { line: lines.size, message: "`{draft.routine.name}` has no closing brace" }
+  }
+
+  program
+}
+
+// Reads items that are separated by commas, in parentheses.
+fn each_in_parentheses(edit line: Line, read_item: fn(edit Line) fails Mistake) {
+  line.skip("(")
+  if line.eat(")") { return }
+  read_item(edit line)
+  while line.eat(",") { read_item(edit line) }
+  line.skip(")")
+}
+
+fn start_routine(name: Str, edit line: Line) -> Draft {
+  var draft = Draft { routine: Routine { name } }
+  each_in_parentheses(edit line, (edit rest) => {
+    parameter = rest.name()
+    draft.check_is_free(parameter, rest)
+    _ = draft.assigned(parameter, rest)
+    draft.routine.parameter_count += 1
+  })
+
+  line.skip("\{")
+  draft
+}
+
+fn Draft.finish(edit self, line: Line) -> Routine {
+  for variable, mention in @variable_mentions {
+    if not mention.is_defined {
+      message = "`{@routine.variables[variable]}` is never given a value"
+      fail Mistake { line: mention.line, message }
+    }
+  }
+
+  if @routine.body.last() is not some(:leave(_)) {
+    fail line.mistake("a routine must end with `return`")
+  }
+
+  replace(edit @routine, Routine { name: "" })
+}
+
+// Returns the width in a word such as `load4`.
+fn width_after(prefix: Str, word: Str) -> Width? {
+  digits = try word.strip_prefix(prefix)
+  if digits.size != 1 { return none }
+  Width.of(try digits.to_int())
+}
+
+fn Draft.check_is_free(self, name: Str, line: Line) {
+  is_access = width_after("load", name) is not none or width_after("store", name) is not none
+  if is_access or keywords.has(name) { fail line.mistake("`{name}` is a keyword") }
+  if @names.has(name) { fail line.mistake("the name `{name}` is already in use") }
+}
+
+fn Draft.variable(edit self, name: Str, line: Line) -> Variable {
+  match @names.get(name) {
+    some(:variable(known)) => return known
+    some(:record(_)) => fail line.mistake("`{name}` is a record, and a variable is needed here")
+    none => @check_is_free(name, line)
+  }
+
+  variable = Variable(@routine.variables.size)
+  @routine.variables.push(name)
+  @variable_mentions.push(Mention { line: line.number, is_defined: false })
+  @names[name] = :variable(variable)
+  variable
+}
+
+fn Draft.assigned(edit self, name: Str, line: Line) -> Variable {
+  variable = @variable(name, line)
+  @variable_mentions[variable].is_defined = true
+  variable
+}
+
+fn Draft.operand(edit self, edit line: Line) -> Operand {
+  if line.is_at_number() { return :constant(line.constant()) }
+  name = line.name()
+  :variable(@variable(name, line))
+}
+
+fn Draft.statement(edit self, edit line: Line) {
+  word = line.name()
+  if word == "local" { return @declare_record(edit line) }
+  instruction = @instruction(word, edit line)
+  @routine.body.push(instruction)
+}
+
+fn Draft.declare_record(edit self, edit line: Line) {
+  name = line.name()
+  @check_is_free(name, line)
+  size = read_size(edit line)
+  previous_end = @routine.records.last().map(record => record.end())
+  start = if line.eat_keyword("at") {
+    read_offset(edit line)
+  } else {
+    ir.default_start(previous_end)
+  }
+
+  if previous_end is some(end) and start <= end {
+    fail line.mistake("`{name}` must leave a gap after the record before it, which ends at {end}")
+  }
+
+  if start + size > ir.max_frame_size { fail line.mistake("the records don't fit in 4 GiB") }
+  @names[name] = :record(@routine.records.size)
+  @routine.records.push(Record { name, start, size })
+}
+
+fn read_size(edit line: Line) -> Offset { line.number_between(1, ir.max_frame_size, "a size") }
+
+fn read_offset(edit line: Line) -> Offset { line.number_between(0, ir.max_frame_size, "an offset") }
+
+// `word` is the first on the line, and has been read.
+fn Draft.instruction(edit self, word: Str, edit line: Line) -> Instruction {
+  if width_after("store", word) is some(width) {
+    to = @place(edit line).holding(width, line)
+    line.skip(",")
+    return :store(to, @operand(edit line), width)
+  }
+
+  match word {
+    "copy" => {
+      to = @place(edit line)
+      line.skip(",")
+      from = @place(edit line)
+      line.skip(",")
+      size = read_size(edit line)
+      :copy_block(to.holding(size, line), from.holding(size, line), size)
+    }
+    "fill" => {
+      to = @place(edit line)
+      line.skip(",")
+      byte = u8(line.number_between(0, 255, "a byte"))
+      line.skip(",")
+      size = read_size(edit line)
+      :fill(to.holding(size, line), byte, size)
+    }
+    "return" => {
+      var results = List<Operand>()
+      if not line.is_at_end() { results.push(@operand(edit line)) }
+      while line.eat(",") { results.push(@operand(edit line)) }
+      :leave(results)
+    }
+    else => {
+      line.skip("=")
+      to = @assigned(word, line)
+      @assignment(to, edit line)
+    }
+  }
+}
+
+// Reads what follows the `=`.
+fn Draft.assignment(edit self, to: Variable, edit line: Line) -> Instruction {
+  if line.is_at_number() {
+    return @arithmetic(to, :constant(line.constant()), edit line)
+  }
+
+  word = line.name()
+  if width_after("load", word) is some(width) {
+    return :load(to, @place(edit line).holding(width, line), width)
+  }
+
+  if word == "addr" {
+    part = @place(edit line)
+    line.skip(",")
+    size = read_size(edit line)
+    :local(offset) = part.holding(size, line) else fail line.mistake("`addr` needs a known offset")
+    return :address(to, offset, size)
+  }
+
+  left = @variable(word, line)
+  @arithmetic(to, :variable(left), edit line)
+}
+
+fn Draft.arithmetic(edit self, to: Variable, left: Operand, edit line: Line) -> Instruction {
+  if line.is_at_end() { return :move(to, left) }
+
+  // The table lists `<<` and `<=` before `<`, so the longest symbol wins.
+  for operator in Operator.all {
+    if line.eat(operator.symbol) { return :compute(to, left, operator, @operand(edit line)) }
+  }
+
+  fail line.unexpected("an operator")
+}
+
+// A place whose access has a size that's yet to be read. `room` is the largest that would fit.
+type UnsizedPlace { place: Place, room: Offset }
+
+fn UnsizedPlace.holding(self, size: Offset, line: Line) -> Place {
+  if size > @room { fail line.mistake(past_the_end) }
+  @place
+}
+
+const past_the_end = "this reaches past the end of its record"
+
+fn Draft.place(edit self, edit line: Line) -> UnsizedPlace {
+  if line.eat("[") {
+    name = line.name()
+    base = @variable(name, line)
+    offset = if line.eat("+") or line.is_at_number() { line.constant() } else { 0 }
+    line.skip("]")
+    return UnsizedPlace { place: :pointer(base, offset), room: ir.max_frame_size }
+  }
+
+  name = line.name()
+  some(:record(number)) = @names.get(name) else fail line.mistake("no record is named `{name}`")
+  end = @routine.records[number].end()
+  start = @routine.records[number].start + if line.eat("+") { read_offset(edit line) } else { 0 }
+  if start >= end { fail line.mistake(past_the_end) }
+  if not line.eat("[") {
+    return UnsizedPlace { place: :local(start), room: end - start }
+  }
+
+  index = @index(edit line)
+  if index.count - 1 > (end - start) / index.stride { fail line.mistake(past_the_end) }
+  last_start = start + (index.count - 1) * index.stride
+  UnsizedPlace { place: :indexed(start, index), room: end - last_start }
+}
+
+// Reads the rest of `[i of 4 by 8]`.
+fn Draft.index(edit self, edit line: Line) -> Index {
+  name = line.name()
+  variable = @variable(name, line)
+  if not line.eat_keyword("of") { fail line.unexpected("`of`") }
+  count = line.number_between(1, ir.max_frame_size, "a count")
+  if not line.eat_keyword("by") { fail line.unexpected("`by`") }
+  stride = read_size(edit line)
+  line.skip("]")
+  Index { variable, count, stride }
+}
