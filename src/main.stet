@@ -2,6 +2,7 @@ import cli
 import io
 import system
 import ./parser
+import ./printer
 
 // Breaks each routine's local records into variables.
 data Options { file: cli.File? }
@@ -9,6 +10,7 @@ data Options { file: cli.File? }
 Options is cli.Cli { file as "FILE" }
 
 const exit_bad_input: u8 = 2
+const exit_output_lost: u8 = 3
 
 fn report_error(exit_code: u8, message: Str) -> u8 {
   io.report(exit_code, "scalars: {system.unquoted_line(message)}")
@@ -21,8 +23,14 @@ fn main() -> u8 {
   }
 
   text = input.utf8() else return report_error(exit_bad_input, "the input isn't UTF-8")
-  _ = parser.parse(text) catch e {
+  program = parser.parse(text) catch e {
     return report_error(exit_bad_input, "line {e.line}: {e.message}")
+  }
+
+  var out = ""
+  for routine in program.routines { printer.add_routine(edit out, routine) }
+  io.with_stdout(add => add(out)) catch e {
+    return report_error(exit_output_lost, "the output is incomplete: {e.text()}")
   }
 
   0
