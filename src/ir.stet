@@ -14,6 +14,9 @@ pub type Width = Int where 1 <= it <= 8
 // A position in `Routine.variables`. A variable holds 64 bits, and starts at 0.
 pub type Variable = u32
 
+// A position in `Routine.labels`.
+pub type Label = u32
+
 pub type Operand = variable(Variable) | constant(u64)
 
 // Arithmetic wraps, and is unsigned.
@@ -48,6 +51,10 @@ pub type Instruction =
   | copy_block(to: Place, from: Place, size: Offset)
   | fill(to: Place, byte: u8, size: Offset)
   | address(to: Variable, offset: Offset, size: Offset)
+  | label(Label)
+  | jump(to: Label)
+  | jump_if(condition: Operand, to: Label)
+  | call(results: List<Variable>, callee: Text, arguments: List<Operand>)
   | leave(results: List<Operand>)
 
 pub data Record { name: Text, start: Offset, size: Offset }
@@ -57,10 +64,14 @@ pub data Routine {
   parameter_count: Size = 0,  // The first variables are the parameters.
   variables: List<Text> = [],
   records: List<Record> = [],  // These are in order of their starts.
+  labels: List<Text> = [],
   body: List<Instruction> = [],
 }
 
-pub data Program { routines: List<Routine> = [] }
+// A call to try, both before and after the rewrite.
+pub data Sample { routine: Text, arguments: List<u64> }
+
+pub data Program { routines: Map<Text, Routine> = Map(), samples: List<Sample> = [] }
 
 pub fn Record.end(self) -> Int { @start + @size }
 

@@ -27,8 +27,7 @@ fn main() -> u8 {
     return report_error(exit_bad_input, "line {e.line}: {e.message}")
   }
 
-  var out = ""
-  for routine in program.routines { printer.add_routine(edit out, routine) }
+  out = printer.program_text(program)
   io.with_stdout(add => add(out)) catch e {
     return report_error(exit_output_lost, "the output is incomplete: {e.text()}")
   }

@@ -4,7 +4,7 @@ import ./ir {
 }
 import ./tokens { Line, Mistake }
 
-const keywords = ["addr", "copy", "fill", "local", "return", "routine"]
+const keywords = ["addr", "call", "copy", "fill", "goto", "if", "local", "return", "routine"]
 
 // Variables and records share one set of names.
 type Meaning = variable(Variable) | record(Size)
@@ -12,36 +12,44 @@ type Meaning = variable(Variable) | record(Size)
 // Where a name first appeared, and whether anything defines it.
 data Mention { line: Int, is_defined: Bool }
 
+// A call or a sample. It may come before its routine, so it's checked at the end.
+data CallSite { line: Int, callee: Text, argument_count: Size, result_count: Size }
+
 // A routine whose closing brace hasn't been read yet.
 type Draft {
   routine: Routine,
   names: Map<Text, Meaning> = Map(),
   variable_mentions: List<Mention> = [],
+  label_mentions: Map<Text, Mention> = Map(),
+  call_sites: List<CallSite> = [],
+  result_count: Size? = none,
+}
+
+type Parser {
+  program: Program = Program {},
+  result_counts: Map<Text, Size?> = Map(),  // It's none for a routine with no `return`.
+  call_sites: List<CallSite> = [],
 }
 
 pub fn parse(text: Str) -> Program fails Mistake {
-  var program = Program {}, routine_numbers = Map<Text, Size>(), open: Draft? = none
+  var parser = Parser {}, open: Draft? = none
   lines = text.lines()
   for index, line_text in lines {
     var line = Line(index + 1, line_text)
     if line.is_at_end() { continue }
 
     if edit open is some(draft) {
-      if line.eat("}") {
-        program.routines.push(draft.finish(line))
-        open = none
-      } else {
+      if not line.eat("}") {
         draft.statement(edit line)
+      } else if open.take() is some(closed) {
+        parser.add_routine(closed, line)
       }
     } else if line.eat_keyword("routine") {
-      name = line.name()
-      if routine_numbers.put(name, program.routines.size) is not none {
-        fail line.mistake("there's already a routine named `{name}`")
-      }
-
-      open = start_routine(name, edit line)
+      open = parser.start_routine(edit line)
+    } else if line.eat_keyword("sample") {
+      parser.add_sample(edit line)
     } else {
-      fail line.unexpected("`routine`")
+      fail line.unexpected("`routine` or `sample`")
     }
 
     line.skip_end()
@@ -51,7 +59,37 @@ pub fn parse(text: Str) -> Program fails Mistake {
     fail Mistake { line: lines.size, message: "`{draft.routine.name}` has no closing brace" }
   }
 
-  program
+  for site in parser.call_sites {
+    if parser.problem_with(site) is some(message) { fail Mistake { line: site.line, message } }
+  }
+
+  parser.program
+}
+
+fn Parser.problem_with(self, site: CallSite) -> Text? {
+  callee = @program.routines.get(site.callee) else return "no routine is named `{site.callee}`"
+  if site.argument_count != callee.parameter_count {
+    return "`{site.callee}` takes {callee.parameter_count.with_noun("argument", "arguments")}"
+  }
+
+  // A caller takes all of the results, or none of them.
+  result_count = try @result_counts[site.callee]
+  if site.result_count == 0 or site.result_count == result_count { return none }
+  "`{site.callee}` returns {result_count.with_noun("value", "values")}"
+}
+
+fn Parser.add_sample(edit self, edit line: Line) {
+  routine = line.name()
+  var arguments = List<u64>()
+  each_in_parentheses(edit line, (edit rest) => arguments.push(rest.constant()))
+  @call_sites.push(CallSite {
+    line: line.number,
+    callee: routine,
+    argument_count: arguments.size,
+    result_count: 0,
+  })
+
+  @program.samples.push(ir.Sample { routine, arguments })
 }
 
 // Reads items that are separated by commas, in parentheses.
@@ -63,7 +101,12 @@ fn each_in_parentheses(edit line: Line, read_item: fn(edit Line) fails Mistake) 
   line.skip(")")
 }
 
-fn start_routine(name: Str, edit line: Line) -> Draft {
+fn Parser.start_routine(self, edit line: Line) -> Draft {
+  name = line.name()
+  if @program.routines.has(name) {
+    fail line.mistake("there's already a routine named `{name}`")
+  }
+
   var draft = Draft { routine: Routine { name } }
   each_in_parentheses(edit line, (edit rest) => {
     parameter = rest.name()
@@ -76,7 +119,16 @@ fn start_routine(name: Str, edit line: Line) -> Draft {
   draft
 }
 
-fn Draft.finish(edit self, line: Line) -> Routine {
+fn Parser.add_routine(edit self, take draft: Draft, closing_line: Line) {
+  draft.check_is_complete(closing_line)
+  Draft { routine, call_sites, result_count, .. } = take draft
+  @call_sites.append(call_sites)
+  name = copy routine.name
+  @result_counts[name] = result_count
+  @program.routines[name] = routine
+}
+
+fn Draft.check_is_complete(self, closing_line: Line) {
   for variable, mention in @variable_mentions {
     if not mention.is_defined {
       message = "`{@routine.variables[variable]}` is never given a value"
@@ -84,11 +136,15 @@ fn Draft.finish(edit self, line: Line) -> Routine {
     }
   }
 
-  if @routine.body.last() is not some(:leave(_)) {
-    fail line.mistake("a routine must end with `return`")
+  for label, mention in @label_mentions {
+    if not mention.is_defined {
+      fail Mistake { line: mention.line, message: "no label is named `{label}`" }
+    }
   }
 
-  replace(edit @routine, Routine { name: "" })
+  if @routine.body.last() is not some(:leave(_) | :jump(_)) {
+    fail closing_line.mistake("a routine must end with `return` or `goto`")
+  }
 }
 
 // Returns the width in a word such as `load4`.
@@ -124,6 +180,20 @@ fn Draft.assigned(edit self, name: Str, line: Line) -> Variable {
   variable
 }
 
+fn Draft.label(edit self, name: Str, line: Line) -> ir.Label {
+  label = @label_mentions.position_or_insert(name, Mention { line: line.number, is_defined: false })
+  if label == @routine.labels.size { @routine.labels.push(name) }
+  ir.Label(label)
+}
+
+fn Draft.define_label(edit self, name: Str, line: Line) -> Instruction {
+  label = @label(name, line)
+  edit mention = @label_mentions.value_at(label)
+  if mention.is_defined { fail line.mistake("there's already a label named `{name}`") }
+  mention.is_defined = true
+  :label(label)
+}
+
 fn Draft.operand(edit self, edit line: Line) -> Operand {
   if line.is_at_number() { return :constant(line.constant()) }
   name = line.name()
@@ -132,9 +202,13 @@ fn Draft.operand(edit self, edit line: Line) -> Operand {
 
 fn Draft.statement(edit self, edit line: Line) {
   word = line.name()
-  if word == "local" { return @declare_record(edit line) }
-  instruction = @instruction(word, edit line)
-  @routine.body.push(instruction)
+  if line.eat(":") {
+    @routine.body.push(@define_label(word, line))
+  } else if word == "local" {
+    @declare_record(edit line)
+  } else {
+    @routine.body.push(@instruction(word, edit line))
+  }
 }
 
 fn Draft.declare_record(edit self, edit line: Line) {
@@ -186,22 +260,56 @@ fn Draft.instruction(edit self, word: Str, edit line: Line) -> Instruction {
       size = read_size(edit line)
       :fill(to.holding(size, line), byte, size)
     }
-    "return" => {
-      var results = List<Operand>()
-      if not line.is_at_end() { results.push(@operand(edit line)) }
-      while line.eat(",") { results.push(@operand(edit line)) }
-      :leave(results)
+    "goto" => :jump(@label(line.name(), line))
+    "if" => {
+      condition = @operand(edit line)
+      line.skip_keyword("goto")
+      :jump_if(condition, @label(line.name(), line))
     }
-    else => {
-      line.skip("=")
-      to = @assigned(word, line)
-      @assignment(to, edit line)
-    }
+    "call" => @call([], edit line)
+    "return" => @leave(edit line)
+    else => @assignment(word, edit line)
   }
 }
 
+fn Draft.call(edit self, take results: List<Variable>, edit line: Line) -> Instruction {
+  callee = line.name()
+  var arguments = List<Operand>()
+  each_in_parentheses(edit line, (edit rest) => arguments.push(@operand(edit rest)))
+  @call_sites.push(CallSite {
+    line: line.number,
+    callee,
+    argument_count: arguments.size,
+    result_count: results.size,
+  })
+
+  :call(results, callee, arguments)
+}
+
+fn Draft.leave(edit self, edit line: Line) -> Instruction {
+  var results = List<Operand>()
+  if not line.is_at_end() { results.push(@operand(edit line)) }
+  while line.eat(",") { results.push(@operand(edit line)) }
+  if @result_count is some(count) and count != results.size {
+    fail line.mistake("an earlier `return` has {count.with_noun("value", "values")}")
+  }
+
+  @result_count = results.size
+  :leave(results)
+}
+
+fn Draft.assignment(edit self, first_name: Str, edit line: Line) -> Instruction {
+  to = @assigned(first_name, line)
+  var others = List<Variable>()
+  while line.eat(",") { others.push(@assigned(line.name(), line)) }
+  line.skip("=")
+  if line.eat_keyword("call") { return @call([to] + others, edit line) }
+  if not others.is_empty() { fail line.unexpected("`call`") }
+  @value(to, edit line)
+}
+
 // Reads what follows the `=`.
-fn Draft.assignment(edit self, to: Variable, edit line: Line) -> Instruction {
+fn Draft.value(edit self, to: Variable, edit line: Line) -> Instruction {
   if line.is_at_number() {
     return @arithmetic(to, :constant(line.constant()), edit line)
   }
@@ -272,9 +380,9 @@ fn Draft.place(edit self, edit line: Line) -> UnsizedPlace {
 fn Draft.index(edit self, edit line: Line) -> Index {
   name = line.name()
   variable = @variable(name, line)
-  if not line.eat_keyword("of") { fail line.unexpected("`of`") }
+  line.skip_keyword("of")
   count = line.number_between(1, ir.max_frame_size, "a count")
-  if not line.eat_keyword("by") { fail line.unexpected("`by`") }
+  line.skip_keyword("by")
   stride = read_size(edit line)
   line.skip("]")
   Index { variable, count, stride }

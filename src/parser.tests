@@ -12,7 +12,7 @@ fn mistake_in_body(statements: Str) -> Text {
 test "places become offsets in the frame" {
   text =
     "routine f(p) \{\nlocal a 16\nlocal b 24 # pairs\ncopy b+4[p of 2 by 8], [p-1], 4\nreturn\n}"
-  [routine] = parse(text).routines else panic("there's one routine")
+  routine = parse(text).routines["f"]
   expect routine.records.map(record => record.start) == [0, 32]
   index = Index { variable: 0, count: 2, stride: 8 }
   expect routine.body[0] == :copy_block(:indexed(36, index), :pointer(0, u64.max_value()), 4)
@@ -59,10 +59,21 @@ test "mistakes in numbers" {
     == "3: `b` must leave a gap after the record before it, which ends at 16"
 }
 
+test "mistakes in jumps and calls" {
+  expect mistake_in_body("goto end") == "3: no label is named `end`"
+  expect mistake_in_body("end:\nend:") == "4: there's already a label named `end`"
+  expect mistake_in_body("call g()") == "3: no routine is named `g`"
+  expect mistake_in_body("call f()") == "3: `f` takes 1 argument"
+  expect mistake_in_body("x, y = call f(p)") == "3: `f` returns 0 values"
+  expect mistake_in_body("x, y = 1") == "3: expected `call` at `1`"
+  expect mistake_in_body("return p") == "4: an earlier `return` has 1 value"
+  expect mistake_in("sample f(1)\nroutine f() \{\nreturn\n}") == "1: `f` takes 0 arguments"
+}
+
 test "mistakes in form" {
-  expect mistake_in("x = 1") == "1: expected `routine` at `x = 1`"
+  expect mistake_in("x = 1") == "1: expected `routine` or `sample` at `x = 1`"
   expect mistake_in("routine f() \{\nreturn") == "2: `f` has no closing brace"
-  expect mistake_in("routine f() \{\n}") == "2: a routine must end with `return`"
+  expect mistake_in("routine f() \{\n}") == "2: a routine must end with `return` or `goto`"
   expect mistake_in_body("x = p % 2") == "3: expected an operator at `% 2`"
   expect mistake_in_body("x = p + 1 + 2") == "3: expected the end of the line at `+ 2`"
   expect mistake_in_body("store4 a") == "3: expected `,` at the end of the line"

@@ -3,12 +3,38 @@ import ./ir { Instruction, Operand, Place, Routine }
 
 // Small numbers are decimal, with a sign. The rest are more likely bits or addresses, so they're
 // hex.
-pub fn add_number(edit out: Text, number: u64) {
+fn add_number(edit out: Text, number: u64) {
   signed = Int.wrap(number)
   if -4096 <= signed <= 4096 { out.add_int(signed) } else { out.add("0x{number.hex(1)}") }
 }
 
-pub fn add_routine(edit out: Text, routine: Routine) {
+pub fn numbers_text(numbers: [u64]) -> Text {
+  var out = ""
+  for position, number in numbers {
+    if position > 0 { out.add(", ") }
+    add_number(edit out, number)
+  }
+
+  out
+}
+
+pub fn sample_text(sample: ir.Sample) -> Text {
+  "{sample.routine}({numbers_text(sample.arguments)})"
+}
+
+pub fn program_text(program: ir.Program) -> Text {
+  var out = ""
+  for _, routine in program.routines {
+    if not out.is_empty() { out.push('\n') }
+    add_routine(edit out, routine)
+  }
+
+  if not program.samples.is_empty() { out.push('\n') }
+  for sample in program.samples { out.add("sample {sample_text(sample)}\n") }
+  out
+}
+
+fn add_routine(edit out: Text, routine: Routine) {
   out.add("routine {routine.name}({routine.variables[..routine.parameter_count].join(", ")}) \{\n")
 
   var previous_end: Int? = none
@@ -20,7 +46,7 @@ pub fn add_routine(edit out: Text, routine: Routine) {
   }
 
   for instruction in routine.body {
-    out.add("  ")
+    if instruction is not :label(_) { out.add("  ") }
     add_instruction(edit out, routine, instruction)
     out.push('\n')
   }
@@ -67,6 +93,19 @@ pub fn add_instruction(edit out: Text, routine: Routine, instruction: Instructio
       out.add("{names[to]} = addr ")
       add_local(edit out, routine, offset)
       out.add(", {size}")
+    }
+    :label(label) => out.add("{routine.labels[label]}:")
+    :jump(to) => out.add("goto {routine.labels[to]}")
+    :jump_if(condition, to) => {
+      out.add("if ")
+      add_operand(edit out, routine, condition)
+      out.add(" goto {routine.labels[to]}")
+    }
+    :call(results, callee, arguments) => {
+      if not results.is_empty() { out.add("{results.map(to => names[to]).join(", ")} = ") }
+      out.add("call {callee}(")
+      add_operands(edit out, routine, arguments)
+      out.push(')')
     }
     :leave(results) => {
       out.add(if results.is_empty() { "return" } else { "return " })

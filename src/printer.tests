@@ -1,11 +1,5 @@
 import ./parser
 
-fn reprinted(text: Str) -> Text {
-  var out = ""
-  for routine in parser.parse(text).routines { add_routine(edit out, routine) }
-  out
-}
-
 const every_form = """
   routine f(p, i) \{
     local a 16
@@ -21,12 +15,26 @@ const every_form = """
     copy a+4, [p+4], 12
     fill [p], 255, 2
     p = addr b+8, 4
+  again:
+    x, y = call f(p, 2)
+    call g()
+    if x goto again
     return x, 0
   }
 
+  routine g() \{
+  forever:
+    goto forever
+  }
+
+  sample f(0x10000, -3)
+  sample g()
+
   """
 
-test "every form prints as it was read" { expect reprinted(every_form) == every_form }
+test "every form prints as it was read" {
+  expect program_text(parser.parse(every_form)) == every_form
+}
 
 test "any constant reads back the same" (number: u64) {
   routine = Routine {
@@ -38,5 +46,5 @@ test "any constant reads back the same" (number: u64) {
 
   var out = ""
   add_routine(edit out, routine)
-  expect parser.parse(out).routines == [routine]
+  expect parser.parse(out).routines["f"] == routine
 }

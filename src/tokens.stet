@@ -29,6 +29,10 @@ pub fn Line.skip(edit self, symbol: Str) {
   if not @eat(symbol) { fail @unexpected("`{symbol}`") }
 }
 
+pub fn Line.skip_keyword(edit self, keyword: Str) {
+  if not @eat_keyword(keyword) { fail @unexpected("`{keyword}`") }
+}
+
 pub fn Line.skip_end(edit self) {
   if not @is_at_end() { fail @unexpected("the end of the line") }
 }
