@@ -1,0 +1,242 @@
+// Runs routines, and counts the memory that they move.
+//
+// Each call has 4 GiB of addresses for its frame, wherever its records lie in that. So a byte has
+// the same address before and after a rewrite, and routines may compare, return or store pointers.
+import ./byte_order { Order }
+import ./ir { Instruction, Offset, Operand, Operator, Place, Program, Routine, Sample }
+import ./outside { Outside, WriteLog }
+import ./spans { Span, SpanSet }
+
+const max_depth = 4096
+const stack_base: u64 = 0x7000_0000_0000
+const stack_end: u64 = stack_base + max_depth * ir.max_frame_size
+
+pub table Reason | text: Str {
+  bad_index      | "an index is out of range"
+  stray_pointer  | "a pointer reaches local bytes whose address wasn't taken"
+  too_deep       | "calls nest more than 4096 deep"
+  out_of_steps   | "it ran out of steps"
+}
+
+// Why a run ended early, and at which instruction.
+pub data Stop { reason: Reason, routine: Text, position: Size }
+
+// Bytes that were read or written. A block takes one access for every 8 bytes, or part of that.
+pub data Traffic { local_bytes: Int = 0, outside_bytes: Int = 0, accesses: Int = 0 }
+
+pub data Outcome { results: List<u64>, writes: WriteLog, traffic: Traffic, steps: Int }
+
+// What's worked out once for each routine.
+data Layout { frame_size: Offset, label_positions: List<Size>, escaped: SpanSet }
+
+pub type Machine { program: read Program, layouts: List<Layout> }
+
+// A call in progress, and where its bytes and variables start in the run's lists.
+data Frame { routine: Size, first_byte: Size, first_variable: Size }
+
+type Location = in_stack(Size) | in_outside(u64)
+
+type Run {
+  order: Order,
+  steps_left: Int,
+  outside: Outside,
+  frames: List<Frame> = [],
+  stack: List<u8> = [],
+  variables: List<u64> = [],
+  traffic: Traffic = Traffic {},
+}
+
+pub fn Machine.new(program: Program) -> Machine {
+  Machine { program, layouts: program.routines.map((_, routine) => layout_of(routine)) }
+}
+
+fn layout_of(routine: Routine) -> Layout {
+  var label_positions = List<Size>.filled(routine.labels.size, 0), escaped = List<Span>()
+  for position, instruction in routine.body {
+    if instruction is :label(label) { label_positions[label] = position }
+    if instruction is :address(_, offset, size) { escaped.push(Span(offset, size)) }
+  }
+
+  frame_size = routine.records.last().map(record => record.end()) else 0
+  Layout { frame_size, label_positions, escaped: SpanSet.of(escaped) }
+}
+
+// `seed` chooses what's in the outside memory. An instruction takes one step, and so does every 8
+// bytes of a block or a frame, so `max_steps` limits both the time and the memory of a run.
+pub fn Machine.run(self, sample: Sample, order: Order, seed: u64, max_steps: Int) -> Outcome
+    fails Stop {
+  var run = Run { order, steps_left: max_steps, outside: Outside(seed) }
+  results = run.call(self, sample.routine, sample.arguments) catch Reason(reason) {
+    fail Stop { reason, routine: sample.routine, position: 0 }
+  }
+
+  Outcome {
+    results,
+    writes: run.outside.log,
+    traffic: run.traffic,
+    steps: max_steps - run.steps_left,
+  }
+}
+
+fn Run.spend(edit self, steps: Int) {
+  if steps > @steps_left { fail Reason.out_of_steps }
+  @steps_left -= steps
+}
+
+// Fails with a Reason if the call can't start, and with a Stop once it has.
+fn Run.call(edit self, machine: Machine, name: Str, arguments: [u64]) -> List<u64>
+    fails Reason | Stop {
+  number = machine.program.routines.position(name) else panic("the parser checks every call")
+  routine = machine.program.routines.value_at(number)
+  layout = machine.layouts[number]
+  if @frames.size == max_depth { fail Reason.too_deep }
+  @spend((layout.frame_size + routine.variables.size) / 8)
+
+  frame = Frame { routine: number, first_byte: @stack.size, first_variable: @variables.size }
+  @frames.push(frame)
+  @stack.grow_by(layout.frame_size, 0)
+  @variables.extend(arguments)
+  @variables.grow_by(routine.variables.size - arguments.size, 0)
+
+  var position: Size = 0
+  loop {
+    instruction = routine.body[position]
+    target = @execute(machine, frame, instruction) catch Reason(reason) {
+      fail Stop { reason, routine: name, position }
+    }
+
+    if instruction is :leave(operands) {
+      results = operands.map(operand => @value(frame, operand))
+      @frames.pop()
+      @stack.truncate(frame.first_byte)
+      @variables.truncate(frame.first_variable)
+      return results
+    }
+
+    position = if target is some(label) { layout.label_positions[label] } else { position + 1 }
+  }
+}
+
+// Returns the label to jump to, if there's one.
+inline fn Run.execute(
+  edit self,
+  machine: Machine,
+  frame: Frame,
+  instruction: Instruction,
+) -> ir.Label? {
+  @spend(1)
+  match instruction {
+    :move(to, from) => @set(frame, to, @value(frame, from))
+    :compute(to, left, operator, right) => {
+      @set(frame, to, apply(operator, @value(frame, left), @value(frame, right)))
+    }
+    :load(to, from, width) => {
+      var bytes = [u8(0); 8]
+      @read(@locate(machine, frame, from, width), edit bytes[..width])
+      @set(frame, to, @order.decode(bytes, width))
+    }
+    :store(to, from, width) => {
+      bytes = @order.encode(@value(frame, from), width)
+      @write(@locate(machine, frame, to, width), bytes[..width])
+    }
+    :copy_block(to, from, size) => {
+      @spend(size / 8)
+      var bytes = List.filled(size, u8(0))
+      @read(@locate(machine, frame, from, size), edit bytes)
+      @write(@locate(machine, frame, to, size), bytes)
+    }
+    :fill(to, byte, size) => {
+      @spend(size / 8)
+      @write(@locate(machine, frame, to, size), List.filled(size, byte))
+    }
+    :address(to, offset, _) => {
+      @set(frame, to, stack_base + u64((@frames.size - 1) * ir.max_frame_size + offset))
+    }
+    :call(results, callee, arguments) => {
+      values = @call(machine, callee, arguments.map(operand => @value(frame, operand)))
+      for i, to in results { @set(frame, to, values[i]) }
+    }
+    :jump(to) => return to
+    :jump_if(condition, to) => if @value(frame, condition) != 0 { return to }
+    :label(_) | :leave(_) => {}
+  }
+
+  none
+}
+
+fn apply(operator: Operator, left: u64, right: u64) -> u64 {
+  match operator {
+    :add => left +% right
+    :subtract => left -% right
+    :multiply => left *% right
+    :bit_and => left & right
+    :bit_or => left | right
+    :bit_xor => left ^ right
+    :shift_left => if right < 64 { left <<% Int(right) } else { 0 }
+    :shift_right => if right < 64 { left >> Int(right) } else { 0 }
+    :equal => u64(left == right)
+    :not_equal => u64(left != right)
+    :at_most => u64(left <= right)
+    :less => u64(left < right)
+  }
+}
+
+fn Run.value(self, frame: Frame, operand: Operand) -> u64 {
+  match operand {
+    :variable(variable) => @variables[frame.first_variable + variable]
+    :constant(number) => number
+  }
+}
+
+fn Run.set(edit self, frame: Frame, variable: ir.Variable, value: u64) {
+  @variables[frame.first_variable + variable] = value
+}
+
+fn Run.locate(self, machine: Machine, frame: Frame, place: Place, size: Offset) -> Location {
+  match place {
+    :local(offset) => :in_stack(frame.first_byte + offset)
+    :indexed(offset, index) => {
+      element = @value(frame, :variable(index.variable))
+      if element >= u64(index.count) { fail Reason.bad_index }
+      :in_stack(frame.first_byte + offset + Int(element) * index.stride)
+    }
+    :pointer(base, offset) => @follow(machine, @value(frame, :variable(base)) +% offset, size)
+  }
+}
+
+// A pointer reaches outside memory, or escaped bytes of a call that's still in progress.
+fn Run.follow(self, machine: Machine, address: u64, size: Offset) -> Location {
+  if address >= stack_end or address + u64(size) <= stack_base { return :in_outside(address) }
+  if address < stack_base { fail Reason.stray_pointer }
+
+  distance = Int(address - stack_base)
+  owner = @frames.get(distance / ir.max_frame_size) else fail Reason.stray_pointer
+  offset = distance % ir.max_frame_size
+  escaped = machine.layouts[owner.routine].escaped.run_at(offset) else fail Reason.stray_pointer
+  if offset + size > escaped.end { fail Reason.stray_pointer }
+  :in_stack(owner.first_byte + offset)
+}
+
+fn Run.read(edit self, from: Location, edit bytes: [u8]) {
+  @traffic.count(from, bytes.size)
+  match from {
+    :in_stack(at) => bytes.copy_from(@stack[at..at + bytes.size])
+    :in_outside(address) => @outside.read(address, edit bytes)
+  }
+}
+
+fn Run.write(edit self, to: Location, bytes: [u8]) {
+  @traffic.count(to, bytes.size)
+  match to {
+    :in_stack(at) => @stack[at..at + bytes.size].copy_from(bytes)
+    :in_outside(address) => @outside.write(address, bytes)
+  }
+}
+
+fn Traffic.count(edit self, location: Location, size: Size) {
+  @accesses += size.ceil_div(8)
+  match location {
+    :in_stack(_) => @local_bytes += size
+    :in_outside(_) => @outside_bytes += size
+  }
+}

@@ -1,0 +1,107 @@
+import ./parser
+
+const helpers = """
+  routine bump(p) \{
+    x = load1 [p]
+    x = x + 1
+    store1 [p], x
+    return
+  }
+  routine dangle() \{
+    local gone 8
+    store8 gone, -1
+    p = addr gone, 8
+    return p
+  }
+  routine descend(n) \{
+    n = n - 1
+    if n goto deeper
+    return
+  deeper:
+    call descend(n)
+    return
+  }
+  """
+
+// Runs statements that are separated by semicolons, with a record `a` of 16 bytes.
+fn outcome(statements: Str, order: Order = :little) -> Outcome {
+  program =
+    parser.parse("routine f() \{\nlocal a 16\n{statements.replace(";", "\n")}\n}\n{helpers}")
+  Machine(program).run(Sample { routine: "f", arguments: [] }, order, 0, 100_000)
+}
+
+fn results(statements: Str, order: Order = :little) -> List<u64> {
+  outcome(statements, order).results
+}
+
+test "each operator" {
+  for (expression, expected) in [
+    ("-1 + 3", 2),
+    ("2 - 3", -1),
+    ("-2 * 3", -6),
+    ("6 & 3", 2),
+    ("6 | 3", 7),
+    ("6 ^ 3", 5),
+    ("3 << 63", Int.min_value()),
+    ("1 << 64", 0),
+    ("-1 >> 62", 3),
+    ("-1 >> -1", 0),
+    ("2 == 2", 1),
+    ("2 != 2", 0),
+    ("2 <= 2", 1),
+    ("2 < 2", 0),
+    ("2 < -1", 1),
+  ] {
+    expect results("x = {expression}; return x") == [u64.wrap(expected)]
+  }
+}
+
+test "overlapping accesses follow the byte order" {
+  statements = "store4 a, 0x11223344; x = load1 a; y = load2 a+1; z = load4 a+2; return x, y, z"
+  expect results(statements, :little) == [0x44, 0x2233, 0x1122]
+  expect results(statements, :big) == [0x11, 0x2233, 0x33440000]
+}
+
+test "a copy reads all of its bytes before it writes any" {
+  start = "store4 a, 0x04030201"
+  expect results("{start}; copy a+1, a, 3; x = load4 a; return x") == [0x03020101]
+  expect results("{start}; copy a, a+1, 3; x = load4 a; return x") == [0x04040302]
+}
+
+test "a loop stores by index" {
+  statements = "top:; store1 a+1[i of 3 by 2], i; i = i + 1; c = i < 3; if c goto top"
+  expect results("fill a, 9, 7; {statements}; x = load8 a; return x") == [0x0009_0209_0109_0009]
+}
+
+test "a callee changes an escaped byte" {
+  expect results("p = addr a+3, 1; call bump(p); call bump(p); x = load1 a+3; return x") == [2]
+}
+
+test "traffic is counted, and only outside writes are logged" {
+  ran = outcome("p = 64; copy a, [p], 12; q = addr a, 4; store4 [q], 1; store2 [p], 0x0102; return")
+  expect ran.traffic == Traffic { local_bytes: 16, outside_bytes: 14, accesses: 6 }
+  expect ran.writes.bytes == [2, 1]
+}
+
+test "a pointer can't stray from the bytes that escaped" {
+  access = each(
+    "store4 [p+1], 0",
+    "x = load1 [p-1]",
+    "copy a, [p-5], 2",
+    "q = call dangle(); x = load1 [q]",
+  )
+  expect outcome("p = addr a+4, 4; {access}; return") fails Stop { reason: :stray_pointer, .. }
+}
+
+test "a run stops at a bad index, an endless loop or endless calls" {
+  expect outcome("i = 4; x = load4 a[i of 4 by 4]; return") fails Stop {
+    reason: :bad_index,
+    position: 1,
+    ..,
+  }
+
+  expect outcome("top:; goto top") fails Stop { reason: :out_of_steps, .. }
+  expect outcome("p = 0; fill [p], 0, 4294967296; return") fails Stop { reason: :out_of_steps, .. }
+  expect results("call descend(4095); return").is_empty()
+  expect outcome("call descend(4096); return") fails Stop { reason: :too_deep, .. }
+}
