@@ -11,6 +11,8 @@ pub fn Span.has(self, offset: Int) -> Bool { @start <= offset < @end }
 
 pub fn Span.covers(self, other: Span) -> Bool { @start <= other.start and other.end <= @end }
 
+pub fn Span.overlaps(self, other: Span) -> Bool { @start < other.end and other.start < @end }
+
 // A set of bytes, as its longest runs in order.
 pub type SpanSet { pub readonly runs: List<Span> }
   claim every later in 0..@runs.size {

@@ -1,0 +1,76 @@
+// Finds the local bytes that have to stay in memory.
+import ./ir { Instruction, Offset, Place, Routine }
+import ./spans { Span, SpanSet }
+
+pub table Reason | text: Str {
+  escaped        | "its address escapes"
+  indexed        | "an unknown index reaches it"
+  overlap        | "a copy may overlap itself"
+  crowded        | "a block has too many pieces"
+  bulk           | "it only moves in bulk"
+}
+
+pub data Pin { span: Span, reason: Reason }
+
+// The bytes that an escaped address or an unknown index can reach.
+pub fn reachable(routine: Routine) -> List<Pin> {
+  var pins = List<Pin>()
+  for instruction in routine.body {
+    match instruction {
+      :address(_, offset, size) => pins.push(Pin { span: Span(offset, size), reason: :escaped })
+      :load(_, place, width) | :store(place, _, width) => pin_if_indexed(place, width, edit pins)
+      :fill(place, _, size) => pin_if_indexed(place, size, edit pins)
+      :copy_block(to, from, size) => {
+        pin_if_indexed(to, size, edit pins)
+        pin_if_indexed(from, size, edit pins)
+      }
+      :move(_, _) | :compute(_, _, _, _) | :label(_) | :jump(_) | :jump_if(_, _) => {}
+      :call(_, _, _) | :leave(_) => {}
+    }
+  }
+
+  pins
+}
+
+fn pin_if_indexed(place: Place, size: Offset, edit pins: List<Pin>) {
+  if place is :indexed(offset, index) {
+    pins.push(Pin { span: indexed_span(offset, index, size), reason: :indexed })
+  }
+}
+
+// From the first element to the last, with whatever lies between them.
+fn indexed_span(offset: Offset, index: ir.Index, size: Offset) -> Span {
+  Span(offset, (index.count - 1) * index.stride + size)
+}
+
+// A copy is split into moves that run in a fixed order. If its two sides may overlap by an amount
+// that's only known at run time, no fixed order is right, so its known side has to stay whole.
+pub fn possible_overlaps(routine: Routine, reached: [Pin]) -> List<Pin> {
+  escaped = SpanSet.of(reached.filter(pin => pin.reason is :escaped).map(pin => pin.span))
+  in_memory = SpanSet.of(reached.map(pin => pin.span))
+  var pins = List<Pin>()
+  for instruction in routine.body {
+    :copy_block(to, from, size) = instruction else continue
+    for (known, other) in [(to, from), (from, to)] {
+      :local(offset) = known else continue
+      span = Span(offset, size)
+      if may_overlap_unknowably(span, other, escaped) and not in_memory.covers(span) {
+        pins.push(Pin { span, reason: :overlap })
+      }
+    }
+  }
+
+  pins
+}
+
+fn may_overlap_unknowably(known: Span, other: Place, escaped: SpanSet) -> Bool {
+  match other {
+    :local(_) => false
+    :indexed(offset, index) => indexed_span(offset, index, known.size()).overlaps(known)
+    // A pointer's block lies in one escaped run. It's as long as `known`, so if the two overlap,
+    // that run has one of the ends of `known`.
+    :pointer(_, _) => [known.start, known.end - 1].any(offset => {
+      escaped.run_at(offset) is some(run) and run.size() >= known.size()
+    })
+  }
+}
