@@ -1,0 +1,52 @@
+import ./parser
+
+// Describes the plan for statements that are separated by semicolons. A record's pieces are listed
+// by their sizes, with `-` if they're unused, or else any reasons that keep them in memory.
+fn plan_of(statements: Str, limit: Limit = 64) -> Text {
+  text = "routine f(p, i) \{\n{statements.replace(";", "\n")}\nreturn\n}"
+  routine = parser.parse(text).routines["f"]
+  var out = ""
+  for piece in make(routine, limit).pieces {
+    record = routine.record_at(piece.span.start)
+    if record.start == piece.span.start { out.add(" {record.name}:") }
+    out.add(" {piece.span.size()}{if piece.home is :unused { "-" } else { "" }}")
+    for reason in piece.reasons { out.add("/{reason.name}") }
+  }
+
+  out.trim()
+}
+
+test "a record is cut where it's used" {
+  expect plan_of("local a 16; x = load4 a; x = load8 a+8") == "a: 4 4- 8"
+  expect plan_of("local a 8; x = load8 a; store1 a+2, 0; x = load4 a+1") == "a: 1 1 1 2 3"
+  expect plan_of("local a 8; local b 8; store8 a, 1") == "a: 8- b: 8-"
+  expect plan_of("") == ""
+}
+
+test "cuts and needs are carried across copies" {
+  copies = "local a 12; local b 12; local c 16; copy b, a, 12; copy c+4, b, 12"
+  expect plan_of("{copies}; store2 a, 1; x = load4 c+4") == "a: 2 2 8- b: 2 2 8- c: 4- 2 2 8-"
+}
+
+test "only the part that escapes or is indexed stays in memory" {
+  expect plan_of("local a 24; q = addr a+8, 4; x = load1 a+12[i of 4 by 1]; copy [p], a, 24")
+    == "a: 8 8/escaped/indexed 8"
+}
+
+test "memory takes no cuts, and needs what's copied into it" {
+  expect plan_of("local a 8; local b 8; q = addr b+2, 6; store1 b+4, 0; copy b, a, 8")
+    == "a: 2- 6 b: 2- 6/escaped"
+}
+
+test "a stretch with no cuts becomes words, unless it's long" {
+  expect plan_of("local a 20; copy [p], a, 20") == "a: 8 8 4"
+  expect plan_of("local a 64; copy [p], a, 64") == "a: 8 8 8 8 8 8 8 8"
+  expect plan_of("local a 69; store4 a, 1; copy [p], a, 69") == "a: 4 65/bulk"
+  expect plan_of("local a 4096; copy a, [p], 4096; x = load4 a") == "a: 4 4092-"
+}
+
+test "a block that would shatter stays in memory" {
+  expect plan_of("local a 9; copy a+1, a, 8; x = load8 a+1", 8) == "a: 1 1 1 1 1 1 1 1 1"
+  expect plan_of("local a 4000000008; copy a+1, a, 3999999999; x = load8 a+4000000000")
+    == "a: 4000000000/crowded 8"
+}
