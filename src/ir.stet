@@ -2,6 +2,7 @@
 //
 // A routine's records all lie in one frame, and a local byte is named by its offset in that frame.
 // Records never touch, so two runs of bytes that touch are always in the same record.
+import ./byte_order { Order }
 
 pub const max_frame_size = 1 << 32
 
@@ -66,12 +67,17 @@ pub data Routine {
   records: List<Record> = [],  // These are in order of their starts.
   labels: List<Text> = [],
   body: List<Instruction> = [],
+  comments: List<Text> = [],  // These are printed, but not read back.
 }
 
 // A call to try, both before and after the rewrite.
 pub data Sample { routine: Text, arguments: List<u64> }
 
-pub data Program { routines: Map<Text, Routine> = Map(), samples: List<Sample> = [] }
+pub data Program {
+  order: Order? = none,  // This is none if the routines are meant for either byte order.
+  routines: Map<Text, Routine> = Map(),
+  samples: List<Sample> = [],
+}
 
 pub fn Record.end(self) -> Int { @start + @size }
 

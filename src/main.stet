@@ -1,13 +1,20 @@
 import cli
 import io
 import system
+import ./byte_order { Order }
 import ./parser
+import ./plan
 import ./printer
+import ./rewrite
 
 // Breaks each routine's local records into variables.
-data Options { file: cli.File? }
+data Options {
+  file: cli.File?,
+  order: Order?,           // the byte order to print for (default: the file's, or little)
+  limit: plan.Limit = 64,  // the most pieces in a block, and bytes in an uncut stretch, to split
+}
 
-Options is cli.Cli { file as "FILE" }
+Options is cli.Cli { file as "FILE", order as "--order" }
 
 const exit_bad_input: u8 = 2
 const exit_output_lost: u8 = 3
@@ -27,7 +34,12 @@ fn main() -> u8 {
     return report_error(exit_bad_input, "line {e.line}: {e.message}")
   }
 
-  out = printer.program_text(program)
+  order = options.order else program.order else Order.little
+  if program.order is some(required) and required != order {
+    return report_error(exit_bad_input, "the input is only for {required.name}-endian machines")
+  }
+
+  out = printer.program_text(rewrite.split_records(program, order, options.limit))
   io.with_stdout(add => add(out)) catch e {
     return report_error(exit_output_lost, "the output is incomplete: {e.text()}")
   }

@@ -12,6 +12,8 @@ test "input that can't be used is refused" with scenarios {
     expect run_command("x") == refusal("\"x\": no such file or folder")
     expect run_command("", input: "\nroutine")
       == refusal("line 2: expected a name at the end of the line")
+    expect run_command("--order big", input: "order little")
+      == refusal("the input is only for little-endian machines")
     write_file("binary", [u8(0xff)])
     expect run_command("binary") == refusal("the input isn't UTF-8")
   })

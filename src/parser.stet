@@ -1,4 +1,5 @@
 // Turns text into routines, and refuses any whose known offsets leave their records.
+import ./byte_order { Order }
 import ./ir {
   Index, Instruction, Offset, Operand, Operator, Place, Program, Record, Routine, Variable, Width,
 }
@@ -48,8 +49,10 @@ pub fn parse(text: Str) -> Program fails Mistake {
       open = parser.start_routine(edit line)
     } else if line.eat_keyword("sample") {
       parser.add_sample(edit line)
+    } else if line.eat_keyword("order") {
+      parser.set_order(edit line)
     } else {
-      fail line.unexpected("`routine` or `sample`")
+      fail line.unexpected("`routine`, `sample` or `order`")
     }
 
     line.skip_end()
@@ -76,6 +79,12 @@ fn Parser.problem_with(self, site: CallSite) -> Text? {
   result_count = try @result_counts[site.callee]
   if site.result_count == 0 or site.result_count == result_count { return none }
   "`{site.callee}` returns {result_count.with_noun("value", "values")}"
+}
+
+fn Parser.set_order(edit self, edit line: Line) {
+  if @program.order is not none { fail line.mistake("the byte order is already given") }
+  order = Order.from_name(line.name()) else fail line.mistake("the order must be little or big")
+  @program.order = order
 }
 
 fn Parser.add_sample(edit self, edit line: Line) {

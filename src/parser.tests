@@ -71,7 +71,9 @@ test "mistakes in jumps and calls" {
 }
 
 test "mistakes in form" {
-  expect mistake_in("x = 1") == "1: expected `routine` or `sample` at `x = 1`"
+  expect mistake_in("order middle") == "1: the order must be little or big"
+  expect mistake_in("order big\norder big") == "2: the byte order is already given"
+  expect mistake_in("x = 1") == "1: expected `routine`, `sample` or `order` at `x = 1`"
   expect mistake_in("routine f() \{\nreturn") == "2: `f` has no closing brace"
   expect mistake_in("routine f() \{\n}") == "2: a routine must end with `return` or `goto`"
   expect mistake_in_body("x = p % 2") == "3: expected an operator at `% 2`"

@@ -24,6 +24,7 @@ pub fn sample_text(sample: ir.Sample) -> Text {
 
 pub fn program_text(program: ir.Program) -> Text {
   var out = ""
+  if program.order is some(order) { out.add("order {order.name}\n") }
   for _, routine in program.routines {
     if not out.is_empty() { out.push('\n') }
     add_routine(edit out, routine)
@@ -36,6 +37,7 @@ pub fn program_text(program: ir.Program) -> Text {
 
 fn add_routine(edit out: Text, routine: Routine) {
   out.add("routine {routine.name}({routine.variables[..routine.parameter_count].join(", ")}) \{\n")
+  for comment in routine.comments { out.add("  # {comment}\n") }
 
   var previous_end: Int? = none
   for record in routine.records {

@@ -1,6 +1,8 @@
 import ./parser
 
 const every_form = """
+  order big
+
   routine f(p, i) \{
     local a 16
     local b 40

@@ -1,0 +1,280 @@
+// Rewrites each access to a record as accesses to its pieces.
+//
+// A scalar's variable holds what a load of its bytes would give, so its high bits are always 0.
+import ./byte_order { Order, Part }
+import ./ir { Instruction, Offset, Operand, Place, Program, Record, Routine, Variable, Width }
+import ./plan { Limit, Piece, Plan }
+import ./spans { Span }
+
+type Holder = variable(Variable) | memory(Place) | nothing
+
+// The bytes of an access that lie in one piece. `offset` counts from the start of the access.
+data Segment { offset: Offset, size: Offset, holder: Holder }
+
+type Rewriter {
+  order: Order,
+  layout: Plan,
+  out: Routine,
+  taken_names: Set<Text>,
+  scalars: List<Variable?> = [],  // Each piece has its variable here, if it's a scalar.
+  scratch: Variable? = none,
+}
+
+pub fn split_records(program: Program, order: Order, limit: Limit) -> Program {
+  var rewritten = Program { order, samples: program.samples }
+  for name, routine in program.routines {
+    rewritten.routines[name] = split_routine(routine, order, limit)
+  }
+
+  rewritten
+}
+
+fn split_routine(routine: Routine, order: Order, limit: Limit) -> Routine {
+  var rewriter = Rewriter {
+    order,
+    layout: plan.make(routine, limit),
+    out: Routine {
+      name: routine.name,
+      parameter_count: routine.parameter_count,
+      variables: routine.variables,
+      labels: routine.labels,
+    },
+    taken_names: Set.of(routine.variables + routine.records.map(record => record.name)),
+  }
+
+  for record in routine.records { rewriter.declare_pieces(record) }
+  for instruction in routine.body {
+    match instruction {
+      :load(to, :local(offset), width) => rewriter.load(to, offset, width)
+      :store(:local(offset), from, width) => rewriter.store(offset, from, width)
+      :copy_block(to, from, size) => rewriter.copy_block(to, from, size)
+      :fill(to, byte, size) => rewriter.fill(to, byte, size)
+      // What stays in memory keeps its offset in the frame, so nothing else has to change.
+      else => rewriter.emit(instruction)
+    }
+  }
+
+  rewriter.clear_unwritten_scalars()
+  rewriter.out
+}
+
+fn Rewriter.emit(edit self, take instruction: Instruction) { @out.body.push(instruction) }
+
+fn Rewriter.fresh_name(edit self, take wanted: Text) -> Text {
+  var name = wanted
+  while not @taken_names.add(name) { name.push('_') }
+  name
+}
+
+fn Rewriter.new_variable(edit self, take wanted_name: Text) -> Variable {
+  @out.variables.push(@fresh_name(wanted_name))
+  Variable(@out.variables.size - 1)
+}
+
+fn Rewriter.scratch_variable(edit self) -> Variable {
+  variable = @scratch else @new_variable("t")
+  @scratch = variable
+  variable
+}
+
+// Gives each piece a variable or a record, which is named for its offset, and says so in a comment.
+fn Rewriter.declare_pieces(edit self, record: Record) {
+  var descriptions = List<Text>()
+  for position in @layout.position_of(record.start)..=@layout.position_of(record.end() - 1) {
+    piece = @layout.pieces[position]
+    (start, size) = (piece.span.start, piece.span.size())
+    name = "{record.name}.{start - record.start}"
+    descriptions.push(describe(piece, record))
+    if piece.home is :memory {
+      part_name = if size == record.size { record.name } else { @fresh_name(name) }
+      @out.records.push(Record { name: part_name, start, size })
+    }
+
+    @scalars.push(if piece.home is :scalar { @new_variable(name) } else { none })
+  }
+
+  @out.comments.push("{record.name}: {descriptions.join(" | ")}")
+}
+
+fn describe(piece: Piece, record: Record) -> Text {
+  bytes = "{piece.span.start - record.start}..{piece.span.end - record.start}"
+  match piece.home {
+    :scalar => bytes
+    :unused => "{bytes} unused"
+    :memory => "{bytes} in memory ({piece.reasons.map(reason => reason.text).join(", ")})"
+  }
+}
+
+fn Rewriter.segments(self, place: Place, size: Offset) -> List<Segment> {
+  :local(first) = place else return [Segment { offset: 0, size, holder: :memory(place) }]
+  var segments = List<Segment>()
+  for position in @layout.position_of(first)..=@layout.position_of(first + size - 1) {
+    piece = @layout.pieces[position]
+    part = Span { start: max(piece.span.start, first), end: min(piece.span.end, first + size) }
+    holder: Holder = if @scalars[position] is some(variable) {
+      if part != piece.span { panic("the plan cuts at both ends of every access") }
+      :variable(variable)
+    } else if piece.home is :memory {
+      :memory(:local(part.start))
+    } else {
+      :nothing
+    }
+
+    segments.push(Segment { offset: part.start - first, size: part.size(), holder })
+  }
+
+  segments
+}
+
+fn Segment.part_of(self, width: Width) -> Part { Part { width, offset: @offset, size: @size } }
+
+// Joins the pieces, starting with the most significant.
+fn Rewriter.load(edit self, to: Variable, offset: Offset, width: Width) {
+  var segments = @segments(:local(offset), width)
+  if @order is :little { segments.reverse() }
+  for position, segment in segments {
+    is_first = position == 0
+    var value = match segment.holder {
+      :variable(scalar) => scalar
+      :memory(place) => {
+        loaded = if is_first { to } else { @scratch_variable() }
+        @emit(:load(loaded, place, segment.size))
+        loaded
+      }
+      :nothing => panic("the plan keeps every piece that's read")
+    }
+
+    shift = segment.part_of(width).shift(@order)
+    if shift > 0 {
+      shifted = if is_first { to } else { @scratch_variable() }
+      @emit(:compute(shifted, :variable(value), :shift_left, :constant(u64(shift))))
+      value = shifted
+    }
+
+    if not is_first {
+      @emit(:compute(to, :variable(to), :bit_or, :variable(value)))
+    } else if value != to {
+      @emit(:move(to, :variable(value)))
+    }
+  }
+}
+
+fn Rewriter.store(edit self, offset: Offset, from: Operand, width: Width) {
+  for segment in @segments(:local(offset), width) {
+    part = segment.part_of(width)
+    match segment.holder {
+      :variable(scalar) => @extract(scalar, from, part)
+      :memory(place) => @emit(:store(place, @with_part_lowest(from, part), part.size))
+      :nothing => {}
+    }
+  }
+}
+
+fn Rewriter.extract(edit self, to: Variable, from: Operand, part: Part) {
+  if from is :constant(whole) {
+    return @emit(:move(to, :constant(part.extract(@order, whole))))
+  }
+
+  if part.size == 8 { return @emit(:move(to, from)) }
+
+  shift = part.shift(@order)
+  if shift > 0 {
+    @emit(:compute(to, from, :shift_right, :constant(u64(shift))))
+  }
+
+  if shift + 8 * part.size < 64 {
+    shifted: Operand = if shift > 0 { :variable(to) } else { from }
+    @emit(:compute(to, shifted, :bit_and, :constant(byte_order.mask(part.size))))
+  }
+}
+
+// A store drops the high bits itself, so its operand needs no mask.
+fn Rewriter.with_part_lowest(edit self, from: Operand, part: Part) -> Operand {
+  if from is :constant(whole) { return :constant(part.extract(@order, whole)) }
+  shift = part.shift(@order)
+  if shift == 0 { return from }
+
+  shifted = @scratch_variable()
+  @emit(:compute(shifted, from, :shift_right, :constant(u64(shift))))
+  :variable(shifted)
+}
+
+fn Rewriter.fill(edit self, to: Place, byte: u8, size: Offset) {
+  word = u64(byte) * 0x0101_0101_0101_0101
+  for segment in @segments(to, size) {
+    match segment.holder {
+      :variable(scalar) => @emit(:move(scalar, :constant(word & byte_order.mask(segment.size))))
+      :memory(place) => @emit(:fill(place, byte, segment.size))
+      :nothing => {}
+    }
+  }
+}
+
+fn Rewriter.copy_block(edit self, to: Place, from: Place, size: Offset) {
+  targets = @segments(to, size)
+  sources = @segments(from, size)
+  var moves = List<Instruction>(), target = 0, source = 0, done: Offset = 0
+  while done < size {
+    end = min(targets[target].end(), sources[source].end())
+    part = Span { start: done, end }
+    move =
+      move_between(targets[target].holder_of(part), sources[source].holder_of(part), part.size())
+    if move is some(instruction) { moves.push(instruction) }
+    if targets[target].end() == end { target += 1 }
+    if sources[source].end() == end { source += 1 }
+    done = end
+  }
+
+  // As in memmove, a copy to a higher offset goes backward, so that it reads each byte before it
+  // overwrites it. Any other goes forward, which keeps outside writes in their order.
+  if (to, from) is (:local(high), :local(low)) and high > low { moves.reverse() }
+  @out.body.append(moves)
+}
+
+fn Segment.end(self) -> Offset { @offset + @size }
+
+fn Segment.holder_of(self, part: Span) -> Holder {
+  if @holder is :memory(place) { return :memory(advanced(place, part.start - @offset)) }
+  if @holder is :variable(_) and part.size() != @size {
+    panic("the plan cuts both sides of a copy alike")
+  }
+
+  @holder
+}
+
+fn advanced(place: Place, distance: Offset) -> Place {
+  match place {
+    :local(offset) => :local(offset + distance)
+    :indexed(offset, index) => :indexed(offset + distance, index)
+    :pointer(base, offset) => :pointer(base, offset +% u64(distance))
+  }
+}
+
+fn move_between(to: Holder, from: Holder, size: Offset) -> Instruction? {
+  match (to, from) {
+    (:nothing, _) => none
+    (_, :nothing) => panic("the plan keeps every piece that's copied to one it keeps")
+    (:variable(target), :variable(source)) => :move(target, :variable(source))
+    (:variable(target), :memory(source)) => :load(target, source, size)
+    (:memory(target), :variable(source)) => :store(target, :variable(source), size)
+    (:memory(target), :memory(source)) => :copy_block(target, source, size)
+  }
+}
+
+// Variables start at 0 just as records do, but the parser takes one that's never assigned for a
+// typo.
+fn Rewriter.clear_unwritten_scalars(edit self) {
+  var is_written = List.filled(@out.variables.size, false)
+  for instruction in @out.body {
+    if instruction is :move(to, _) | :compute(to, _, _, _) | :load(to, _, _) {
+      is_written[to] = true
+    }
+  }
+
+  var clearing = List<Instruction>()
+  for scalar in @scalars {
+    if scalar is some(to) and not is_written[to] { clearing.push(:move(to, :constant(0))) }
+  }
+
+  if not clearing.is_empty() { @out.body.replace_range(0, 0, clearing) }
+}
