@@ -1,3 +1,6 @@
+import splitmix
+import ./generated
+import ./machine { Machine }
 import ./parser
 import ./printer
 
@@ -46,4 +49,120 @@ test "a record that's wholly indexed is left alone" {
 test "a piece that's never written is 0, and its name is its own" {
   expect rewritten("local a 4; a.0 = 1; x = load4 a; return x, a.0")
     == "a.0_ = 0; a.0 = 1; x = a.0_; return x, a.0"
+}
+
+// Rewrites a program, and reads back what that prints.
+fn printed_rewrite(program: Program, order: Order, limit: Limit) -> Program {
+  parser.parse(printer.program_text(split_records(program, order, limit)))
+}
+
+test "random routines return and write the same, and move no more bytes" {
+  set_time_limit(120s)
+  for seed in 0..1500 {
+    original = parser.parse(generated.program_text(seed))
+    noise = splitmix.mix(u64(seed))
+    sample = ir.Sample { routine: "f", arguments: [1000, 1000 + noise % 300, noise, noise >> 20] }
+    for order in Order.all {
+      once = printed_rewrite(original, order, if seed % 3 == 0 { 8 } else { 64 })
+      before = Machine(original).run(sample, order, noise, 1_000_000)
+
+      // Rewriting the output tries records that have an `at`, and names that are already taken.
+      for program in [once, printed_rewrite(once, order, 64)] {
+        after = Machine(program).run(sample, order, noise, 1_000_000)
+        expect (seed, after.results, after.writes) == (seed, before.results, before.writes)
+        expect after.traffic.local_bytes <= before.traffic.local_bytes
+        expect after.traffic.outside_bytes <= before.traffic.outside_bytes
+      }
+    }
+  }
+}
+
+// Lists the bytes that each escaped address and each value of each index can reach.
+fn reachable_bytes(routine: Routine) -> List<Int> {
+  var bytes = List<Int>()
+  for instruction in routine.body {
+    if instruction is :address(_, offset, size) {
+      for byte in offset..offset + size { bytes.push(byte) }
+    }
+
+    accesses: List<(Place, Int)> = match instruction {
+      :load(_, place, width) | :store(place, _, width) => [(place, width)]
+      :fill(place, _, size) => [(place, size)]
+      :copy_block(to, from, size) => [(to, size), (from, size)]
+      else => []
+    }
+
+    for (place, size) in accesses {
+      :indexed(offset, index) = place else continue
+      for element in 0..index.count {
+        for byte in 0..size { bytes.push(offset + element * index.stride + byte) }
+      }
+    }
+  }
+
+  bytes
+}
+
+test "reachable bytes stay in memory, and a small record with none leaves it" (
+  seed: u32,
+  order: Order,
+) {
+  original = parser.parse(generated.program_text(seed))
+  for name, routine in printed_rewrite(original, order, 64).routines {
+    reachable = reachable_bytes(original.routines[name])
+    for byte in reachable {
+      expect routine.records.any(part => part.start <= byte < part.end())
+    }
+
+    for record in original.routines[name].records {
+      if record.size > 64 or reachable.any(byte => record.start <= byte < record.end()) { continue }
+      expect not routine.records.any(part => record.start <= part.start < record.end())
+    }
+  }
+}
+
+// One step on two records of 12 bytes, which the model keeps end to end.
+type Spot = Int where 0 <= it < 24
+type Step = put(Spot, Width, u64) | get(Spot, Width) | move(to: Spot, from: Spot, Width)
+
+fn spelled(spot: Spot) -> Text {
+  if spot < 12 { "a+{spot}" } else { "b+{spot - 12}" }
+}
+
+fn fitted(spot: Spot, width: Int) -> Int { min(width, 12 - spot % 12) }
+
+// This model shares nothing with the machine, so it would notice if that had a byte order wrong
+// too.
+test "overlapping reads see the bits of a plain array of bytes" (steps: List<Step>, order: Order) {
+  var bytes = [u8(0); 24], text = "routine f() \{\nlocal a 12\nlocal b 12\n"
+  var names = List<Text>(), expected = List<u64>()
+  for step in steps + [:get(0, 8), :get(4, 8), :get(12, 8), :get(16, 8)] {
+    match step {
+      :put(spot, wanted, value) => {
+        width = fitted(spot, wanted)
+        text.add("v = {value}\nstore{width} {spelled(spot)}, v\n")
+        var stored = copy value.le_bytes()[..width]
+        if order is :big { stored.reverse() }
+        bytes[spot..spot + width].copy_from(stored)
+      }
+      :get(spot, wanted) => {
+        width = fitted(spot, wanted)
+        text.add("x{names.size} = load{width} {spelled(spot)}\n")
+        names.push("x{names.size}")
+        var loaded = copy bytes[spot..spot + width]
+        if order is :big { loaded.reverse() }
+        expected.push(loaded.load_le64_padded())
+      }
+      :move(to, from, wanted) => {
+        size = fitted(to, fitted(from, 2 * wanted))
+        text.add("copy {spelled(to)}, {spelled(from)}, {size}\n")
+        bytes.copy_items(from, to, size)
+      }
+    }
+  }
+
+  program = printed_rewrite(parser.parse("{text}return {names.join(", ")}\n}"), order, 64)
+  outcome = Machine(program).run(ir.Sample { routine: "f", arguments: [] }, order, 0, 1_000_000)
+  expect outcome.results == expected
+  expect outcome.traffic.accesses == 0
 }
