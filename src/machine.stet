@@ -233,6 +233,12 @@ fn Run.write(edit self, to: Location, bytes: [u8]) {
   }
 }
 
+pub fn Traffic.add(edit self, other: Traffic) {
+  @local_bytes += other.local_bytes
+  @outside_bytes += other.outside_bytes
+  @accesses += other.accesses
+}
+
 fn Traffic.count(edit self, location: Location, size: Size) {
   @accesses += size.ceil_div(8)
   match location {

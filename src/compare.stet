@@ -1,0 +1,63 @@
+// Runs routines and their rewrites on the same inputs.
+import random
+import ./byte_order { Order }
+import ./ir { Routine, Sample }
+import ./machine { Machine, Outcome, Stop, Traffic }
+
+pub type Steps = Int where 1 <= it <= 1 << 48
+
+// No step of the original turns into more steps of the rewrite than this.
+const max_growth = 64
+
+pub type Difference = results(before: List<u64>, after: List<u64>) | writes | stopped(Stop)
+
+// A run is skipped if the original stops early, since there's then nothing to agree with.
+pub type Verdict = same(before: Outcome, after: Outcome) | differs(Difference) | skipped(Stop)
+
+pub data Pair { original: read Machine, rewritten: read Machine, order: Order, max_steps: Steps }
+
+// `seed` chooses what's in the outside memory.
+pub fn Pair.run(self, sample: Sample, seed: u64) -> Verdict {
+  before = @original.run(sample, @order, seed, @max_steps) catch stop { return :skipped(stop) }
+  after = @rewritten.run(sample, @order, seed, max_growth * before.steps) catch stop {
+    return :differs(:stopped(stop))
+  }
+
+  if before.results != after.results { return :differs(:results(before.results, after.results)) }
+  if before.writes != after.writes { return :differs(:writes) }
+  :same(before, after)
+}
+
+// How the runs of one routine went. The traffic is a total over those that were the same.
+pub data Tally {
+  same: Int = 0,
+  differing: Int = 0,
+  skipped: Int = 0,
+  before: Traffic = Traffic {},
+  after: Traffic = Traffic {},
+}
+
+pub fn Tally.add(edit self, verdict: Verdict) {
+  match verdict {
+    :same(before, after) => {
+      @same += 1
+      @before.add(before.traffic)
+      @after.add(after.traffic)
+    }
+    :differs(_) => @differing += 1
+    :skipped(_) => @skipped += 1
+  }
+}
+
+// Nothing says which parameters are indexes or counts, and which are data, so each is small about
+// as often as not. Any of them will do as a pointer, and small ones make blocks overlap.
+const argument_bits = [1, 2, 3, 4, 8, 32, 64, 64]
+
+pub fn random_sample(routine: Routine, edit rng: random.Rng) -> Sample {
+  arguments = List.filled_by(routine.parameter_count, _ => {
+    bits = argument_bits[rng.below(argument_bits.size)]
+    rng.next() >> (64 - bits)
+  })
+
+  Sample { routine: routine.name, arguments }
+}
