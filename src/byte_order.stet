@@ -3,6 +3,10 @@ import ./ir { Width }
 
 pub type Order = little | big
 
+pub fn Order.opposite(self) -> Order {
+  if self is :little { :big } else { :little }
+}
+
 // The byte that a store of `width` bytes puts at `position` bytes past its address.
 spec fn byte_at(order: Order, value: u64, width: Width, position: Int) -> u8 {
   significance = if order is :little { position } else { width - 1 - position }

@@ -2,25 +2,47 @@ import cli
 import io
 import system
 import ./byte_order { Order }
+import ./compare
+import ./ir { Program }
 import ./parser
 import ./plan
 import ./printer
+import ./report { Report, Trials }
 import ./rewrite
 
-// Breaks each routine's local records into variables.
+// Breaks each routine's local records into variables, prints the rewritten routines, and compares
+// them with the originals. With no FILE, it reads standard input.
 data Options {
   file: cli.File?,
-  order: Order?,           // the byte order to print for (default: the file's, or little)
-  limit: plan.Limit = 64,  // the most pieces in a block, and bytes in an uncut stretch, to split
+  order: Order?,  // the byte order to print for, if not the file's own or little
+  samples: Size = 32,  // how many random inputs to try on each routine
+  seed: u64 = 1,  // chooses the random inputs and the outside memory
+  steps: compare.Steps = 1_000_000,  // skip a run whose original takes more steps than this
+  limit: plan.Limit = 64,  // keep blocks with more pieces, and longer uncut stretches, in memory
 }
 
 Options is cli.Cli { file as "FILE", order as "--order" }
 
+const exit_differs: u8 = 1
 const exit_bad_input: u8 = 2
 const exit_output_lost: u8 = 3
 
 fn report_error(exit_code: u8, message: Str) -> u8 {
   io.report(exit_code, "scalars: {system.unquoted_line(message)}")
+}
+
+// Returns the rewrite as text. That text is what's compared, so a slip in printing would show too.
+fn rewrite_and_compare(
+  program: Program,
+  order: Order,
+  options: Options,
+  edit findings: Report,
+) -> Text {
+  text = printer.program_text(rewrite.split_records(program, order, options.limit))
+  rewritten = parser.parse(text) catch e { panic("the rewrite can't be read back: {e.message}") }
+  trials = Trials { random_samples: options.samples, seed: options.seed, max_steps: options.steps }
+  findings.compare(program, rewritten, order, trials)
+  text
 }
 
 fn main() -> u8 {
@@ -39,10 +61,22 @@ fn main() -> u8 {
     return report_error(exit_bad_input, "the input is only for {required.name}-endian machines")
   }
 
-  out = printer.program_text(rewrite.split_records(program, order, options.limit))
-  io.with_stdout(add => add(out)) catch e {
+  var findings = Report()
+  rewritten = rewrite_and_compare(program, order, options, edit findings)
+  if program.order is none {
+    _ = rewrite_and_compare(program, order.opposite(), options, edit findings)
+  }
+
+  io.with_stdout(add => {
+    add(rewritten)
+    add("\n{findings.text()}")
+  }) catch e {
     return report_error(exit_output_lost, "the output is incomplete: {e.text()}")
   }
 
-  0
+  if findings.total.differing > 0 {
+    report_error(exit_differs, "a rewrite differs from its original")
+  } else {
+    0
+  }
 }

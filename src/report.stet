@@ -1,0 +1,134 @@
+// Compares whole programs, and says how that went in comments, so that the output can be read back.
+import random
+import unicode
+import ./byte_order { Order }
+import ./compare { Difference, Pair, Steps, Tally, Verdict }
+import ./ir { Program, Routine, Sample }
+import ./machine { Machine, Stop }
+import ./printer
+
+pub data Trials { random_samples: Size, seed: u64, max_steps: Steps }
+
+pub type Report {
+  pub readonly total: Tally = Tally {},
+  rows: List<List<Text>> = [],
+  remarks: List<Text> = [],
+}
+
+const headings: List<Text> = [
+  "routine", "order", "same", "differ", "skipped", "record bytes", "local traffic",
+  "outside traffic", "accesses",
+]
+
+pub fn Report.new() -> Report { Report {} }
+
+// Tries every routine on its written samples, and then on random ones.
+pub fn Report.compare(
+  edit self,
+  original: Program,
+  rewritten: Program,
+  order: Order,
+  trials: Trials,
+) {
+  (before, after) = (Machine(original), Machine(rewritten))
+  pair = Pair { original: before, rewritten: after, order, max_steps: trials.max_steps }
+  written_samples = original.samples.group_by(sample => copy sample.routine)
+  for name, routine in original.routines {
+    var tally = Tally {}
+    if written_samples.get(name) is some(samples) {
+      for sample in samples {
+        verdict = pair.run(sample, trials.seed)
+        @remark(order, sample, describe(verdict, original, rewritten))
+        tally.add(verdict)
+        @total.add(verdict)
+      }
+    }
+
+    var rng = random.new(trials.seed)
+    for _ in 0..trials.random_samples {
+      sample = compare.random_sample(routine, edit rng)
+      verdict = pair.run(sample, rng.next())
+      if is_first_problem(verdict, tally) {
+        @remark(order, sample, describe(verdict, original, rewritten))
+      }
+
+      tally.add(verdict)
+      @total.add(verdict)
+    }
+
+    @rows.push(row(routine, rewritten.routines[name], order, tally))
+  }
+}
+
+fn is_first_problem(verdict: Verdict, earlier: Tally) -> Bool {
+  match verdict {
+    :same(_, _) => false
+    :differs(_) => earlier.differing == 0
+    :skipped(_) => earlier.skipped == 0
+  }
+}
+
+fn Report.remark(edit self, order: Order, sample: Sample, text: Str) {
+  @remarks.push("{order.name}: {printer.sample_text(sample)} {text}")
+}
+
+fn describe(verdict: Verdict, original: Program, rewritten: Program) -> Text {
+  match verdict {
+    :same(outcome, _) => {
+      written = outcome.writes.bytes.size.with_noun("byte", "bytes")
+      "returns {results_text(outcome.results)} and writes {written} outside, before and after"
+    }
+    :skipped(stop) => "is skipped: {stop_text(stop, original)}"
+    :differs(difference) => "DIFFERS: {difference_text(difference, rewritten)}"
+  }
+}
+
+fn results_text(results: [u64]) -> Text {
+  if results.is_empty() { "nothing" } else { printer.numbers_text(results) }
+}
+
+fn difference_text(difference: Difference, rewritten: Program) -> Text {
+  match difference {
+    :results(before, after) => "it returned {results_text(before)}, and now {results_text(after)}"
+    :writes => "its outside writes have changed"
+    :stopped(stop) => "the rewrite stops, because {stop_text(stop, rewritten)}"
+  }
+}
+
+fn stop_text(stop: Stop, program: Program) -> Text {
+  if stop.reason is :out_of_steps { return "{stop.reason.text} in {stop.routine}" }
+  routine = program.routines[stop.routine]
+  var instruction = ""
+  printer.add_instruction(edit instruction, routine, routine.body[stop.position])
+  "{stop.reason.text} at `{instruction}` in {stop.routine}"
+}
+
+fn row(original: Routine, rewritten: Routine, order: Order, tally: Tally) -> List<Text> {
+  (before, after) = (tally.before, tally.after)
+  [
+    original.name,
+    order.name,
+    "{tally.same}",
+    "{tally.differing}",
+    "{tally.skipped}",
+    "{record_bytes(original)} -> {record_bytes(rewritten)}",
+    "{before.local_bytes} -> {after.local_bytes}",
+    "{before.outside_bytes} -> {after.outside_bytes}",
+    "{before.accesses} -> {after.accesses}",
+  ]
+}
+
+fn record_bytes(routine: Routine) -> Int { routine.records.sum(record => Int(record.size)) }
+
+pub fn Report.text(self) -> Text {
+  alignments =
+    List<unicode.Align>.filled_by(headings.size, column => if column < 2 { :left } else { :right })
+  var out = ""
+  for line in unicode.format_table([headings] + @rows, alignments).lines() { out.add("# {line}\n") }
+  if not @remarks.is_empty() { out.add("#\n") }
+  for remark in @remarks { out.add("# {remark}\n") }
+  out.add(
+    "#\n# Runs: {@total.same} the same, {@total.differing} different, {@total.skipped} skipped.\n"
+  )
+  out
+}
