@@ -13,12 +13,19 @@ pub data Cuts { points: List<Offset>, crowded: List<Span> }
 // No cut is made inside a run of `memory`, or carried through one. A block is visited at most
 // `max_pieces` times, so even a huge copy that overlaps itself takes little work.
 pub fn carry(seeds: [Offset], blocks: [Block], memory: SpanSet, max_pieces: Int) -> Cuts {
-  var tree = BlockTree(blocks)
-  var points = Set<Offset>(), pending = copy seeds, crowded = List<Span>()
+  var pending = seeds.filter(point => not is_inside_run(memory, point))
+  pending.sort_by_int(point => point)
+  pending.dedup()
+
+  // A block that the seeds alone would crowd is found first, so that its cuts spread no further.
+  var crowded =
+    blocks.map(block => block.span).filter(span => count_inside(pending, span) >= max_pieces)
+  if not crowded.is_empty() { return Cuts { points: pending, crowded } }
+
+  var tree = BlockTree(blocks), points = Set<Offset>()
   var piece_counts = List.filled(tree.blocks.size, 1), crossed = List<Size>()
   while pending.pop() is some(point) {
-    if memory.run_at(point) is some(run) and run.start < point { continue }
-    if not points.add(point) { continue }
+    if is_inside_run(memory, point) or not points.add(point) { continue }
 
     crossed.clear()
     tree.find_crossed(point, 1, 0, tree.leaf_count, edit crossed)
@@ -37,6 +44,15 @@ pub fn carry(seeds: [Offset], blocks: [Block], memory: SpanSet, max_pieces: Int)
   var in_order = points.keys()
   in_order.sort_by_int(point => point)
   Cuts { points: in_order, crowded }
+}
+
+fn is_inside_run(memory: SpanSet, point: Offset) -> Bool {
+  memory.run_at(point) is some(run) and run.start < point
+}
+
+fn count_inside(sorted_points: [Offset], span: Span) -> Int {
+  before_end = sorted_points.partition_point(point => point < span.end)
+  before_end - sorted_points.partition_point(point => point <= span.start)
 }
 
 // An interval tree. Its leaves are the blocks, in order of their starts. Node 1 is the root, and

@@ -54,3 +54,9 @@ test "a huge copy that overlaps itself soon stops carrying" {
   cuts = carry([1], sides(1, 0, 4_000_000_000), SpanSet.of([]), 64)
   expect cuts.points.size <= 130 and not cuts.crowded.is_empty()
 }
+
+test "carried cuts count toward the limit" {
+  blocks = sides(32, 0, 16)
+  expect carry([4, 40], blocks, SpanSet.of([]), 3).crowded.is_empty()
+  expect not carry([4, 40, 44], blocks, SpanSet.of([]), 3).crowded.is_empty()
+}

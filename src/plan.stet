@@ -37,7 +37,8 @@ pub fn make(routine: Routine, limit: Limit) -> Plan {
     for run in memory.runs { seeds.extend([run.start, run.end]) }
     found = cuts.carry(seeds, uses.blocks, memory, limit)
 
-    // Pinning a block only takes cuts away, so the second round is the last.
+    // Pinning a block only takes cuts away. So there's at most one round for the blocks that the
+    // seeds crowd, and one for those that carried cuts do.
     if not found.crowded.is_empty() {
       for span in found.crowded { all_pins.push(Pin { span, reason: :crowded }) }
       continue

@@ -50,3 +50,9 @@ test "a block that would shatter stays in memory" {
   expect plan_of("local a 4000000008; copy a+1, a, 3999999999; x = load8 a+4000000000")
     == "a: 4000000000/crowded 8"
 }
+
+test "a crowded block doesn't take the other side of its copy with it" {
+  stores = List.filled_by(12, at => "store1 a+{at}, 1").join("; ")
+  expect plan_of("local a 16; local b 16; {stores}; copy b, a, 16; x = load4 b+2", 8)
+    == "a: 16/crowded b: 2- 4 10-"
+}
