@@ -12,10 +12,46 @@ pub table Reason | text: Str {
 
 pub data Pin { span: Span, reason: Reason }
 
+// Whether the instruction lets an escaped address or an unknown index reach a byte of the span.
+pub spec fn can_reach(instruction: Instruction, span: Span) -> Bool {
+  match instruction {
+    :address(_, offset, size) => offset < span.end and span.start < offset + size
+    :load(_, place, width) | :store(place, _, width) => index_can_reach(place, width, span)
+    :fill(place, _, size) => index_can_reach(place, size, span)
+    :copy_block(to, from, size) =>
+      index_can_reach(to, size, span) or index_can_reach(from, size, span)
+    else => false
+  }
+}
+
+spec fn index_can_reach(place: Place, size: Int, span: Span) -> Bool {
+  :indexed(offset, index) = place else return false
+  any element in 0..index.count {
+    offset + element * index.stride < span.end
+      and span.start < offset + element * index.stride + size
+  }
+}
+
 // The bytes that an escaped address or an unknown index can reach.
 pub fn reachable(routine: Routine) -> List<Pin> {
+  claim every instruction in routine.body {
+    every span: Span {
+      if can_reach(instruction, span) {
+        any pin in result { pin.span.overlaps(span) }
+      }
+    }
+  }
+
   var pins = List<Pin>()
-  for instruction in routine.body {
+  for done, instruction in routine.body {
+    invariant every earlier in routine.body[..done] {
+      every span: Span {
+        if can_reach(earlier, span) {
+          any pin in pins { pin.span.overlaps(span) }
+        }
+      }
+    }
+
     match instruction {
       :address(_, offset, size) => pins.push(Pin { span: Span(offset, size), reason: :escaped })
       :load(_, place, width) | :store(place, _, width) => pin_if_indexed(place, width, edit pins)
@@ -40,6 +76,11 @@ fn pin_if_indexed(place: Place, size: Offset, edit pins: List<Pin>) {
 
 // From the first element to the last, with whatever lies between them.
 fn indexed_span(offset: Offset, index: ir.Index, size: Offset) -> Span {
+  claim every element in 0..index.count {
+    result.start <= offset + element * index.stride
+      and offset + element * index.stride + size <= result.end
+  }
+
   Span(offset, (index.count - 1) * index.stride + size)
 }
 

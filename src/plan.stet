@@ -28,10 +28,20 @@ data Uses {
 data Copy { to: Span, from: Span }
 
 pub fn make(routine: Routine, limit: Limit) -> Plan {
+  // No byte that an escaped address or an unknown index can reach is made a scalar, or dropped.
+  claim every instruction in routine.body {
+    every piece in result.pieces {
+      if pins.can_reach(instruction, piece.span) { piece.home is :memory }
+    }
+  }
+
   uses = survey(routine)
   reached = pins.reachable(routine)
+  spec must_stay = reached
   var all_pins = reached + pins.possible_overlaps(routine, reached)
   loop {
+    invariant every pin in must_stay { all_pins.has(pin) }
+
     memory = SpanSet.of(all_pins.map(pin => pin.span))
     var seeds = copy uses.edges
     for run in memory.runs { seeds.extend([run.start, run.end]) }
@@ -52,6 +62,13 @@ pub fn make(routine: Routine, limit: Limit) -> Plan {
     }
 
     return plan
+  }
+}
+
+// Whether every piece that has any of these bytes is in memory.
+spec fn Plan.keeps(self, memory: SpanSet) -> Bool {
+  every piece in @pieces {
+    piece.home is :memory or every run in memory.runs { not run.overlaps(piece.span) }
   }
 }
 
@@ -105,11 +122,13 @@ fn Uses.add_copy(edit self, to: Place, from: Place, size: Offset) {
 
 // Makes a piece between each two cuts. Those that aren't in memory start out as unused.
 fn cut_records(routine: Routine, points: [Offset], memory: SpanSet) -> Plan {
+  claim result.keeps(memory)
+
   var pieces = List<Piece>()
   for i in 1..points.size {
     span = Span { start: points[i - 1], end: points[i] }
     if routine.record_at(span.start).start > span.start { continue }  // It's between two records.
-    pieces.push(Piece { span, home: if memory.covers(span) { :memory } else { :unused } })
+    pieces.push(Piece { span, home: if memory.overlaps(span) { :memory } else { :unused } })
   }
 
   Plan { pieces }
@@ -131,6 +150,10 @@ fn Plan.each_pair(self, one: Copy, visit: fn(Size, Size)) {
 
 // A piece is needed if it's read, or is copied to one that's needed or in memory.
 fn Plan.find_needed(edit self, uses: Uses) {
+  claim every memory: SpanSet {
+    if (old self).keeps(memory) { @keeps(memory) }
+  }
+
   var sources = List.filled(@pieces.size, List<Size>())
   for one in Set.of(uses.copies) { @each_pair(one, (to, from) => sources[to].push(from)) }
 
@@ -153,6 +176,10 @@ fn Plan.find_needed(edit self, uses: Uses) {
 // Cuts long scalars into words, or leaves them in memory. Both choices depend only on a piece's
 // size, so the two sides of a copy stay alike. Neighbors that aren't scalars are joined.
 fn Plan.fit_to_variables(self, limit: Limit, edit all_pins: List<Pin>) -> Plan {
+  claim every memory: SpanSet {
+    if @keeps(memory) { result.keeps(memory) }
+  }
+
   var plan = Plan { pieces: [] }
   for piece in @pieces {
     span = piece.span
@@ -175,6 +202,12 @@ fn Plan.fit_to_variables(self, limit: Limit, edit all_pins: List<Pin>) -> Plan {
 }
 
 fn Plan.add_joined(edit self, span: Span, home: Home) {
+  claim every memory: SpanSet {
+    if (old self).keeps(memory) and (home is :memory or not memory.overlaps(span)) {
+      @keeps(memory)
+    }
+  }
+
   if edit @pieces.last() is some(last) and last.home == home and last.span.end == span.start {
     last.span = Span { start: last.span.start, end: span.end }
   } else {

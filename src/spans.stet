@@ -61,6 +61,13 @@ pub fn SpanSet.run_at(self, offset: Int) -> Span? {
   if run.start <= offset { run } else { none }
 }
 
+pub fn SpanSet.overlaps(self, span: Span) -> Bool {
+  claim result == any run in @runs { run.overlaps(span) }
+
+  @runs.get(@runs.partition_point(each => each.end <= span.start)) is some(run)
+    and run.start < span.end
+}
+
 pub fn SpanSet.covers(self, span: Span) -> Bool {
   @run_at(span.start) is some(run) and run.covers(span)
 }
