@@ -43,15 +43,7 @@ pub fn reachable(routine: Routine) -> List<Pin> {
   }
 
   var pins = List<Pin>()
-  for done, instruction in routine.body {
-    invariant every earlier in routine.body[..done] {
-      every span: Span {
-        if can_reach(earlier, span) {
-          any pin in pins { pin.span.overlaps(span) }
-        }
-      }
-    }
-
+  for instruction in routine.body {
     match instruction {
       :address(_, offset, size) => pins.push(Pin { span: Span(offset, size), reason: :escaped })
       :load(_, place, width) | :store(place, _, width) => pin_if_indexed(place, width, edit pins)

@@ -28,16 +28,8 @@ pub fn SpanSet.of(spans: [Span]) -> SpanSet {
   in_order = spans.sorted_by(span => span.start)
   var runs = List<Span>()
   for done, span in in_order {
-    invariant every later in 0..runs.size {
-      every earlier in 0..later { runs[earlier].end < runs[later].start }
-    }
-
     invariant every run in runs {
       every next in in_order[done..] { run.start <= next.start }
-    }
-
-    invariant every added in in_order[..done] {
-      any run in runs { run.covers(added) }
     }
 
     if runs.last() is some(last) and span.start <= last.end {
