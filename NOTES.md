@@ -14,7 +14,31 @@
 2. It makes the same outside writes.
 3. Bytes that an escaped address or an unknown index can reach stay in memory, at the same addresses.
 4. Overlapping reads see the same bits as before, under either byte order.
-5. The rest of a small record leaves memory, and a copy of it becomes a few moves.
+5. A small record with no such bytes leaves memory, and a copy of it becomes a few moves.
 6. The rewritten routine never moves more bytes through memory than the original did.
 7. I'm told that a run agreed only if the original and the printed rewrite both ran to the end, and
    agreed.
+
+## Other rules
+- A piece is unused if no load reads it, and no chain of copies takes it to a load or to memory.
+  Writes to it are dropped. The order of the statements isn't considered.
+- An index keeps everything from its first element to its last in memory, gaps included.
+- A stretch with no cut becomes 8-byte words, or stays in memory if it's longer than `--limit` bytes.
+- A block that would fall into more than `--limit` pieces stays in memory.
+- A copy's known side stays in memory if the other side is a pointer or an index that could overlap it.
+- A piece is named for its record and offset, as in `a.8`, with `_` added if that name is taken.
+- The rewrite is for one byte order, which its first line names. It's little unless the file or
+  `--order` says otherwise. A file with an `order` is only rewritten and compared under that order.
+- A record is declared before it's used. Records come in order of their offsets, with a gap between
+  each two, and fit in 4 GiB. With no `at`, one starts at the next multiple of 16 after a gap.
+- A variable that's read, but assigned nowhere in its routine, is a mistake in the input.
+- A shift by 64 or more gives 0.
+- Frames have the addresses from 0x700000000000 up to 0x800000000000, and calls nest up to 4,096 deep.
+  A pointer into that range faults unless it reaches only escaped bytes of a call in progress.
+- Every other address is outside memory, which starts as noise that `--seed` chooses. To try a routine
+  on particular bytes, sample another that stores them and then calls it.
+- An instruction takes one step, and so does every 8 bytes of a block or a frame, and every 8
+  variables of a call.
+- A block counts as one access for every 8 bytes. Splitting it can raise the number of accesses.
+- Skipped runs don't change the exit code. Of a routine's random runs under one order, only the first
+  that's skipped and the first that differs are described.
