@@ -40,3 +40,20 @@ test "the rewrite has enough steps to split a load into single bytes, over and o
   original = program_of("local a 9; copy a+1, a, 8; {loads}return x")
   expect verdict_on(original, rewrite.split_records(original, :little, 64)) is :same(_, _)
 }
+
+test "each random argument is often a small index, often uses all 64 bits, and is its own" {
+  routine = Routine { name: "f", parameter_count: 3 }
+  var rng = random.new(1)
+  drawn = List.filled_by(800, _ => random_sample(routine, edit rng).arguments)
+  for at in 0..3 {
+    for small in 0..4 {
+      expect drawn.count(arguments => arguments[at] == u64(small)) >= 20
+    }
+
+    for bit in 0..64 {
+      expect drawn.count(arguments => ((arguments[at] >> bit) & 1) == 1) >= 50
+    }
+
+    expect drawn.count(arguments => arguments[at] == arguments[(at + 1) % 3]) < 100
+  }
+}

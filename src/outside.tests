@@ -36,3 +36,21 @@ test "logs ignore the widths of writes, and nothing else" {
   expect log != log_of([(8, "abcx")])
   expect log != log_of([(8, "abcd"), (8, "abcd")])
 }
+
+// Bytes that were mostly alike would hide a rewrite that lost one, or took one for another.
+test "each byte of noise varies with the seed and the line, and apart from its neighbors" {
+  by_seed = List.filled_by(4096, seed => Outside(u64(seed)).line_at(0))
+  by_line = List.filled_by(4096, number => Outside(7).line_at(u64(number * line_size)))
+  for lines in [by_seed, by_line] {
+    for at in 0..line_size {
+      expect Set.of(lines.map(line => line[at])).size == 256
+      for earlier in 0..at { expect lines.count(line => line[earlier] == line[at]) < 64 }
+    }
+  }
+}
+
+fn Outside.line_at(self, address: u64) -> Line {
+  var line = [u8(0); line_size]
+  @read(address, edit line)
+  line
+}

@@ -1,8 +1,8 @@
 import ./parser
 
-fn report_on(original: Str, rewritten: Str, random_samples: Size) -> Report {
+fn report_on(original: Str, rewritten: Str, random_samples: Size, seed: u64 = 1) -> Report {
   var report = Report()
-  trials = Trials { random_samples, seed: 1, max_steps: 1000 }
+  trials = Trials { random_samples, seed, max_steps: 1000 }
   report.compare(parser.parse(original), parser.parse(rewritten), :big, trials)
   report
 }
@@ -20,4 +20,54 @@ test "each written sample is described, even if it's skipped" {
     "big: f(3) returns nothing and writes 0 bytes outside, before and after",
     "big: f(4) is skipped: an index is out of range at `store1 a[i of 4 by 1], 0` in f",
   ]
+}
+
+// A routine `f(p, q)`, from statements that are separated by semicolons.
+fn routine_text(statements: Str) -> Text {
+  "routine f(p, q) \{\n{statements.replace(";", "\n")}\n}\n"
+}
+
+test "every written sample is counted, in its row and in the total" {
+  samples = "sample f(0, 1)\nsample f(1, 1)\nsample f(1, 2)\nsample f(2, 0)"
+  check = "local a 2; x = load1 a[p of 2 by 1]"
+  report =
+    report_on(routine_text("{check}; return p") + samples, routine_text("{check}; return q"), 0)
+  expect (report.total.same, report.total.differing, report.total.skipped) == (1, 2, 1)
+  expect report.rows.map(row => row[..5].join(" ")) == ["f big 1 2 1"]
+}
+
+test "each kind of difference is described" {
+  original = routine_text("store1 [p], 1; return") + "sample f(8, 4)"
+  expect report_on(original, routine_text("store1 [q], 1; return"), 0).remarks
+    == ["big: f(8, 4) DIFFERS: its outside writes have changed"]
+  expect report_on(original, routine_text("top:; goto top"), 0).remarks
+    == ["big: f(8, 4) DIFFERS: the rewrite stops, because it ran out of steps in f"]
+}
+
+test "the random runs notice a rewrite that's only wrong on some arguments or outside bytes" {
+  (original, rewritten) = each(
+    ("return p", "return q"),
+    ("return p", "x = p & 0xffffffffffffff; return x"),
+    ("local a 4; store1 a[p of 4 by 1], 1; x = load1 a+1; return x", "return 0"),
+    ("x = load8 [p]; return x", "x = load7 [p+1]; return x"),
+    ("copy [q], [p], 8; return", "copy [q], [p], 4; copy [q+4], [p+4], 4; return"),
+  )
+
+  expect report_on(routine_text(original), routine_text(rewritten), 32).total.differing > 0
+}
+
+// The routine ignores its arguments, so only the outside memory can tell its runs apart.
+test "each random run has its own outside memory" {
+  original = routine_text("p = 0; x = load1 [p]; x = x & 1; return x")
+  total = report_on(original, routine_text("return 0"), 200).total
+  expect total.same > 70 and total.differing > 70
+}
+
+test "the seed chooses the random arguments, and a written sample's outside memory" {
+  reader = routine_text("x = load8 [p]; return x") + "sample f(0, 0)"
+  expect report_on(reader, reader, 0, seed: 1).remarks
+    != report_on(reader, reader, 0, seed: 2).remarks
+
+  (zero, one) = (routine_text("return 0"), routine_text("return 1"))
+  expect report_on(zero, one, 1, seed: 1).remarks != report_on(zero, one, 1, seed: 2).remarks
 }
