@@ -36,16 +36,20 @@ fn rewrite_and_compare(
   program: Program,
   order: Order,
   options: Options,
+  split: fn(Program, Order, plan.Limit) -> Program,
   edit findings: Report,
 ) -> Text {
-  text = printer.program_text(rewrite.split_records(program, order, options.limit))
+  text = printer.program_text(split(program, order, options.limit))
   rewritten = parser.parse(text) catch e { panic("the rewrite can't be read back: {e.message}") }
   trials = Trials { random_samples: options.samples, seed: options.seed, max_steps: options.steps }
   findings.compare(program, rewritten, order, trials)
   text
 }
 
-fn main() -> u8 {
+fn main() -> u8 { run(rewrite.split_records) }
+
+// The rewrite is a parameter so that tests can see what the command does with a wrong one.
+fn run(split: fn(Program, Order, plan.Limit) -> Program) -> u8 {
   options = cli.read<Options>("scalars") catch e { return cli.report(e) }
   input = io.reader_or_stdin(options.file?.path()).read_all() catch e {
     return report_error(exit_bad_input, "{e}")
@@ -62,9 +66,9 @@ fn main() -> u8 {
   }
 
   var findings = Report()
-  rewritten = rewrite_and_compare(program, order, options, edit findings)
+  rewritten = rewrite_and_compare(program, order, options, split, edit findings)
   if program.order is none {
-    _ = rewrite_and_compare(program, order.opposite(), options, edit findings)
+    _ = rewrite_and_compare(program, order.opposite(), options, split, edit findings)
   }
 
   io.with_stdout(add => {

@@ -57,3 +57,27 @@ test "input that can't be used is refused" with scenarios {
     expect run_command("binary") == refusal("the input isn't UTF-8")
   })
 }
+
+// This is right for little-endian machines, and wrong for a union on a big-endian one.
+fn split_as_little(program: Program, order: Order, limit: plan.Limit) -> Program {
+  Program { ..rewrite.split_records(program, :little, limit), order }
+}
+
+test "one run that differs is an error, whichever order is printed" with scenarios {
+  order = each("little", "big")
+  scenarios.run(() => run(split_as_little), autostart: false, () => {
+    ran = run_command("--samples 0 --order {order}", input: union)
+    expect ran.exit_code == 1 and ran.stderr == "scalars: a rewrite differs from its original\n"
+    expect ran.stdout.contains(
+      "# big: header(17, 0x223344, 4096) DIFFERS: it returned 0x11223344, and now 0x22334411\n"
+    )
+    expect ran.stdout.ends_with("# Runs: 1 the same, 1 different, 0 skipped.\n")
+  })
+}
+
+test "skipped runs aren't an error" with scenarios {
+  with_tool(() => {
+    ran = run_command("--steps 1", input: union)
+    expect ran.exit_code == 0 and ran.stdout.ends_with("0 the same, 0 different, 66 skipped.\n")
+  })
+}
