@@ -18,6 +18,25 @@ pub data Pair { original: read Machine, rewritten: read Machine, order: Order, m
 
 // `seed` chooses what's in the outside memory.
 pub fn Pair.run(self, sample: Sample, seed: u64) -> Verdict {
+  // A run is the same only if both sides ran to the end, on the same input, and agreed.
+  claim if result is :same(first, second) {
+    @original.run(sample, @order, seed, @max_steps) returns one
+      and @rewritten.run(sample, @order, seed, max_growth * one.steps) returns other
+      and first == one
+      and second == other
+      and one.results == other.results
+      and one.writes == other.writes
+  }
+
+  // Nothing that the rewrite does can get a run skipped.
+  claim (result is :skipped(_)) == (@original.run(sample, @order, seed, @max_steps) fails)
+
+  // There are no false alarms.
+  claim if @original.run(sample, @order, seed, @max_steps) returns one
+      and @rewritten.run(sample, @order, seed, max_growth * one.steps) returns other {
+    if one.results == other.results and one.writes == other.writes { result is :same(_, _) }
+  }
+
   before = @original.run(sample, @order, seed, @max_steps) catch stop { return :skipped(stop) }
   after = @rewritten.run(sample, @order, seed, max_growth * before.steps) catch stop {
     return :differs(:stopped(stop))
@@ -38,6 +57,10 @@ pub data Tally {
 }
 
 pub fn Tally.add(edit self, verdict: Verdict) {
+  claim @same == old @same + Int(verdict is :same(_, _))
+  claim @differing == old @differing + Int(verdict is :differs(_))
+  claim @skipped == old @skipped + Int(verdict is :skipped(_))
+
   match verdict {
     :same(before, after) => {
       @same += 1

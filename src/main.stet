@@ -39,6 +39,10 @@ fn rewrite_and_compare(
   split: fn(Program, Order, plan.Limit) -> Program,
   edit findings: Report,
 ) -> Text {
+  claim findings.total.differing >= old findings.total.differing
+  claim findings.total.differing > old findings.total.differing
+    or compare.Pair.run never returned :differs(_)
+
   text = printer.program_text(split(program, order, options.limit))
   rewritten = parser.parse(text) catch e { panic("the rewrite can't be read back: {e.message}") }
   trials = Trials { random_samples: options.samples, seed: options.seed, max_steps: options.steps }
@@ -46,7 +50,12 @@ fn rewrite_and_compare(
   text
 }
 
-fn main() -> u8 { run(rewrite.split_records) }
+fn main() -> u8 {
+  // The command never succeeds after a run that differed.
+  claim if result == 0 { compare.Pair.run never returned :differs(_) }
+
+  run(rewrite.split_records)
+}
 
 // The rewrite is a parameter so that tests can see what the command does with a wrong one.
 fn run(split: fn(Program, Order, plan.Limit) -> Program) -> u8 {

@@ -11,6 +11,15 @@ data Stretch { address: u64, size: Size }
 // two logs are equal whether a block was written at once or piece by piece.
 pub type WriteLog { stretches: List<Stretch> = [], pub readonly bytes: List<u8> = [] }
 
+// The address of each byte in `bytes`.
+pub spec fn WriteLog.addresses(self) -> [u64] {
+  @stretches.flat_map(stretch => addresses_from(stretch.address, stretch.size))
+}
+
+pub spec fn addresses_from(first: u64, count: Int) -> [u64] {
+  range_list(0, count).map(distance => first +% u64.wrap(distance))
+}
+
 pub type Outside {
   seed: u64,
   changed: Map<u64, Line> = Map(),
@@ -46,6 +55,10 @@ pub fn Outside.read(self, address: u64, edit bytes: [u8]) {
 }
 
 pub fn Outside.write(edit self, address: u64, bytes: [u8]) {
+  // The log misses nothing, so equal logs mean the same bytes, at the same addresses, in order.
+  claim @log.bytes == old @log.bytes + bytes
+  claim @log.addresses() == (old @log).addresses() + addresses_from(address, bytes.size)
+
   seed = @seed
   each_line(address, bytes.size, (number, at, done, count) => {
     edit line = @changed.get_or_insert_by(number, () => noise(seed, number))
@@ -56,8 +69,13 @@ pub fn Outside.write(edit self, address: u64, bytes: [u8]) {
 }
 
 fn WriteLog.add(edit self, address: u64, bytes: [u8]) {
+  claim @bytes == old @bytes + bytes
+  claim @addresses() == (old self).addresses() + addresses_from(address, bytes.size)
+
   @bytes.extend(bytes)
   if edit @stretches.last() is some(last) and last.address +% u64(last.size) == address {
+    prove addresses_from(last.address, last.size + bytes.size)
+      == addresses_from(last.address, last.size) + addresses_from(address, bytes.size)
     last.size += bytes.size
   } else {
     @stretches.push(Stretch { address, size: bytes.size })

@@ -30,6 +30,15 @@ pub fn Report.compare(
   order: Order,
   trials: Trials,
 ) {
+  // The totals count each run once, by its verdict.
+  claim @total.same
+    == old @total.same + Pair.run.calls.count(call => call.result is some(:same(_, _)))
+  claim @total.differing
+    == old @total.differing + Pair.run.calls.count(call => call.result is some(:differs(_)))
+  claim @total.skipped
+    == old @total.skipped + Pair.run.calls.count(call => call.result is some(:skipped(_)))
+  claim @total.differing > old @total.differing or Pair.run never returned :differs(_)
+
   (before, after) = (Machine(original), Machine(rewritten))
   pair = Pair { original: before, rewritten: after, order, max_steps: trials.max_steps }
   written_samples = original.samples.group_by(sample => copy sample.routine)
