@@ -91,3 +91,56 @@ pub fn default_start(previous_end: Int?) -> Int {
 pub fn Routine.record_at(self, offset: Int) -> read Record {
   @records[@records.partition_point(record => record.end() <= offset)]
 }
+
+// What the parser guarantees, and the proofs about the rewrite rely on.
+pub spec fn Routine.is_well_formed(self) -> Bool {
+  are_apart(@records) and every instruction in @body { instruction.fits(@variables.size, @records) }
+}
+
+pub spec fn are_apart(records: [Record]) -> Bool {
+  every later, record in records {
+    record.size > 0 and record.start + record.size <= max_frame_size and every earlier in 0..later {
+      records[earlier].start + records[earlier].size < record.start
+    }
+  }
+}
+
+// Whether these bytes all lie in one record.
+pub spec fn lie_in(records: [Record], start: Int, end: Int) -> Bool {
+  any record in records { record.start <= start and end <= record.start + record.size }
+}
+
+// Whether it names only the routine's own variables, and stays inside its records.
+pub spec fn Instruction.fits(self, variable_count: Int, records: [Record]) -> Bool {
+  match self {
+    :move(to, from) => to < variable_count and from.fits(variable_count)
+    :compute(to, left, _, right) =>
+      to < variable_count and left.fits(variable_count) and right.fits(variable_count)
+    :load(to, from, width) => to < variable_count and from.fits(width, variable_count, records)
+    :store(to, from, width) => to.fits(width, variable_count, records) and from.fits(variable_count)
+    :copy_block(to, from, size) =>
+      to.fits(size, variable_count, records) and from.fits(size, variable_count, records)
+    :fill(to, _, size) => to.fits(size, variable_count, records)
+    :address(to, offset, size) =>
+      to < variable_count and size > 0 and lie_in(records, offset, offset + size)
+    :label(_) | :jump(_) => true
+    :jump_if(condition, _) => condition.fits(variable_count)
+    :call(results, _, arguments) => (every to in results { to < variable_count })
+      and every argument in arguments { argument.fits(variable_count) }
+    :leave(results) => every operand in results { operand.fits(variable_count) }
+  }
+}
+
+pub spec fn Operand.fits(self, variable_count: Int) -> Bool {
+  if self is :variable(variable) { variable < variable_count } else { true }
+}
+
+pub spec fn Place.fits(self, size: Int, variable_count: Int, records: [Record]) -> Bool {
+  size > 0 and match self {
+    :local(offset) => lie_in(records, offset, offset + size)
+    :indexed(offset, index) => index.variable < variable_count
+      and index.count > 0
+      and lie_in(records, offset, offset + (index.count - 1) * index.stride + size)
+    :pointer(base, _) => base < variable_count
+  }
+}

@@ -25,14 +25,26 @@ type Draft {
   call_sites: List<CallSite> = [],
   result_count: Size? = none,
 }
+  claim @routine.is_well_formed()
+  claim every _, meaning in @names {
+    if meaning is :variable(variable) { variable < @routine.variables.size }
+  }
+
+  claim every method { @routine.variables.size >= old @routine.variables.size }
+  claim every method except [statement, declare_record] { @routine.records == old @routine.records }
 
 type Parser {
   program: Program = Program {},
   result_counts: Map<Text, Size?> = Map(),  // It's none for a routine with no `return`.
   call_sites: List<CallSite> = [],
 }
+  claim every _, routine in @program.routines { routine.is_well_formed() }
 
 pub fn parse(text: Str) -> Program fails Mistake {
+  claim if succeeds {
+    every _, routine in result.routines { routine.is_well_formed() }
+  }
+
   var parser = Parser {}, open: Draft? = none
   lines = text.lines()
   for index, line_text in lines {
@@ -156,6 +168,10 @@ fn Draft.check_is_complete(self, closing_line: Line) {
   }
 }
 
+spec fn Draft.fits(self, instruction: Instruction) -> Bool {
+  instruction.fits(@routine.variables.size, @routine.records)
+}
+
 // Returns the width in a word such as `load4`.
 fn width_after(prefix: Str, word: Str) -> Width? {
   digits = try word.strip_prefix(prefix)
@@ -170,6 +186,8 @@ fn Draft.check_is_free(self, name: Str, line: Line) {
 }
 
 fn Draft.variable(edit self, name: Str, line: Line) -> Variable {
+  claim if succeeds { result < @routine.variables.size }
+
   match @names.get(name) {
     some(:variable(known)) => return known
     some(:record(_)) => fail line.mistake("`{name}` is a record, and a variable is needed here")
@@ -204,6 +222,8 @@ fn Draft.define_label(edit self, name: Str, line: Line) -> Instruction {
 }
 
 fn Draft.operand(edit self, edit line: Line) -> Operand {
+  claim if succeeds { result.fits(@routine.variables.size) }
+
   if line.is_at_number() { return :constant(line.constant()) }
   name = line.name()
   :variable(@variable(name, line))
@@ -246,6 +266,8 @@ fn read_offset(edit line: Line) -> Offset { line.number_between(0, ir.max_frame_
 
 // `word` is the first on the line, and has been read.
 fn Draft.instruction(edit self, word: Str, edit line: Line) -> Instruction {
+  claim if succeeds { @fits(result) }
+
   if width_after("store", word) is some(width) {
     to = @place(edit line).holding(width, line)
     line.skip(",")
@@ -282,6 +304,9 @@ fn Draft.instruction(edit self, word: Str, edit line: Line) -> Instruction {
 }
 
 fn Draft.call(edit self, take results: List<Variable>, edit line: Line) -> Instruction {
+  proved require every to in results { to < @routine.variables.size }
+  claim if succeeds { @fits(result) }
+
   callee = line.name()
   var arguments = List<Operand>()
   each_in_parentheses(edit line, (edit rest) => arguments.push(@operand(edit rest)))
@@ -296,6 +321,8 @@ fn Draft.call(edit self, take results: List<Variable>, edit line: Line) -> Instr
 }
 
 fn Draft.leave(edit self, edit line: Line) -> Instruction {
+  claim if succeeds { @fits(result) }
+
   var results = List<Operand>()
   if not line.is_at_end() { results.push(@operand(edit line)) }
   while line.eat(",") { results.push(@operand(edit line)) }
@@ -308,6 +335,8 @@ fn Draft.leave(edit self, edit line: Line) -> Instruction {
 }
 
 fn Draft.assignment(edit self, first_name: Str, edit line: Line) -> Instruction {
+  claim if succeeds { @fits(result) }
+
   to = @assigned(first_name, line)
   var others = List<Variable>()
   while line.eat(",") { others.push(@assigned(line.name(), line)) }
@@ -319,6 +348,9 @@ fn Draft.assignment(edit self, first_name: Str, edit line: Line) -> Instruction 
 
 // Reads what follows the `=`.
 fn Draft.value(edit self, to: Variable, edit line: Line) -> Instruction {
+  proved require to < @routine.variables.size
+  claim if succeeds { @fits(result) }
+
   if line.is_at_number() {
     return @arithmetic(to, :constant(line.constant()), edit line)
   }
@@ -362,6 +394,12 @@ fn UnsizedPlace.holding(self, size: Offset, line: Line) -> Place {
 const past_the_end = "this reaches past the end of its record"
 
 fn Draft.place(edit self, edit line: Line) -> UnsizedPlace {
+  claim if succeeds {
+    every size in 1..=result.room {
+      result.place.fits(size, @routine.variables.size, @routine.records)
+    }
+  }
+
   if line.eat("[") {
     name = line.name()
     base = @variable(name, line)
