@@ -93,6 +93,10 @@ pub fn Routine.record_at(self, offset: Int) -> read Record {
 }
 
 // What the parser guarantees, and the proofs about the rewrite rely on.
+pub spec fn Program.is_well_formed(self) -> Bool {
+  every _, routine in @routines { routine.is_well_formed() }
+}
+
 pub spec fn Routine.is_well_formed(self) -> Bool {
   are_apart(@records) and every instruction in @body { instruction.fits(@variables.size, @records) }
 }

@@ -39,6 +39,7 @@ fn rewrite_and_compare(
   split: fn(Program, Order, plan.Limit) -> Program,
   edit findings: Report,
 ) -> Text {
+  proved require program.is_well_formed()
   claim findings.total.differing >= old findings.total.differing
   claim findings.total.differing > old findings.total.differing
     or compare.Pair.run never returned :differs(_)

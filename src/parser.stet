@@ -38,12 +38,10 @@ type Parser {
   result_counts: Map<Text, Size?> = Map(),  // It's none for a routine with no `return`.
   call_sites: List<CallSite> = [],
 }
-  claim every _, routine in @program.routines { routine.is_well_formed() }
+  claim @program.is_well_formed()
 
 pub fn parse(text: Str) -> Program fails Mistake {
-  claim if succeeds {
-    every _, routine in result.routines { routine.is_well_formed() }
-  }
+  claim if succeeds { result.is_well_formed() }
 
   var parser = Parser {}, open: Draft? = none
   lines = text.lines()

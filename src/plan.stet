@@ -1,6 +1,6 @@
 // Decides where each byte of a routine's records will live.
 import ./cuts { Block }
-import ./ir { Offset, Place, Routine }
+import ./ir { Offset, Place, Record, Routine }
 import ./pins { Pin, Reason }
 import ./spans { Span, SpanSet }
 
@@ -8,10 +8,18 @@ pub type Home = scalar | memory | unused
 
 pub data Piece { span: Span, home: Home, reasons: List<Reason> = [] }
 
-// The pieces are in order, and cover every record. A scalar has at most 8 bytes. An access at a
-// known offset covers whole scalars, and a copy puts each one on a scalar of the same size, or
-// elsewhere.
-pub data Plan { pieces: List<Piece> }
+// A scalar has at most 8 bytes. An access at a known offset covers whole scalars, and a copy puts
+// each one on a scalar of the same size, or elsewhere.
+pub type Plan { pub readonly pieces: List<Piece> }
+  // The pieces are in order, so no byte has two homes.
+  claim every later in 0..@pieces.size {
+    every earlier in 0..later { @pieces[earlier].span.end <= @pieces[later].span.start }
+  }
+
+// Whether the byte at this offset is in some piece.
+pub spec fn Plan.has(self, offset: Int) -> Bool {
+  any piece in @pieces { piece.span.has(offset) }
+}
 
 // A block stays in memory if it would fall into more pieces than this, and so does a stretch of
 // more bytes than this that has no cut.
@@ -28,6 +36,13 @@ data Uses {
 data Copy { to: Span, from: Span }
 
 pub fn make(routine: Routine, limit: Limit) -> Plan {
+  proved require routine.is_well_formed()
+
+  // The pieces have all the bytes of the records, and no others.
+  claim every offset: Int {
+    result.has(offset) == ir.lie_in(routine.records, offset, offset + 1)
+  }
+
   // No byte that an escaped address or an unknown index can reach is made a scalar, or dropped.
   claim every instruction in routine.body {
     every piece in result.pieces {
@@ -54,7 +69,7 @@ pub fn make(routine: Routine, limit: Limit) -> Plan {
       continue
     }
 
-    var rough = cut_records(routine, found.points, memory)
+    var rough = cut_records(routine.records, found.points, memory)
     rough.find_needed(uses)
     var plan = rough.fit_to_variables(limit, edit all_pins)
     for pin in all_pins {
@@ -79,7 +94,6 @@ pub fn Plan.position_of(self, offset: Int) -> Size {
 
 fn survey(routine: Routine) -> Uses {
   var uses = Uses {}
-  for record in routine.records { uses.edges.extend([record.start, record.end()]) }
   for instruction in routine.body {
     match instruction {
       :load(_, from, width) => if uses.touch(from, width) is some(span) { uses.reads.push(span) }
@@ -121,17 +135,48 @@ fn Uses.add_copy(edit self, to: Place, from: Place, size: Offset) {
 }
 
 // Makes a piece between each two cuts. Those that aren't in memory start out as unused.
-fn cut_records(routine: Routine, points: [Offset], memory: SpanSet) -> Plan {
+fn cut_records(records: [Record], points: [Offset], memory: SpanSet) -> Plan {
+  proved require ir.are_apart(records)
+  claim every offset: Int { result.has(offset) == ir.lie_in(records, offset, offset + 1) }
   claim result.keeps(memory)
 
-  var pieces = List<Piece>()
-  for i in 1..points.size {
-    span = Span { start: points[i - 1], end: points[i] }
-    if routine.record_at(span.start).start > span.start { continue }  // It's between two records.
-    pieces.push(Piece { span, home: if memory.overlaps(span) { :memory } else { :unused } })
+  var plan = Plan { pieces: [] }, next = 0
+  for done, record in records {
+    invariant every offset: Int {
+      plan.has(offset) == ir.lie_in(records[..done], offset, offset + 1)
+    }
+
+    invariant plan.keeps(memory)
+    invariant every later in records[done..] { plan.ends_by(later.start) }
+
+    var start = record.start
+    while start < record.end() {
+      invariant record.start <= start <= record.end() and plan.ends_by(start) and plan.keeps(memory)
+      invariant every offset: Int {
+        plan.has(offset)
+          == (ir.lie_in(records[..done], offset, offset + 1) or record.start <= offset < start)
+      }
+
+      while next < points.size and points[next] <= start { next += 1 }
+      span = Span { start, end: min(points.get(next) else record.end(), record.end()) }
+      plan.add(span, if memory.overlaps(span) { :memory } else { :unused })
+      start = span.end
+    }
   }
 
-  Plan { pieces }
+  plan
+}
+
+spec fn Plan.ends_by(self, offset: Int) -> Bool {
+  every piece in @pieces { piece.span.end <= offset }
+}
+
+fn Plan.add(edit self, span: Span, home: Home) {
+  proved require @ends_by(span.start)
+  claim @pieces == old @pieces + [Piece { span, home }]
+  claim every offset: Int { @has(offset) == ((old self).has(offset) or span.has(offset)) }
+
+  @pieces.push(Piece { span, home })
 }
 
 // Visits the parts of a copy that lie in one piece on each side, with the positions of those
@@ -150,6 +195,7 @@ fn Plan.each_pair(self, one: Copy, visit: fn(Size, Size)) {
 
 // A piece is needed if it's read, or is copied to one that's needed or in memory.
 fn Plan.find_needed(edit self, uses: Uses) {
+  claim every offset: Int { @has(offset) == (old self).has(offset) }
   claim every memory: SpanSet {
     if (old self).keeps(memory) { @keeps(memory) }
   }
@@ -176,6 +222,7 @@ fn Plan.find_needed(edit self, uses: Uses) {
 // Cuts long scalars into words, or leaves them in memory. Both choices depend only on a piece's
 // size, so the two sides of a copy stay alike. Neighbors that aren't scalars are joined.
 fn Plan.fit_to_variables(self, limit: Limit, edit all_pins: List<Pin>) -> Plan {
+  claim every offset: Int { result.has(offset) == @has(offset) }
   claim every memory: SpanSet {
     if @keeps(memory) { result.keeps(memory) }
   }
@@ -190,10 +237,7 @@ fn Plan.fit_to_variables(self, limit: Limit, edit all_pins: List<Pin>) -> Plan {
       all_pins.push(Pin { span, reason: :bulk })
     } else {
       for start in span.start..span.end by 8 {
-        plan.pieces.push(Piece {
-          span: Span { start, end: min(start + 8, span.end) },
-          home: :scalar,
-        })
+        plan.add(Span { start, end: min(start + 8, span.end) }, :scalar)
       }
     }
   }
@@ -202,6 +246,9 @@ fn Plan.fit_to_variables(self, limit: Limit, edit all_pins: List<Pin>) -> Plan {
 }
 
 fn Plan.add_joined(edit self, span: Span, home: Home) {
+  proved require @ends_by(span.start)
+  claim @ends_by(span.end)
+  claim every offset: Int { @has(offset) == ((old self).has(offset) or span.has(offset)) }
   claim every memory: SpanSet {
     if (old self).keeps(memory) and (home is :memory or not memory.overlaps(span)) {
       @keeps(memory)
@@ -211,6 +258,6 @@ fn Plan.add_joined(edit self, span: Span, home: Home) {
   if edit @pieces.last() is some(last) and last.home == home and last.span.end == span.start {
     last.span = Span { start: last.span.start, end: span.end }
   } else {
-    @pieces.push(Piece { span, home })
+    @add(span, home)
   }
 }

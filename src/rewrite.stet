@@ -21,6 +21,8 @@ type Rewriter {
 }
 
 pub fn split_records(program: Program, order: Order, limit: Limit) -> Program {
+  proved require program.is_well_formed()
+
   var rewritten = Program { order, samples: program.samples }
   for name, routine in program.routines {
     rewritten.routines[name] = split_routine(routine, order, limit)
@@ -30,6 +32,8 @@ pub fn split_records(program: Program, order: Order, limit: Limit) -> Program {
 }
 
 fn split_routine(routine: Routine, order: Order, limit: Limit) -> Routine {
+  proved require routine.is_well_formed()
+
   var rewriter = Rewriter {
     order,
     layout: plan.make(routine, limit),
