@@ -1,6 +1,6 @@
 // Decides where each byte of a routine's records will live.
 import ./cuts { Block }
-import ./ir { Offset, Place, Record, Routine }
+import ./ir { Instruction, Offset, Place, Record, Routine }
 import ./pins { Pin, Reason }
 import ./spans { Span, SpanSet }
 
@@ -21,6 +21,23 @@ pub spec fn Plan.has(self, offset: Int) -> Bool {
   any piece in @pieces { piece.span.has(offset) }
 }
 
+// Whether the byte at this offset is in a piece that's unused.
+pub spec fn Plan.drops(self, offset: Int) -> Bool {
+  any piece in @pieces { piece.span.has(offset) and piece.home is :unused }
+}
+
+// Whether the instruction would lose something by the bytes that are dropped. It may only read one
+// in order to copy it to another.
+pub spec fn Plan.starves(self, instruction: Instruction) -> Bool {
+  match instruction {
+    :load(_, :local(from), width) => any byte in from..from + width { @drops(byte) }
+    :copy_block(to, :local(from), size) => any byte in from..from + size {
+      @drops(byte) and not (to is :local(target) and @drops(target + byte - from))
+    }
+    else => false
+  }
+}
+
 // A block stays in memory if it would fall into more pieces than this, and so does a stretch of
 // more bytes than this that has no cut.
 pub type Limit = Int where 8 <= it <= ir.max_frame_size
@@ -33,7 +50,18 @@ data Uses {
   copies: List<Copy> = [],
 }
 
-data Copy { to: Span, from: Span }
+data Copy { to: Span, from: Span } where to.size() == from.size()
+
+spec fn Uses.notes_read_by(self, instruction: Instruction) -> Bool {
+  match instruction {
+    :load(_, :local(from), width) => any span in @reads { span.is_at(from, width) }
+    :copy_block(:local(to), :local(from), size) => any one in @copies {
+      one.to.is_at(to, size) and one.from.is_at(from, size)
+    }
+    :copy_block(_, :local(from), size) => any span in @reads { span.is_at(from, size) }
+    else => true
+  }
+}
 
 pub fn make(routine: Routine, limit: Limit) -> Plan {
   proved require routine.is_well_formed()
@@ -49,6 +77,9 @@ pub fn make(routine: Routine, limit: Limit) -> Plan {
       if pins.can_reach(instruction, piece.span) { piece.home is :memory }
     }
   }
+
+  // No byte that's read is dropped.
+  claim every instruction in routine.body { not result.starves(instruction) }
 
   uses = survey(routine)
   reached = pins.reachable(routine)
@@ -89,10 +120,14 @@ spec fn Plan.keeps(self, memory: SpanSet) -> Bool {
 
 // Returns the position of the piece that has the byte at this offset.
 pub fn Plan.position_of(self, offset: Int) -> Size {
+  claim every position, piece in @pieces { (position < result) == (piece.span.end <= offset) }
+
   @pieces.partition_point(piece => piece.span.end <= offset)
 }
 
 fn survey(routine: Routine) -> Uses {
+  claim every instruction in routine.body { result.notes_read_by(instruction) }
+
   var uses = Uses {}
   for instruction in routine.body {
     match instruction {
@@ -139,6 +174,7 @@ fn cut_records(records: [Record], points: [Offset], memory: SpanSet) -> Plan {
   proved require ir.are_apart(records)
   claim every offset: Int { result.has(offset) == ir.lie_in(records, offset, offset + 1) }
   claim result.keeps(memory)
+  claim every piece in result.pieces { piece.home is not :scalar }
 
   var plan = Plan { pieces: [] }, next = 0
   for done, record in records {
@@ -174,17 +210,63 @@ spec fn Plan.ends_by(self, offset: Int) -> Bool {
 fn Plan.add(edit self, span: Span, home: Home) {
   proved require @ends_by(span.start)
   claim @pieces == old @pieces + [Piece { span, home }]
-  claim every offset: Int { @has(offset) == ((old self).has(offset) or span.has(offset)) }
+  claim @has_added(old self, span, home)
 
   @pieces.push(Piece { span, home })
 }
 
-// Visits the parts of a copy that lie in one piece on each side, with the positions of those
-// pieces.
-fn Plan.each_pair(self, one: Copy, visit: fn(Size, Size)) {
+// Whether the copy takes some byte of one piece to the other.
+spec fn Copy.links(self, to: Span, from: Span) -> Bool {
+  max(0, max(to.start - @to.start, from.start - @from.start))
+    < min(@to.size(), min(to.end - @to.start, from.end - @from.start))
+}
+
+// For each piece, lists the positions of the pieces that are copied to it.
+fn Plan.sources(self, copies: [Copy]) -> List<List<Size>> {
+  claim result.size == @pieces.size
+  claim every one in copies { @lists_sources(one, result) }
+
+  var sources = List.filled(@pieces.size, List<Size>())
+  distinct = Set.of(copies)
+  for one in distinct {
+    invariant sources.size == @pieces.size
+    invariant every other in copies { _rest.has(other) or @lists_sources(other, sources) }
+
+    @add_sources(one, edit sources)
+  }
+
+  sources
+}
+
+spec fn Plan.lists_sources(self, one: Copy, sources: [List<Size>]) -> Bool {
+  sources.size == @pieces.size and every to, target in @pieces {
+    every from, source in @pieces {
+      if one.links(target.span, source.span) { sources[to].has(from) }
+    }
+  }
+}
+
+fn Plan.add_sources(self, one: Copy, edit sources: List<List<Size>>) {
+  proved require sources.size == @pieces.size
+  claim @lists_sources(one, sources)
+  claim every to, before in old sources {
+    every from in before { sources[to].has(from) }
+  }
+
   var to = @position_of(one.to.start), from = @position_of(one.from.start)
   loop {
-    visit(to, from)
+    invariant sources.size == @pieces.size
+    invariant every at, before in old sources {
+      every source in before { sources[at].has(source) }
+    }
+
+    invariant every i, target in @pieces {
+      every j, source in @pieces {
+        if one.links(target.span, source.span) { sources[i].has(j) or to <= i and from <= j }
+      }
+    }
+
+    sources[to].push(from)
     to_done = @pieces[to].span.end - one.to.start
     from_done = @pieces[from].span.end - one.from.start
     if min(to_done, from_done) >= one.to.size() { return }
@@ -195,40 +277,92 @@ fn Plan.each_pair(self, one: Copy, visit: fn(Size, Size)) {
 
 // A piece is needed if it's read, or is copied to one that's needed or in memory.
 fn Plan.find_needed(edit self, uses: Uses) {
+  proved require every piece in @pieces { piece.home is not :scalar }
   claim every offset: Int { @has(offset) == (old self).has(offset) }
   claim every memory: SpanSet {
     if (old self).keeps(memory) { @keeps(memory) }
   }
 
-  var sources = List.filled(@pieces.size, List<Size>())
-  for one in Set.of(uses.copies) { @each_pair(one, (to, from) => sources[to].push(from)) }
+  claim every span in uses.reads {
+    every byte in span.start..span.end { not @drops(byte) }
+  }
 
+  claim every one in uses.copies {
+    every byte in one.from.start..one.from.end {
+      target = one.to.start + byte - one.from.start
+      if @drops(byte) and @has(target) { @drops(target) }
+    }
+  }
+
+  sources = @sources(uses.copies)
   var pending = List<Size>()
   for position, piece in @pieces {
+    invariant every to in 0..position {
+      @pieces[to].home is :unused or every from in sources[to] { pending.has(from) }
+    }
+
     if piece.home is :memory { pending.extend(sources[position]) }
   }
 
-  for run in SpanSet.of(uses.reads).runs {
-    for position in @position_of(run.start)..=@position_of(run.end - 1) { pending.push(position) }
-  }
-
+  pending.append(@positions_in(SpanSet.of(uses.reads)))
+  spec wanted = pending
   while pending.pop() is some(position) {
+    invariant @pieces.size == (old @pieces).size
+    invariant every at, piece in old @pieces {
+      @pieces[at].span == piece.span and (@pieces[at].home is :memory) == (piece.home is :memory)
+    }
+
+    invariant every at in wanted { @is_needed(at, pending) }
+    invariant every to, piece in @pieces {
+      piece.home is :unused or every from in sources[to] { @is_needed(from, pending) }
+    }
+
     if @pieces[position].home is not :unused { continue }
     @pieces[position].home = :scalar
     pending.extend(sources[position])
   }
 }
 
+spec fn Plan.is_needed(self, position: Size, pending: [Size]) -> Bool {
+  pending.has(position) or position < @pieces.size and @pieces[position].home is not :unused
+}
+
+// Returns the positions of the pieces that have any of these bytes.
+fn Plan.positions_in(self, bytes: SpanSet) -> List<Size> {
+  claim every run in bytes.runs {
+    every position, piece in @pieces {
+      if piece.span.overlaps(run) { result.has(position) }
+    }
+  }
+
+  var positions = List<Size>()
+  for run in bytes.runs {
+    for position in @position_of(run.start)..=@position_of(run.end - 1) { positions.push(position) }
+  }
+
+  positions
+}
+
 // Cuts long scalars into words, or leaves them in memory. Both choices depend only on a piece's
 // size, so the two sides of a copy stay alike. Neighbors that aren't scalars are joined.
 fn Plan.fit_to_variables(self, limit: Limit, edit all_pins: List<Pin>) -> Plan {
   claim every offset: Int { result.has(offset) == @has(offset) }
+  claim every offset: Int { result.drops(offset) == @drops(offset) }
   claim every memory: SpanSet {
     if @keeps(memory) { result.keeps(memory) }
   }
 
   var plan = Plan { pieces: [] }
-  for piece in @pieces {
+  for done, piece in @pieces {
+    invariant every offset: Int {
+      plan.has(offset) == any earlier in @pieces[..done] { earlier.span.has(offset) }
+    }
+
+    invariant every offset: Int {
+      plan.drops(offset)
+        == any earlier in @pieces[..done] { earlier.span.has(offset) and earlier.home is :unused }
+    }
+
     span = piece.span
     if piece.home is not :scalar {
       plan.add_joined(span, piece.home)
@@ -236,24 +370,47 @@ fn Plan.fit_to_variables(self, limit: Limit, edit all_pins: List<Pin>) -> Plan {
       plan.add_joined(span, :memory)
       all_pins.push(Pin { span, reason: :bulk })
     } else {
-      for start in span.start..span.end by 8 {
-        plan.add(Span { start, end: min(start + 8, span.end) }, :scalar)
-      }
+      plan.add_words(span)
     }
   }
 
   plan
 }
 
+// Whether this is the plan from before, followed by these bytes.
+spec fn Plan.has_added(self, before: Plan, span: Span, home: Home) -> Bool {
+  @ends_by(span.end)
+    and (every offset: Int { @has(offset) == (before.has(offset) or span.has(offset)) })
+    and (every offset: Int {
+      @drops(offset) == (before.drops(offset) or home is :unused and span.has(offset))
+    })
+    and every memory: SpanSet {
+      if before.keeps(memory) and (home is :memory or not memory.overlaps(span)) { @keeps(memory) }
+    }
+}
+
+fn Plan.add_words(edit self, span: Span) {
+  proved require @ends_by(span.start)
+  claim @has_added(old self, span, :scalar)
+
+  var start = span.start
+  while start < span.end {
+    invariant span.start <= start <= span.end
+    invariant if start == span.start {
+      self == old self
+    } else {
+      @has_added(old self, Span { start: span.start, end: start }, :scalar)
+    }
+
+    word = Span { start, end: min(start + 8, span.end) }
+    @add(word, :scalar)
+    start = word.end
+  }
+}
+
 fn Plan.add_joined(edit self, span: Span, home: Home) {
   proved require @ends_by(span.start)
-  claim @ends_by(span.end)
-  claim every offset: Int { @has(offset) == ((old self).has(offset) or span.has(offset)) }
-  claim every memory: SpanSet {
-    if (old self).keeps(memory) and (home is :memory or not memory.overlaps(span)) {
-      @keeps(memory)
-    }
-  }
+  claim @has_added(old self, span, home)
 
   if edit @pieces.last() is some(last) and last.home == home and last.span.end == span.start {
     last.span = Span { start: last.span.start, end: span.end }

@@ -7,6 +7,10 @@ pub fn Span.new(start: Offset, size: Offset) -> Span { Span { start, end: start 
 
 pub fn Span.size(self) -> Offset { @end - @start }
 
+pub spec fn Span.is_at(self, start: Int, size: Int) -> Bool {
+  @start == start and @end == start + size
+}
+
 pub fn Span.has(self, offset: Int) -> Bool { @start <= offset < @end }
 
 pub fn Span.covers(self, other: Span) -> Bool { @start <= other.start and other.end <= @end }
