@@ -12,32 +12,31 @@ pub table Reason | text: Str {
 
 pub data Pin { span: Span, reason: Reason }
 
-// Whether the instruction lets an escaped address or an unknown index reach a byte of the span.
-pub spec fn can_reach(instruction: Instruction, span: Span) -> Bool {
+// Whether the instruction lets an escaped address or an unknown index reach this byte.
+pub spec fn can_reach(instruction: Instruction, byte: Int) -> Bool {
   match instruction {
-    :address(_, offset, size) => offset < span.end and span.start < offset + size
-    :load(_, place, width) | :store(place, _, width) => index_can_reach(place, width, span)
-    :fill(place, _, size) => index_can_reach(place, size, span)
+    :address(_, offset, size) => offset <= byte < offset + size
+    :load(_, place, width) | :store(place, _, width) => index_can_reach(place, width, byte)
+    :fill(place, _, size) => index_can_reach(place, size, byte)
     :copy_block(to, from, size) =>
-      index_can_reach(to, size, span) or index_can_reach(from, size, span)
+      index_can_reach(to, size, byte) or index_can_reach(from, size, byte)
     else => false
   }
 }
 
-spec fn index_can_reach(place: Place, size: Int, span: Span) -> Bool {
+pub spec fn index_can_reach(place: Place, size: Int, byte: Int) -> Bool {
   :indexed(offset, index) = place else return false
   any element in 0..index.count {
-    offset + element * index.stride < span.end
-      and span.start < offset + element * index.stride + size
+    offset + element * index.stride <= byte < offset + element * index.stride + size
   }
 }
 
 // The bytes that an escaped address or an unknown index can reach.
 pub fn reachable(routine: Routine) -> List<Pin> {
   claim every instruction in routine.body {
-    every span: Span {
-      if can_reach(instruction, span) {
-        any pin in result { pin.span.overlaps(span) }
+    every byte: Int {
+      if can_reach(instruction, byte) {
+        any pin in result { pin.span.has(byte) }
       }
     }
   }

@@ -21,6 +21,10 @@ pub spec fn Plan.has(self, offset: Int) -> Bool {
   any piece in @pieces { piece.span.has(offset) }
 }
 
+pub spec fn Plan.has_in_memory(self, offset: Int) -> Bool {
+  any piece in @pieces { piece.span.has(offset) and piece.home is :memory }
+}
+
 // Whether the byte at this offset is in a piece that's unused.
 pub spec fn Plan.drops(self, offset: Int) -> Bool {
   any piece in @pieces { piece.span.has(offset) and piece.home is :unused }
@@ -71,10 +75,10 @@ pub fn make(routine: Routine, limit: Limit) -> Plan {
     result.has(offset) == ir.lie_in(routine.records, offset, offset + 1)
   }
 
-  // No byte that an escaped address or an unknown index can reach is made a scalar, or dropped.
+  // Every byte that an escaped address or an unknown index can reach is in memory.
   claim every instruction in routine.body {
-    every piece in result.pieces {
-      if pins.can_reach(instruction, piece.span) { piece.home is :memory }
+    every byte: Int {
+      if pins.can_reach(instruction, byte) { result.has_in_memory(byte) }
     }
   }
 

@@ -3,6 +3,7 @@
 // A scalar's variable holds what a load of its bytes would give, so its high bits are always 0.
 import ./byte_order { Order, Part }
 import ./ir { Instruction, Offset, Operand, Place, Program, Record, Routine, Variable, Width }
+import ./pins
 import ./plan { Limit, Piece, Plan }
 import ./spans { Span }
 
@@ -22,6 +23,9 @@ type Rewriter {
 
 pub fn split_records(program: Program, order: Order, limit: Limit) -> Program {
   proved require program.is_well_formed()
+  claim every name, routine in program.routines {
+    result.routines.get(name) is some(rewritten) and keeps_reachable(routine, rewritten)
+  }
 
   var rewritten = Program { order, samples: program.samples }
   for name, routine in program.routines {
@@ -31,8 +35,19 @@ pub fn split_records(program: Program, order: Order, limit: Limit) -> Program {
   rewritten
 }
 
+// Whether the rewritten routine declares, at its old offset, every byte that an escaped address or
+// an unknown index can reach.
+pub spec fn keeps_reachable(routine: Routine, rewritten: Routine) -> Bool {
+  every instruction in routine.body {
+    every byte: Int {
+      if pins.can_reach(instruction, byte) { ir.lie_in(rewritten.records, byte, byte + 1) }
+    }
+  }
+}
+
 fn split_routine(routine: Routine, order: Order, limit: Limit) -> Routine {
   proved require routine.is_well_formed()
+  claim keeps_reachable(routine, result)
 
   var rewriter = Rewriter {
     order,
@@ -46,7 +61,8 @@ fn split_routine(routine: Routine, order: Order, limit: Limit) -> Routine {
     taken_names: Set.of(routine.variables + routine.records.map(record => record.name)),
   }
 
-  for record in routine.records { rewriter.declare_pieces(record) }
+  rewriter.out.comments = routine.records.map(record => describe(record, rewriter.layout))
+  rewriter.declare_pieces(routine)
   for instruction in routine.body {
     match instruction {
       :load(to, :local(offset), width) => rewriter.load(to, offset, width)
@@ -81,26 +97,32 @@ fn Rewriter.scratch_variable(edit self) -> Variable {
   variable
 }
 
-// Gives each piece a variable or a record, which is named for its offset, and says so in a comment.
-fn Rewriter.declare_pieces(edit self, record: Record) {
-  var descriptions = List<Text>()
-  for position in @layout.position_of(record.start)..=@layout.position_of(record.end() - 1) {
-    piece = @layout.pieces[position]
-    (start, size) = (piece.span.start, piece.span.size())
-    name = "{record.name}.{start - record.start}"
-    descriptions.push(describe(piece, record))
-    if piece.home is :memory {
-      part_name = if size == record.size { record.name } else { @fresh_name(name) }
-      @out.records.push(Record { name: part_name, start, size })
-    }
-
-    @scalars.push(if piece.home is :scalar { @new_variable(name) } else { none })
+// Gives each piece a variable or a record, which is named for its offset.
+fn Rewriter.declare_pieces(edit self, routine: Routine) {
+  claim every piece in @layout.pieces {
+    if piece.home is :memory { ir.lie_in(@out.records, piece.span.start, piece.span.end) }
   }
 
-  @out.comments.push("{record.name}: {descriptions.join(" | ")}")
+  for position in 0..@layout.pieces.size {
+    (span, home) = (@layout.pieces[position].span, @layout.pieces[position].home)
+    record = routine.record_at(span.start)
+    name = "{record.name}.{span.start - record.start}"
+    if home is :memory {
+      part_name = if span.size() == record.size { record.name } else { @fresh_name(name) }
+      @out.records.push(Record { name: part_name, start: span.start, size: span.size() })
+    }
+
+    @scalars.push(if home is :scalar { @new_variable(name) } else { none })
+  }
 }
 
-fn describe(piece: Piece, record: Record) -> Text {
+// Says what becomes of each piece of a record.
+fn describe(record: Record, layout: Plan) -> Text {
+  pieces = layout.pieces[layout.position_of(record.start)..layout.position_of(record.end())]
+  "{record.name}: {pieces.map(piece => describe_piece(piece, record)).join(" | ")}"
+}
+
+fn describe_piece(piece: Piece, record: Record) -> Text {
   bytes = "{piece.span.start - record.start}..{piece.span.end - record.start}"
   match piece.home {
     :scalar => bytes
