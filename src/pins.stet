@@ -31,6 +31,45 @@ pub spec fn index_can_reach(place: Place, size: Int, byte: Int) -> Bool {
   }
 }
 
+pub spec fn escapes(routine: Routine, byte: Int) -> Bool {
+  any instruction in routine.body {
+    instruction is :address(_, offset, size) and offset <= byte < offset + size
+  }
+}
+
+pub spec fn has_escapes_of(routine: Routine, pins: [Pin]) -> Bool {
+  every byte: Int {
+    if escapes(routine, byte) {
+      any pin in pins { pin.reason is :escaped and pin.span.has(byte) }
+    }
+  }
+}
+
+// Whether these bytes are one side of a copy, and an index or a pointer could make the other side
+// overlap them.
+pub spec fn is_unsafe_to_split(routine: Routine, instruction: Instruction, known: Span) -> Bool {
+  instruction is :copy_block(to, from, size)
+    and size == known.size()
+    and (to == :local(known.start) and can_overlap(routine, from, known)
+      or from == :local(known.start) and can_overlap(routine, to, known))
+}
+
+pub spec fn can_overlap(routine: Routine, other: Place, known: Span) -> Bool {
+  match other {
+    :local(_) => false
+    :indexed(_, _) => any byte in known.start..known.end {
+      index_can_reach(other, known.size(), byte)
+    }
+    :pointer(_, _) => any start in known.start - known.size() + 1..known.end {
+      all_escape(routine, start, start + known.size())
+    }
+  }
+}
+
+pub spec fn all_escape(routine: Routine, start: Int, end: Int) -> Bool {
+  every byte in start..end { escapes(routine, byte) }
+}
+
 // The bytes that an escaped address or an unknown index can reach.
 pub fn reachable(routine: Routine) -> List<Pin> {
   claim every instruction in routine.body {
@@ -40,6 +79,8 @@ pub fn reachable(routine: Routine) -> List<Pin> {
       }
     }
   }
+
+  claim has_escapes_of(routine, result)
 
   var pins = List<Pin>()
   for instruction in routine.body {
@@ -78,10 +119,31 @@ fn indexed_span(offset: Offset, index: ir.Index, size: Offset) -> Span {
 // A copy is split into moves that run in a fixed order. If its two sides may overlap by an amount
 // that's only known at run time, no fixed order is right, so its known side has to stay whole.
 pub fn possible_overlaps(routine: Routine, reached: [Pin]) -> List<Pin> {
+  proved require has_escapes_of(routine, reached)
+  claim every instruction in routine.body {
+    every known: Span {
+      if is_unsafe_to_split(routine, instruction, known) {
+        is_pinned(known, reached) or is_pinned(known, result)
+      }
+    }
+  }
+
   escaped = SpanSet.of(reached.filter(pin => pin.reason is :escaped).map(pin => pin.span))
   in_memory = SpanSet.of(reached.map(pin => pin.span))
+  prove every byte: Int {
+    if escapes(routine, byte) { escaped.has(byte) }
+  }
+
   var pins = List<Pin>()
-  for instruction in routine.body {
+  for done, instruction in routine.body {
+    invariant every earlier in routine.body[..done] {
+      every known: Span {
+        if is_unsafe_to_split(routine, earlier, known) {
+          in_memory.covers(known) or pins.any(pin => pin.span == known)
+        }
+      }
+    }
+
     :copy_block(to, from, size) = instruction else continue
     for (known, other) in [(to, from), (from, to)] {
       :local(offset) = known else continue
@@ -95,7 +157,29 @@ pub fn possible_overlaps(routine: Routine, reached: [Pin]) -> List<Pin> {
   pins
 }
 
+pub spec fn is_pinned(span: Span, pins: [Pin]) -> Bool {
+  every byte in span.start..span.end {
+    any pin in pins { pin.span.has(byte) }
+  }
+}
+
 fn may_overlap_unknowably(known: Span, other: Place, escaped: SpanSet) -> Bool {
+  claim every routine: Routine {
+    if can_overlap(routine, other, known) and every byte: Int {
+      if escapes(routine, byte) { escaped.has(byte) }
+    } {
+      result
+    }
+  }
+
+  prove every start in known.start - known.size() + 1..known.end {
+    if every byte in start..start + known.size() { escaped.has(byte) } {
+      any run in escaped.runs { run.start <= start and start + known.size() <= run.end }
+    }
+  } by {
+    spans.is_in_one_run(escaped, start, start + known.size())
+  }
+
   match other {
     :local(_) => false
     :indexed(offset, index) => indexed_span(offset, index, known.size()).overlaps(known)

@@ -25,6 +25,11 @@ pub spec fn Plan.has_in_memory(self, offset: Int) -> Bool {
   any piece in @pieces { piece.span.has(offset) and piece.home is :memory }
 }
 
+// Whether one piece in memory has all of these bytes.
+pub spec fn Plan.has_whole(self, span: Span) -> Bool {
+  any piece in @pieces { piece.span.covers(span) and piece.home is :memory }
+}
+
 // Whether the byte at this offset is in a piece that's unused.
 pub spec fn Plan.drops(self, offset: Int) -> Bool {
   any piece in @pieces { piece.span.has(offset) and piece.home is :unused }
@@ -85,10 +90,17 @@ pub fn make(routine: Routine, limit: Limit) -> Plan {
   // No byte that's read is dropped.
   claim every instruction in routine.body { not result.starves(instruction) }
 
+  // A copy that may overlap itself by an unknown amount isn't split.
+  claim every instruction in routine.body {
+    every known: Span {
+      if pins.is_unsafe_to_split(routine, instruction, known) { result.has_whole(known) }
+    }
+  }
+
   uses = survey(routine)
   reached = pins.reachable(routine)
-  spec must_stay = reached
   var all_pins = reached + pins.possible_overlaps(routine, reached)
+  spec must_stay = all_pins
   loop {
     invariant every pin in must_stay { all_pins.has(pin) }
 
@@ -111,6 +123,20 @@ pub fn make(routine: Routine, limit: Limit) -> Plan {
       plan.pieces[plan.position_of(pin.span.start)].reasons.push_unique(pin.reason)
     }
 
+    prove every byte: Int {
+      if memory.has(byte) and plan.has(byte) { plan.has_in_memory(byte) }
+    }
+
+    prove every pin in must_stay {
+      every byte in pin.span.start..pin.span.end { memory.has(byte) }
+    }
+
+    prove every span: Span {
+      if every byte in span.start..span.end { plan.has_in_memory(byte) } { plan.has_whole(span) }
+    } by {
+      is_in_one_piece(plan, span)
+    }
+
     return plan
   }
 }
@@ -119,6 +145,27 @@ pub fn make(routine: Routine, limit: Limit) -> Plan {
 spec fn Plan.keeps(self, memory: SpanSet) -> Bool {
   every piece in @pieces {
     piece.home is :memory or every run in memory.runs { not run.overlaps(piece.span) }
+  }
+}
+
+// Whether no two pieces in memory touch.
+spec fn Plan.is_joined(self) -> Bool {
+  every later in 0..@pieces.size {
+    every earlier in 0..later {
+      if @pieces[earlier].home is :memory and @pieces[later].home is :memory {
+        @pieces[earlier].span.end < @pieces[later].span.start
+      }
+    }
+  }
+}
+
+proof fn is_in_one_piece(plan: Plan, span: Span) {
+  require plan.is_joined(), every byte in span.start..span.end { plan.has_in_memory(byte) }
+  claim plan.has_whole(span)
+
+  prove plan.has_in_memory(span.start)
+  prove every piece in plan.pieces {
+    if span.has(piece.span.end) { plan.has_in_memory(piece.span.end) }
   }
 }
 
@@ -352,6 +399,7 @@ fn Plan.positions_in(self, bytes: SpanSet) -> List<Size> {
 fn Plan.fit_to_variables(self, limit: Limit, edit all_pins: List<Pin>) -> Plan {
   claim every offset: Int { result.has(offset) == @has(offset) }
   claim every offset: Int { result.drops(offset) == @drops(offset) }
+  claim result.is_joined()
   claim every memory: SpanSet {
     if @keeps(memory) { result.keeps(memory) }
   }
@@ -396,6 +444,7 @@ spec fn Plan.has_added(self, before: Plan, span: Span, home: Home) -> Bool {
 fn Plan.add_words(edit self, span: Span) {
   proved require @ends_by(span.start)
   claim @has_added(old self, span, :scalar)
+  claim if (old self).is_joined() { @is_joined() }
 
   var start = span.start
   while start < span.end {
@@ -415,6 +464,7 @@ fn Plan.add_words(edit self, span: Span) {
 fn Plan.add_joined(edit self, span: Span, home: Home) {
   proved require @ends_by(span.start)
   claim @has_added(old self, span, home)
+  claim if (old self).is_joined() { @is_joined() }
 
   if edit @pieces.last() is some(last) and last.home == home and last.span.end == span.start {
     last.span = Span { start: last.span.start, end: span.end }

@@ -23,10 +23,21 @@ pub type SpanSet { pub readonly runs: List<Span> }
     every earlier in 0..later { @runs[earlier].end < @runs[later].start }
   }
 
+pub spec fn SpanSet.has(self, offset: Int) -> Bool {
+  any run in @runs { run.has(offset) }
+}
+
 pub fn SpanSet.of(spans: [Span]) -> SpanSet {
   // No byte is left out.
   claim every span in spans {
     any run in result.runs { run.covers(span) }
+  }
+
+  // No byte is added.
+  claim every offset: Int {
+    if result.has(offset) {
+      any span in spans { span.has(offset) }
+    }
   }
 
   in_order = spans.sorted_by(span => span.start)
@@ -66,4 +77,15 @@ pub fn SpanSet.overlaps(self, span: Span) -> Bool {
 
 pub fn SpanSet.covers(self, span: Span) -> Bool {
   @run_at(span.start) is some(run) and run.covers(span)
+}
+
+// Runs never touch, so a stretch of a set's bytes lies in just one.
+pub proof fn is_in_one_run(set: SpanSet, start: Int, end: Int) {
+  require start < end, every offset in start..end { set.has(offset) }
+  claim any run in set.runs { run.start <= start and end <= run.end }
+
+  prove set.has(start)
+  prove every run in set.runs {
+    if start < run.end < end { set.has(run.end) }
+  }
 }
