@@ -37,7 +37,7 @@ pub spec fn escapes(routine: Routine, byte: Int) -> Bool {
   }
 }
 
-pub spec fn has_escapes_of(routine: Routine, pins: [Pin]) -> Bool {
+spec fn has_escapes_of(routine: Routine, pins: [Pin]) -> Bool {
   every byte: Int {
     if escapes(routine, byte) {
       any pin in pins { pin.reason is :escaped and pin.span.has(byte) }
@@ -70,8 +70,28 @@ pub spec fn all_escape(routine: Routine, start: Int, end: Int) -> Bool {
   every byte in start..end { escapes(routine, byte) }
 }
 
+// Whether the pins have all that this instruction needs to stay in memory.
+pub spec fn are_enough(pins: [Pin], routine: Routine, instruction: Instruction) -> Bool {
+  (every byte: Int {
+    if can_reach(instruction, byte) {
+      any pin in pins { pin.span.has(byte) }
+    }
+  })
+    and every known: Span {
+      if is_unsafe_to_split(routine, instruction, known) { is_pinned(known, pins) }
+    }
+}
+
+// The bytes that have to stay in memory, however the records are cut.
+pub fn required(routine: Routine) -> List<Pin> {
+  claim every instruction in routine.body { are_enough(result, routine, instruction) }
+
+  reached = reachable(routine)
+  reached + possible_overlaps(routine, reached)
+}
+
 // The bytes that an escaped address or an unknown index can reach.
-pub fn reachable(routine: Routine) -> List<Pin> {
+fn reachable(routine: Routine) -> List<Pin> {
   claim every instruction in routine.body {
     every byte: Int {
       if can_reach(instruction, byte) {
@@ -118,7 +138,7 @@ fn indexed_span(offset: Offset, index: ir.Index, size: Offset) -> Span {
 
 // A copy is split into moves that run in a fixed order. If its two sides may overlap by an amount
 // that's only known at run time, no fixed order is right, so its known side has to stay whole.
-pub fn possible_overlaps(routine: Routine, reached: [Pin]) -> List<Pin> {
+fn possible_overlaps(routine: Routine, reached: [Pin]) -> List<Pin> {
   proved require has_escapes_of(routine, reached)
   claim every instruction in routine.body {
     every known: Span {

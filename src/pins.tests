@@ -4,9 +4,7 @@ import ./parser
 fn pins_of(statements: Str) -> Text {
   text = "routine f(p, i) \{\nlocal a 32\n{statements.replace(";", "\n")}\nreturn\n}"
   routine = parser.parse(text).routines["f"]
-  reached = reachable(routine)
-  all = reached + possible_overlaps(routine, reached)
-  all.map(pin => "{pin.span.start}..{pin.span.end} {pin.reason.name}").join(", ")
+  required(routine).map(pin => "{pin.span.start}..{pin.span.end} {pin.reason.name}").join(", ")
 }
 
 expect pins_of("x = load8 a; copy a+8, a, 16; copy [p], a, 32; fill a, 0, 32") == ""

@@ -1,4 +1,6 @@
 // Decides where each byte of a routine's records will live.
+part lemmas/plan
+
 import ./cuts { Block }
 import ./ir { Instruction, Offset, Place, Record, Routine }
 import ./pins { Pin, Reason }
@@ -8,8 +10,8 @@ pub type Home = scalar | memory | unused
 
 pub data Piece { span: Span, home: Home, reasons: List<Reason> = [] }
 
-// A scalar has at most 8 bytes. An access at a known offset covers whole scalars, and a copy puts
-// each one on a scalar of the same size, or elsewhere.
+// An access at a known offset covers whole scalars, and a copy puts each one on a scalar of the
+// same size, or elsewhere. Those two aren't proved, but the rewrite checks them as it goes.
 pub type Plan { pub readonly pieces: List<Piece> }
   // The pieces are in order, so no byte has two homes.
   claim every later in 0..@pieces.size {
@@ -72,73 +74,101 @@ spec fn Uses.notes_read_by(self, instruction: Instruction) -> Bool {
   }
 }
 
+pub spec fn Plan.is_right_for(self, routine: Routine) -> Bool {
+  // The pieces have all the bytes of the records, and no others.
+  (every offset: Int {
+    @has(offset) == ir.lie_in(routine.records, offset, offset + 1)
+  })
+    and @has_small_scalars()
+    and every instruction in routine.body { @suits(routine, instruction) }
+}
+
+pub spec fn Plan.suits(self, routine: Routine, instruction: Instruction) -> Bool {
+  // Every byte that an escaped address or an unknown index can reach is in memory.
+  (every byte: Int {
+    if pins.can_reach(instruction, byte) { @has_in_memory(byte) }
+  })
+    // No byte that's read is dropped.
+    and not @starves(instruction)
+    // A copy that may overlap itself by an unknown amount isn't split.
+    and every known: Span {
+      if pins.is_unsafe_to_split(routine, instruction, known) { @has_whole(known) }
+    }
+}
+
+pub spec fn Plan.has_small_scalars(self) -> Bool {
+  every piece in @pieces { piece.home is not :scalar or piece.span.size() <= 8 }
+}
+
 pub fn make(routine: Routine, limit: Limit) -> Plan {
   proved require routine.is_well_formed()
 
-  // The pieces have all the bytes of the records, and no others.
-  claim every offset: Int {
-    result.has(offset) == ir.lie_in(routine.records, offset, offset + 1)
-  }
-
-  // Every byte that an escaped address or an unknown index can reach is in memory.
-  claim every instruction in routine.body {
-    every byte: Int {
-      if pins.can_reach(instruction, byte) { result.has_in_memory(byte) }
-    }
-  }
-
-  // No byte that's read is dropped.
-  claim every instruction in routine.body { not result.starves(instruction) }
-
-  // A copy that may overlap itself by an unknown amount isn't split.
-  claim every instruction in routine.body {
-    every known: Span {
-      if pins.is_unsafe_to_split(routine, instruction, known) { result.has_whole(known) }
-    }
-  }
+  claim result.is_right_for(routine)
 
   uses = survey(routine)
-  reached = pins.reachable(routine)
-  var all_pins = reached + pins.possible_overlaps(routine, reached)
+  var all_pins = pins.required(routine)
   spec must_stay = all_pins
+  (points, memory) = find_cuts(uses, limit, edit all_pins)
+  var rough = cut_records(routine.records, points, memory)
+  rough.find_needed(uses)
+  var plan = rough.fit_to_variables(limit, edit all_pins)
+  prove plan.serves(uses)
+  prove every instruction in routine.body { plan.suits(routine, instruction) } by {
+    is_not_starved(plan, routine, instruction, uses)
+    has_pins_in_memory(plan, routine, instruction, memory, must_stay)
+  }
+
+  prove plan.is_right_for(routine)
+  plan.add_reasons(all_pins)
+  plan
+}
+
+// Returns the cuts, and the bytes that stay in memory. Those include any block that would fall into
+// too many pieces, which gets a pin.
+fn find_cuts(uses: Uses, limit: Limit, edit all_pins: List<Pin>) -> (List<Offset>, SpanSet) {
+  claim every pin in old all_pins { result.1.covers(pin.span) }
+
   loop {
-    invariant every pin in must_stay { all_pins.has(pin) }
+    invariant every pin in old all_pins { all_pins.has(pin) }
 
     memory = SpanSet.of(all_pins.map(pin => pin.span))
     var seeds = copy uses.edges
     for run in memory.runs { seeds.extend([run.start, run.end]) }
     found = cuts.carry(seeds, uses.blocks, memory, limit)
+    if found.crowded.is_empty() { return (found.points, memory) }
 
     // Pinning a block only takes cuts away. So there's at most one round for the blocks that the
     // seeds crowd, and one for those that carried cuts do.
-    if not found.crowded.is_empty() {
-      for span in found.crowded { all_pins.push(Pin { span, reason: :crowded }) }
-      continue
-    }
-
-    var rough = cut_records(routine.records, found.points, memory)
-    rough.find_needed(uses)
-    var plan = rough.fit_to_variables(limit, edit all_pins)
-    for pin in all_pins {
-      plan.pieces[plan.position_of(pin.span.start)].reasons.push_unique(pin.reason)
-    }
-
-    prove every byte: Int {
-      if memory.has(byte) and plan.has(byte) { plan.has_in_memory(byte) }
-    }
-
-    prove every pin in must_stay {
-      every byte in pin.span.start..pin.span.end { memory.has(byte) }
-    }
-
-    prove every span: Span {
-      if every byte in span.start..span.end { plan.has_in_memory(byte) } { plan.has_whole(span) }
-    } by {
-      is_in_one_piece(plan, span)
-    }
-
-    return plan
+    for span in found.crowded { all_pins.push(Pin { span, reason: :crowded }) }
   }
+}
+
+fn Plan.add_reasons(edit self, all_pins: [Pin]) {
+  claim every routine: Routine {
+    if (old self).is_right_for(routine) { @is_right_for(routine) }
+  }
+
+  for pin in all_pins {
+    @pieces[@position_of(pin.span.start)].reasons.push_unique(pin.reason)
+  }
+
+  prove every offset: Int { @has(offset) == (old self).has(offset) }
+  prove every offset: Int { @drops(offset) == (old self).drops(offset) }
+  prove every offset: Int { @has_in_memory(offset) == (old self).has_in_memory(offset) }
+  prove every span: Span { @has_whole(span) == (old self).has_whole(span) }
+}
+
+// Whether no byte that's read is dropped, and a dropped byte is only copied to another.
+spec fn Plan.serves(self, uses: Uses) -> Bool {
+  (every span in uses.reads {
+    every byte in span.start..span.end { not @drops(byte) }
+  })
+    and every one in uses.copies {
+      every byte in one.from.start..one.from.end {
+        target = one.to.start + byte - one.from.start
+        if @drops(byte) and @has(target) { @drops(target) }
+      }
+    }
 }
 
 // Whether every piece that has any of these bytes is in memory.
@@ -156,16 +186,6 @@ spec fn Plan.is_joined(self) -> Bool {
         @pieces[earlier].span.end < @pieces[later].span.start
       }
     }
-  }
-}
-
-proof fn is_in_one_piece(plan: Plan, span: Span) {
-  require plan.is_joined(), every byte in span.start..span.end { plan.has_in_memory(byte) }
-  claim plan.has_whole(span)
-
-  prove plan.has_in_memory(span.start)
-  prove every piece in plan.pieces {
-    if span.has(piece.span.end) { plan.has_in_memory(piece.span.end) }
   }
 }
 
@@ -334,16 +354,7 @@ fn Plan.find_needed(edit self, uses: Uses) {
     if (old self).keeps(memory) { @keeps(memory) }
   }
 
-  claim every span in uses.reads {
-    every byte in span.start..span.end { not @drops(byte) }
-  }
-
-  claim every one in uses.copies {
-    every byte in one.from.start..one.from.end {
-      target = one.to.start + byte - one.from.start
-      if @drops(byte) and @has(target) { @drops(target) }
-    }
-  }
+  claim @serves(uses)
 
   sources = @sources(uses.copies)
   var pending = List<Size>()
@@ -399,7 +410,7 @@ fn Plan.positions_in(self, bytes: SpanSet) -> List<Size> {
 fn Plan.fit_to_variables(self, limit: Limit, edit all_pins: List<Pin>) -> Plan {
   claim every offset: Int { result.has(offset) == @has(offset) }
   claim every offset: Int { result.drops(offset) == @drops(offset) }
-  claim result.is_joined()
+  claim result.is_joined(), result.has_small_scalars()
   claim every memory: SpanSet {
     if @keeps(memory) { result.keeps(memory) }
   }
@@ -445,6 +456,7 @@ fn Plan.add_words(edit self, span: Span) {
   proved require @ends_by(span.start)
   claim @has_added(old self, span, :scalar)
   claim if (old self).is_joined() { @is_joined() }
+  claim if (old self).has_small_scalars() { @has_small_scalars() }
 
   var start = span.start
   while start < span.end {

@@ -1,25 +1,13 @@
 // Rewrites each access to a record as accesses to its pieces.
-//
-// A scalar's variable holds what a load of its bytes would give, so its high bits are always 0.
 import ./byte_order { Order, Part }
+import ./homes { Holder, Homes }
 import ./ir { Instruction, Offset, Operand, Place, Program, Record, Routine, Variable, Width }
 import ./pins
 import ./plan { Limit, Piece, Plan }
 import ./spans { Span }
 
-type Holder = variable(Variable) | memory(Place) | nothing
-
-// The bytes of an access that lie in one piece. `offset` counts from the start of the access.
-data Segment { offset: Offset, size: Offset, holder: Holder }
-
-type Rewriter {
-  order: Order,
-  layout: Plan,
-  out: Routine,
-  taken_names: Set<Text>,
-  scalars: List<Variable?> = [],  // Each piece has its variable here, if it's a scalar.
-  scratch: Variable? = none,
-}
+type Rewriter { homes: Homes, out: Routine, taken_names: Set<Text>, scratch: Variable? = none }
+  claim every method { @homes == old @homes and @out.records == old @out.records }
 
 pub fn split_records(program: Program, order: Order, limit: Limit) -> Program {
   proved require program.is_well_formed()
@@ -49,20 +37,7 @@ fn split_routine(routine: Routine, order: Order, limit: Limit) -> Routine {
   proved require routine.is_well_formed()
   claim keeps_reachable(routine, result)
 
-  var rewriter = Rewriter {
-    order,
-    layout: plan.make(routine, limit),
-    out: Routine {
-      name: routine.name,
-      parameter_count: routine.parameter_count,
-      variables: routine.variables,
-      labels: routine.labels,
-    },
-    taken_names: Set.of(routine.variables + routine.records.map(record => record.name)),
-  }
-
-  rewriter.out.comments = routine.records.map(record => describe(record, rewriter.layout))
-  rewriter.declare_pieces(routine)
+  var rewriter = Rewriter(routine, order, plan.make(routine, limit))
   for instruction in routine.body {
     match instruction {
       :load(to, :local(offset), width) => rewriter.load(to, offset, width)
@@ -78,42 +53,68 @@ fn split_routine(routine: Routine, order: Order, limit: Limit) -> Routine {
   rewriter.out
 }
 
-fn Rewriter.emit(edit self, take instruction: Instruction) { @out.body.push(instruction) }
+// Gives each piece a variable or a record, which is named for its offset.
+fn Rewriter.new(routine: Routine, order: Order, take layout: Plan) -> Rewriter {
+  proved require routine.is_well_formed() and layout.is_right_for(routine)
+  claim result.homes.original == routine
+    and result.homes.order == order
+    and result.out.body.is_empty()
+  claim keeps_reachable(routine, result.out)
 
-fn Rewriter.fresh_name(edit self, take wanted: Text) -> Text {
+  var out = Routine {
+    name: routine.name,
+    parameter_count: routine.parameter_count,
+    variables: routine.variables,
+    labels: routine.labels,
+    comments: routine.records.map(record => describe(record, layout)),
+  }
+
+  var taken_names = Set.of(routine.variables + routine.records.map(record => record.name))
+  var scalars = List<Variable?>()
+  for done, piece in layout.pieces {
+    invariant homes.are_scalars_of(scalars, layout.pieces[..done], routine)
+    invariant out.variables.size >= routine.variables.size
+    invariant every scalar in scalars {
+      if scalar is some(variable) { variable < out.variables.size }
+    }
+
+    invariant every earlier in layout.pieces[..done] {
+      if earlier.home is :memory { ir.lie_in(out.records, earlier.span.start, earlier.span.end) }
+    }
+
+    (start, size) = (piece.span.start, piece.span.size())
+    record = routine.record_at(start)
+    name = "{record.name}.{start - record.start}"
+    if piece.home is :memory {
+      part_name = if size == record.size { record.name } else { fresh_name(name, edit taken_names) }
+      out.records.push(Record { name: part_name, start, size })
+    }
+
+    scalars.push(
+      if piece.home is :scalar {
+        new_variable(name, edit out.variables, edit taken_names)
+      } else {
+        none
+      }
+    )
+  }
+
+  Rewriter { homes: Homes(routine, order, layout, scalars), out, taken_names }
+}
+
+fn fresh_name(take wanted: Text, edit taken_names: Set<Text>) -> Text {
   var name = wanted
-  while not @taken_names.add(name) { name.push('_') }
+  while not taken_names.add(name) { name.push('_') }
   name
 }
 
-fn Rewriter.new_variable(edit self, take wanted_name: Text) -> Variable {
-  @out.variables.push(@fresh_name(wanted_name))
-  Variable(@out.variables.size - 1)
-}
-
-fn Rewriter.scratch_variable(edit self) -> Variable {
-  variable = @scratch else @new_variable("t")
-  @scratch = variable
-  variable
-}
-
-// Gives each piece a variable or a record, which is named for its offset.
-fn Rewriter.declare_pieces(edit self, routine: Routine) {
-  claim every piece in @layout.pieces {
-    if piece.home is :memory { ir.lie_in(@out.records, piece.span.start, piece.span.end) }
-  }
-
-  for position in 0..@layout.pieces.size {
-    (span, home) = (@layout.pieces[position].span, @layout.pieces[position].home)
-    record = routine.record_at(span.start)
-    name = "{record.name}.{span.start - record.start}"
-    if home is :memory {
-      part_name = if span.size() == record.size { record.name } else { @fresh_name(name) }
-      @out.records.push(Record { name: part_name, start: span.start, size: span.size() })
-    }
-
-    @scalars.push(if home is :scalar { @new_variable(name) } else { none })
-  }
+fn new_variable(
+  take wanted_name: Text,
+  edit variables: List<Text>,
+  edit taken_names: Set<Text>,
+) -> Variable {
+  variables.push(fresh_name(wanted_name, edit taken_names))
+  Variable(variables.size - 1)
 }
 
 // Says what becomes of each piece of a record.
@@ -131,33 +132,20 @@ fn describe_piece(piece: Piece, record: Record) -> Text {
   }
 }
 
-fn Rewriter.segments(self, place: Place, size: Offset) -> List<Segment> {
-  :local(first) = place else return [Segment { offset: 0, size, holder: :memory(place) }]
-  var segments = List<Segment>()
-  for position in @layout.position_of(first)..=@layout.position_of(first + size - 1) {
-    piece = @layout.pieces[position]
-    part = Span { start: max(piece.span.start, first), end: min(piece.span.end, first + size) }
-    holder: Holder = if @scalars[position] is some(variable) {
-      if part != piece.span { panic("the plan cuts at both ends of every access") }
-      :variable(variable)
-    } else if piece.home is :memory {
-      :memory(:local(part.start))
-    } else {
-      :nothing
-    }
+fn Rewriter.emit(edit self, take instruction: Instruction) { @out.body.push(instruction) }
 
-    segments.push(Segment { offset: part.start - first, size: part.size(), holder })
-  }
-
-  segments
+fn Rewriter.scratch_variable(edit self) -> Variable {
+  variable = @scratch else new_variable("t", edit @out.variables, edit @taken_names)
+  @scratch = variable
+  variable
 }
-
-fn Segment.part_of(self, width: Width) -> Part { Part { width, offset: @offset, size: @size } }
 
 // Joins the pieces, starting with the most significant.
 fn Rewriter.load(edit self, to: Variable, offset: Offset, width: Width) {
-  var segments = @segments(:local(offset), width)
-  if @order is :little { segments.reverse() }
+  proved require @homes.original.body.has(:load(to, :local(offset), width))
+
+  var segments = @homes.segments(:local(offset), width)
+  if @homes.order is :little { segments.reverse() }
   for position, segment in segments {
     is_first = position == 0
     var value = match segment.holder {
@@ -170,7 +158,7 @@ fn Rewriter.load(edit self, to: Variable, offset: Offset, width: Width) {
       :nothing => panic("the plan keeps every piece that's read")
     }
 
-    shift = segment.part_of(width).shift(@order)
+    shift = segment.part_of(width).shift(@homes.order)
     if shift > 0 {
       shifted = if is_first { to } else { @scratch_variable() }
       @emit(:compute(shifted, :variable(value), :shift_left, :constant(u64(shift))))
@@ -186,7 +174,9 @@ fn Rewriter.load(edit self, to: Variable, offset: Offset, width: Width) {
 }
 
 fn Rewriter.store(edit self, offset: Offset, from: Operand, width: Width) {
-  for segment in @segments(:local(offset), width) {
+  proved require @homes.original.body.has(:store(:local(offset), from, width))
+
+  for segment in @homes.segments(:local(offset), width) {
     part = segment.part_of(width)
     match segment.holder {
       :variable(scalar) => @extract(scalar, from, part)
@@ -198,12 +188,12 @@ fn Rewriter.store(edit self, offset: Offset, from: Operand, width: Width) {
 
 fn Rewriter.extract(edit self, to: Variable, from: Operand, part: Part) {
   if from is :constant(whole) {
-    return @emit(:move(to, :constant(part.extract(@order, whole))))
+    return @emit(:move(to, :constant(part.extract(@homes.order, whole))))
   }
 
   if part.size == 8 { return @emit(:move(to, from)) }
 
-  shift = part.shift(@order)
+  shift = part.shift(@homes.order)
   if shift > 0 {
     @emit(:compute(to, from, :shift_right, :constant(u64(shift))))
   }
@@ -216,8 +206,8 @@ fn Rewriter.extract(edit self, to: Variable, from: Operand, part: Part) {
 
 // A store drops the high bits itself, so its operand needs no mask.
 fn Rewriter.with_part_lowest(edit self, from: Operand, part: Part) -> Operand {
-  if from is :constant(whole) { return :constant(part.extract(@order, whole)) }
-  shift = part.shift(@order)
+  if from is :constant(whole) { return :constant(part.extract(@homes.order, whole)) }
+  shift = part.shift(@homes.order)
   if shift == 0 { return from }
 
   shifted = @scratch_variable()
@@ -226,8 +216,10 @@ fn Rewriter.with_part_lowest(edit self, from: Operand, part: Part) -> Operand {
 }
 
 fn Rewriter.fill(edit self, to: Place, byte: u8, size: Offset) {
+  proved require @homes.original.body.has(:fill(to, byte, size))
+
   word = u64(byte) * 0x0101_0101_0101_0101
-  for segment in @segments(to, size) {
+  for segment in @homes.segments(to, size) {
     match segment.holder {
       :variable(scalar) => @emit(:move(scalar, :constant(word & byte_order.mask(segment.size))))
       :memory(place) => @emit(:fill(place, byte, segment.size))
@@ -237,8 +229,10 @@ fn Rewriter.fill(edit self, to: Place, byte: u8, size: Offset) {
 }
 
 fn Rewriter.copy_block(edit self, to: Place, from: Place, size: Offset) {
-  targets = @segments(to, size)
-  sources = @segments(from, size)
+  proved require @homes.original.body.has(:copy_block(to, from, size))
+
+  targets = @homes.segments(to, size)
+  sources = @homes.segments(from, size)
   var moves = List<Instruction>(), target = 0, source = 0, done: Offset = 0
   while done < size {
     end = min(targets[target].end(), sources[source].end())
@@ -255,25 +249,6 @@ fn Rewriter.copy_block(edit self, to: Place, from: Place, size: Offset) {
   // overwrites it. Any other goes forward, which keeps outside writes in their order.
   if (to, from) is (:local(high), :local(low)) and high > low { moves.reverse() }
   @out.body.append(moves)
-}
-
-fn Segment.end(self) -> Offset { @offset + @size }
-
-fn Segment.holder_of(self, part: Span) -> Holder {
-  if @holder is :memory(place) { return :memory(advanced(place, part.start - @offset)) }
-  if @holder is :variable(_) and part.size() != @size {
-    panic("the plan cuts both sides of a copy alike")
-  }
-
-  @holder
-}
-
-fn advanced(place: Place, distance: Offset) -> Place {
-  match place {
-    :local(offset) => :local(offset + distance)
-    :indexed(offset, index) => :indexed(offset + distance, index)
-    :pointer(base, offset) => :pointer(base, offset +% u64(distance))
-  }
 }
 
 fn move_between(to: Holder, from: Holder, size: Offset) -> Instruction? {
@@ -298,7 +273,7 @@ fn Rewriter.clear_unwritten_scalars(edit self) {
   }
 
   var clearing = List<Instruction>()
-  for scalar in @scalars {
+  for scalar in @homes.scalars {
     if scalar is some(to) and not is_written[to] { clearing.push(:move(to, :constant(0))) }
   }
 
