@@ -8,7 +8,7 @@ pub fn Order.opposite(self) -> Order {
 }
 
 // The byte that a store of `width` bytes puts at `position` bytes past its address.
-spec fn byte_at(order: Order, value: u64, width: Width, position: Int) -> u8 {
+pub spec fn byte_at(order: Order, value: u64, width: Width, position: Int) -> u8 {
   significance = if order is :little { position } else { width - 1 - position }
   if 0 <= significance < 8 { u8.wrap(value >> (8 * significance)) } else { 0 }
 }
@@ -30,6 +30,66 @@ pub fn Order.decode(self, bytes: [u8; 8], width: Width) -> u64 {
   } else {
     bytes.load_be64(0) >> (64 - 8 * width)
   }
+}
+
+// The bytes that a store writes.
+pub spec fn Order.bytes_of(self, value: u64, width: Width) -> [u8] {
+  opaque
+
+  claim result.size == width
+
+  range_list(0, width).map(position => byte_at(self, value, width, position))
+}
+
+// The value that a load gives.
+pub spec fn Order.value_of(self, bytes: [u8], width: Width) -> u64 {
+  opaque
+
+  claim result <= mask(width)
+  claim if bytes.size == width { @bytes_of(result, width) == bytes }
+
+  @decode(
+    [
+      padded(bytes, 0),
+      padded(bytes, 1),
+      padded(bytes, 2),
+      padded(bytes, 3),
+      padded(bytes, 4),
+      padded(bytes, 5),
+      padded(bytes, 6),
+      padded(bytes, 7),
+    ],
+    width,
+  )
+}
+
+spec fn padded(bytes: [u8], at: Int) -> u8 { bytes.get(at) else 0 }
+
+// A value that fits a width is the only one with its bytes.
+pub proof fn loads_back(order: Order, value: u64, width: Width) {
+  require value <= mask(width)
+  claim order.value_of(order.bytes_of(value, width), width) == value
+
+  other = order.value_of(order.bytes_of(value, width), width)
+  prove every position in 0..width {
+    order.bytes_of(other, width)[position] == byte_at(order, other, width, position)
+  }
+
+  prove every position in 0..width {
+    order.bytes_of(value, width)[position] == byte_at(order, value, width, position)
+  }
+
+  same_bytes_same_value(order, value, other, width)
+}
+
+proof fn same_bytes_same_value(order: Order, one: u64, other: u64, width: Width) {
+  require one <= mask(width), other <= mask(width)
+  require every position in 0..8 {
+    position >= width
+      or byte_at(order, one, width, position) == byte_at(order, other, width, position)
+  }
+
+  claim one == other by bits
 }
 
 pub fn mask(width: Width) -> u64 {
@@ -57,6 +117,35 @@ pub proof fn splitting_keeps_bytes(order: Order, part: Part, whole: u64, positio
 
   claim byte_at(order, part.extract(order, whole), part.size, position)
     == byte_at(order, whole, part.width, part.offset + position)
+}
+
+// The same for all of a part's bytes, with or without the mask, since a store drops the high bits.
+pub proof fn part_has_its_bytes(order: Order, part: Part, whole: u64) {
+  spec bytes = order.bytes_of(whole, part.width)[part.offset..part.offset + part.size]
+  claim order.bytes_of(part.extract(order, whole), part.size) == bytes
+  claim order.bytes_of(whole >> part.shift(order), part.size) == bytes
+
+  prove every position in 0..part.size {
+    byte_at(order, part.extract(order, whole), part.size, position)
+      == byte_at(order, whole, part.width, part.offset + position)
+  } by {
+    splitting_keeps_bytes(order, part, whole, position)
+  }
+
+  prove every position in 0..part.size {
+    byte_at(order, whole >> part.shift(order), part.size, position)
+      == byte_at(order, whole, part.width, part.offset + position)
+  }
+}
+
+// A fill's word has the same byte everywhere.
+pub proof fn repeats_byte(order: Order, byte: u8, width: Width) {
+  claim order.bytes_of((u64(byte) * 0x0101_0101_0101_0101) & mask(width), width)
+    == repeated_byte(byte, width)
+
+  prove every position in 0..width {
+    byte_at(order, (u64(byte) * 0x0101_0101_0101_0101) & mask(width), width, position) == byte
+  }
 }
 
 // A load is joined by shifting each part, and or-ing them together. A shifted part has its own

@@ -1,8 +1,12 @@
 // Says where the rewritten routine keeps the bytes of each access.
 //
 // A scalar's variable holds what a load of its bytes would give, so its high bits are always 0.
+part matching, lemmas/matching
+
 import ./byte_order { Order, Part }
-import ./ir { Offset, Place, Routine, Variable, Width }
+import ./ir { Instruction, Offset, Operand, Place, Routine, Variable, Width }
+import ./meaning { State }
+import ./pins
 import ./plan { Plan }
 import ./spans { Span }
 
@@ -45,6 +49,19 @@ pub fn Homes.new(
   Homes { original: proof_only(original), order, layout, scalars }
 }
 
+// Whether the plan allows for this instruction, as it does for each of the original's.
+pub spec fn Homes.handles(self, instruction: Instruction) -> Bool {
+  instruction.fits(@original.variables.size, @original.records)
+    and @layout.suits(@original, instruction)
+}
+
+// Whether the plan allows for an access to this place.
+pub spec fn Homes.is_access(self, place: Place, size: Int) -> Bool {
+  place.fits(size, @original.variables.size, @original.records) and every byte: Int {
+    if pins.index_can_reach(place, size, byte) { @layout.has_in_memory(byte) }
+  }
+}
+
 // Whether the holder has the bytes from `start` to `end` of an access at this place.
 pub spec fn Homes.holds(self, holder: Holder, place: Place, start: Int, end: Int) -> Bool {
   0 <= start < end and match (holder, place) {
@@ -76,6 +93,11 @@ pub spec fn make_up(segments: [Segment], size: Int) -> Bool {
     and segments[segments.size - 1].end() == size
     and (every segment in segments { segment.end() <= size })
     and every later in 1..segments.size { segments[later].offset == segments[later - 1].end() }
+}
+
+// How many bytes the first `count` segments have.
+pub spec fn size_of(segments: [Segment], count: Int) -> Int {
+  segments.get(count - 1).map(segment => segment.end()) else 0
 }
 
 // Whether an access lies in one stretch of memory.

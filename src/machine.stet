@@ -164,7 +164,7 @@ inline fn Run.execute(
   none
 }
 
-fn apply(operator: Operator, left: u64, right: u64) -> u64 {
+pub fn apply(operator: Operator, left: u64, right: u64) -> u64 {
   match operator {
     :add => left +% right
     :subtract => left -% right

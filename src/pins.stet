@@ -210,3 +210,10 @@ fn may_overlap_unknowably(known: Span, other: Place, escaped: SpanSet) -> Bool {
     })
   }
 }
+
+pub proof fn element_is_reached(place: Place, size: Int, element: Int, byte: Int) {
+  require place is :indexed(offset, index)
+    and 0 <= element < index.count
+    and offset + element * index.stride <= byte < offset + element * index.stride + size
+  claim index_can_reach(place, size, byte)
+}

@@ -1,12 +1,21 @@
 // Rewrites each access to a record as accesses to its pieces.
+part lemmas/rewrite
+
 import ./byte_order { Order, Part }
-import ./homes { Holder, Homes }
+import ./homes { Holder, Homes, Segment }
 import ./ir { Instruction, Offset, Operand, Place, Program, Record, Routine, Variable, Width }
+import ./meaning { State }
 import ./pins
 import ./plan { Limit, Piece, Plan }
 import ./spans { Span }
 
 type Rewriter { homes: Homes, out: Routine, taken_names: Set<Text>, scratch: Variable? = none }
+  claim @out.variables.size >= @homes.original.variables.size
+  claim every scalar in @homes.scalars {
+    if scalar is some(variable) { variable < @out.variables.size }
+  }
+  claim if @scratch is some(variable) { @homes.is_spare(variable) }
+  claim every method except [clear_unwritten_scalars] { (old @out.body).is_prefix_of(@out.body) }
   claim every method { @homes == old @homes and @out.records == old @out.records }
 
 pub fn split_records(program: Program, order: Order, limit: Limit) -> Program {
@@ -132,6 +141,11 @@ fn describe_piece(piece: Piece, record: Record) -> Text {
   }
 }
 
+// What has been emitted since an earlier point.
+spec fn Rewriter.since(self, earlier: Rewriter) -> [Instruction] {
+  @out.body[min(earlier.out.body.size, @out.body.size)..]
+}
+
 fn Rewriter.emit(edit self, take instruction: Instruction) { @out.body.push(instruction) }
 
 fn Rewriter.scratch_variable(edit self) -> Variable {
@@ -142,7 +156,7 @@ fn Rewriter.scratch_variable(edit self) -> Variable {
 
 // Joins the pieces, starting with the most significant.
 fn Rewriter.load(edit self, to: Variable, offset: Offset, width: Width) {
-  proved require @homes.original.body.has(:load(to, :local(offset), width))
+  proved require @homes.handles(:load(to, :local(offset), width))
 
   var segments = @homes.segments(:local(offset), width)
   if @homes.order is :little { segments.reverse() }
@@ -174,19 +188,44 @@ fn Rewriter.load(edit self, to: Variable, offset: Offset, width: Width) {
 }
 
 fn Rewriter.store(edit self, offset: Offset, from: Operand, width: Width) {
-  proved require @homes.original.body.has(:store(:local(offset), from, width))
+  spec instruction = Instruction.store(:local(offset), from, width)
+  proved require @homes.handles(instruction)
+  claim @homes.replaces(@since(old self), instruction)
 
-  for segment in @homes.segments(:local(offset), width) {
+  segments = @homes.segments(:local(offset), width)
+  proof homes.writes_nothing(@homes, instruction)
+  for done, segment in segments {
+    invariant @homes.writes(@since(old self), instruction, 0, homes.size_of(segments, done))
+
+    spec earlier = self
     part = segment.part_of(width)
     match segment.holder {
-      :variable(scalar) => @extract(scalar, from, part)
-      :memory(place) => @emit(:store(place, @with_part_lowest(from, part), part.size))
-      :nothing => {}
+      :variable(scalar) => {
+        @extract(scalar, from, part)
+        proof homes.stores_to_scalar(@homes, @since(earlier), offset, from, part, scalar)
+      }
+      :memory(place) => {
+        lowest = @with_part_lowest(from, part)
+        spec shifting = @since(earlier)
+        @emit(:store(place, lowest, part.size))
+        proof homes.stores_to_memory(@homes, shifting, offset, from, part, place, lowest)
+        prove @since(earlier) == shifting + [:store(place, lowest, part.size)]
+      }
+      :nothing => {
+        proof homes.skips_part(@homes, instruction, segment.offset, segment.end())
+        prove @since(earlier) == []
+      }
     }
+
+    proof wrote_next(old self, earlier, self, instruction, segment)
   }
+
+  proof homes.writes_all(@homes, @since(old self), instruction)
 }
 
 fn Rewriter.extract(edit self, to: Variable, from: Operand, part: Part) {
+  claim @homes.extracts(@since(old self), to, from, part)
+
   if from is :constant(whole) {
     return @emit(:move(to, :constant(part.extract(@homes.order, whole))))
   }
@@ -194,6 +233,16 @@ fn Rewriter.extract(edit self, to: Variable, from: Operand, part: Part) {
   if part.size == 8 { return @emit(:move(to, from)) }
 
   shift = part.shift(@homes.order)
+  prove every whole: u64 {
+    if shift + 8 * part.size == 64 { part.extract(@homes.order, whole) == whole >> shift }
+  }
+
+  prove every state: State, first: u64, second: u64 {
+    state.set(to, first).set(to, second) == state.set(to, second)
+  } by {
+    meaning.set_twice(state, to, first, second)
+  }
+
   if shift > 0 {
     @emit(:compute(to, from, :shift_right, :constant(u64(shift))))
   }
@@ -206,30 +255,63 @@ fn Rewriter.extract(edit self, to: Variable, from: Operand, part: Part) {
 
 // A store drops the high bits itself, so its operand needs no mask.
 fn Rewriter.with_part_lowest(edit self, from: Operand, part: Part) -> Operand {
+  proved require from.fits(@homes.original.variables.size)
+  claim @homes.lowers(@since(old self), result, from, part)
+
+  prove every whole: u64 {
+    bytes = @homes.order.bytes_of(whole, part.width)[part.offset..part.offset + part.size]
+    @homes.order.bytes_of(part.extract(@homes.order, whole), part.size) == bytes
+      and @homes.order.bytes_of(whole >> part.shift(@homes.order), part.size) == bytes
+  } by {
+    byte_order.part_has_its_bytes(@homes.order, part, whole)
+  }
+
   if from is :constant(whole) { return :constant(part.extract(@homes.order, whole)) }
   shift = part.shift(@homes.order)
   if shift == 0 { return from }
 
   shifted = @scratch_variable()
   @emit(:compute(shifted, from, :shift_right, :constant(u64(shift))))
+  prove every before: State, after: State, value: u64 {
+    if @homes.matches(before, after) { @homes.matches(before, after.set(shifted, value)) }
+  } by {
+    homes.set_spare(@homes, before, after, shifted, value)
+  }
+
   :variable(shifted)
 }
 
 fn Rewriter.fill(edit self, to: Place, byte: u8, size: Offset) {
-  proved require @homes.original.body.has(:fill(to, byte, size))
+  spec instruction = Instruction.fill(to, byte, size)
+  proved require @homes.handles(instruction)
+  claim @homes.replaces(@since(old self), instruction)
 
+  segments = @homes.segments(to, size)
+  proof homes.writes_nothing(@homes, instruction)
+  for done, segment in segments {
+    invariant @homes.writes(@since(old self), instruction, 0, homes.size_of(segments, done))
+
+    spec earlier = self
+    if fill_of(segment, byte) is some(part) { @emit(part) }
+    prove @since(earlier) == listed(fill_of(segment, byte))
+    proof fill_of_is_right(@homes, to, byte, size, segment)
+    proof wrote_next(old self, earlier, self, instruction, segment)
+  }
+
+  proof homes.writes_all(@homes, @since(old self), instruction)
+}
+
+fn fill_of(segment: Segment, byte: u8) -> Instruction? {
   word = u64(byte) * 0x0101_0101_0101_0101
-  for segment in @homes.segments(to, size) {
-    match segment.holder {
-      :variable(scalar) => @emit(:move(scalar, :constant(word & byte_order.mask(segment.size))))
-      :memory(place) => @emit(:fill(place, byte, segment.size))
-      :nothing => {}
-    }
+  match segment.holder {
+    :variable(scalar) => :move(scalar, :constant(word & byte_order.mask(segment.size)))
+    :memory(place) => :fill(place, byte, segment.size)
+    :nothing => none
   }
 }
 
 fn Rewriter.copy_block(edit self, to: Place, from: Place, size: Offset) {
-  proved require @homes.original.body.has(:copy_block(to, from, size))
+  proved require @homes.handles(:copy_block(to, from, size))
 
   targets = @homes.segments(to, size)
   sources = @homes.segments(from, size)

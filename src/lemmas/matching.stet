@@ -1,0 +1,386 @@
+// How each kind of change to two matching states leaves them matching.
+part of homes
+
+pub proof fn run_in_turn(state: State, first: [Instruction], second: [Instruction]) {
+  decreases second.size
+  claim state.run(first + second)
+    == if state.run(first) is some(middle) { middle.run(second) } else { none }
+
+  if second.size > 0 {
+    run_in_turn(state, first, second[..second.size - 1])
+    prove (first + second)[..first.size + second.size - 1] == first + second[..second.size - 1]
+  }
+}
+
+pub proof fn set_spare(homes: Homes, before: State, after: State, spare: Variable, value: u64) {
+  require homes.matches(before, after), homes.is_spare(spare)
+  claim homes.matches(before, after.set(spare, value))
+}
+
+pub proof fn set_both(homes: Homes, before: State, after: State, variable: Variable, value: u64) {
+  require homes.matches(before, after), variable < homes.original.variables.size
+  claim homes.matches(before.set(variable, value), after.set(variable, value))
+}
+
+proof fn write_both(
+  homes: Homes,
+  before: State,
+  after: State,
+  start: Int,
+  bytes: [u8],
+  is_by_pointer: Bool,
+) {
+  require homes.matches(before, after),
+    every at in start..start + bytes.size { homes.is_in_place(at) }
+  claim homes.matches(
+    before.write(start, bytes, is_by_pointer),
+    after.write(start, bytes, is_by_pointer),
+  )
+
+  next = before.write(start, bytes, is_by_pointer)
+  prove every piece in homes.layout.pieces {
+    if piece.home is :scalar {
+      next.read(piece.span.start, piece.span.size())
+        == before.read(piece.span.start, piece.span.size())
+    }
+  } by {
+    if piece.home is :scalar {
+      prove bytes.size == 0
+        or start + bytes.size <= piece.span.start
+        or homes.is_in_place(max(start, piece.span.start))
+        or piece.span.end <= start
+      meaning.read_beside_write(
+        before,
+        start,
+        bytes,
+        is_by_pointer,
+        piece.span.start,
+        piece.span.size(),
+      )
+    }
+  }
+}
+
+proof fn write_dropped(homes: Homes, before: State, after: State, start: Int, bytes: [u8]) {
+  require homes.matches(before, after),
+    every at in start..start + bytes.size { homes.layout.drops(at) }
+  claim homes.matches(before.write(start, bytes, false), after)
+
+  next = before.write(start, bytes, false)
+  prove every piece in homes.layout.pieces {
+    if piece.home is :scalar {
+      next.read(piece.span.start, piece.span.size())
+        == before.read(piece.span.start, piece.span.size())
+    }
+  } by {
+    if piece.home is :scalar {
+      meaning.read_beside_write(before, start, bytes, false, piece.span.start, piece.span.size())
+    }
+  }
+}
+
+proof fn write_scalar(
+  homes: Homes,
+  before: State,
+  after: State,
+  scalar: Variable,
+  start: Offset,
+  bytes: [u8],
+) {
+  require homes.matches(before, after),
+    1 <= bytes.size <= 8,
+    homes.holds(:variable(scalar), :local(start), 0, bytes.size)
+  claim homes.matches(
+    before.write(start, bytes, false),
+    after.set(scalar, homes.order.value_of(bytes, bytes.size)),
+  )
+
+  next = before.write(start, bytes, false)
+  prove next.read(start, bytes.size) == bytes
+  prove every position, piece in homes.layout.pieces {
+    if piece.home is :scalar and homes.scalars[position] != scalar {
+      next.read(piece.span.start, piece.span.size())
+        == before.read(piece.span.start, piece.span.size())
+    }
+  } by {
+    if piece.home is :scalar and homes.scalars[position] != scalar {
+      meaning.read_beside_write(before, start, bytes, false, piece.span.start, piece.span.size())
+    }
+  }
+}
+
+// A part of an access that's in memory is at the same address on both sides, and doesn't fault.
+proof fn same_address(
+  homes: Homes,
+  before: State,
+  after: State,
+  place: Place,
+  size: Int,
+  at: Place,
+  start: Int,
+  end: Int,
+) {
+  require homes.matches(before, after), homes.is_access(place, size), before.can_access(place, size)
+  require homes.holds(:memory(at), place, start, end), end <= size
+  claim after.can_access(at, end - start)
+  claim after.address(at) == before.address(place) + start
+  claim (at is :pointer(_, _)) == (place is :pointer(_, _))
+  claim every byte in after.address(at)..after.address(at) + end - start { homes.is_in_place(byte) }
+
+  first = before.address(place)
+  if place is :indexed(_, index) {
+    prove before.variable(index.variable) == after.variable(index.variable)
+    prove every byte in first..first + size { pins.index_can_reach(place, size, byte) } by {
+      pins.element_is_reached(place, size, Int(before.variable(index.variable)), byte)
+    }
+
+    prove every byte in first..first + size { homes.layout.has_in_memory(byte) }
+  }
+
+  if place is :pointer(base, _) {
+    prove before.variable(base) == after.variable(base)
+    prove after.address(at) == first + start
+    prove every byte: Int {
+      if pins.escapes(homes.original, byte) { homes.layout.has_in_memory(byte) }
+    }
+  }
+}
+
+// The rewritten side, once these bytes are in their holder.
+pub spec fn put(state: State, holder: Holder, bytes: [u8]) -> State {
+  match holder {
+    :variable(scalar) if 1 <= bytes.size <= 8 =>
+      state.set(scalar, state.order.value_of(bytes, bytes.size))
+    :memory(at) => state.write(state.address(at), bytes, at is :pointer(_, _))
+    else => state
+  }
+}
+
+proof fn put_part(
+  homes: Homes,
+  before: State,
+  after: State,
+  instruction: Instruction,
+  holder: Holder,
+  start: Int,
+  end: Int,
+) {
+  require homes.matches(before, after), homes.handles(instruction), before.allows(instruction)
+  require target_of(instruction) is some((to, size))
+    and end <= size
+    and homes.holds(holder, to, start, end)
+  claim end <= before.bytes_for(instruction).size
+  claim homes.matches(
+    write_part(before, instruction, start, end),
+    put(after, holder, before.bytes_for(instruction)[start..end]),
+  )
+  claim if holder is :memory(at) { after.can_access(at, end - start) }
+  claim if holder is :variable(_) { end - start <= 8 }
+
+  if target_of(instruction) is some((to, size)) {
+    prove before.bytes_for(instruction).size == size
+      and before.can_access(to, size)
+      and homes.is_access(to, size)
+    bytes = before.bytes_for(instruction)[start..end]
+    first = before.address(to) + start
+    if holder is :variable(scalar) { write_scalar(homes, before, after, scalar, first, bytes) }
+    if holder is :nothing { write_dropped(homes, before, after, first, bytes) }
+    if holder is :memory(at) {
+      same_address(homes, before, after, to, size, at, start, end)
+      write_both(homes, before, after, first, bytes, to is :pointer(_, _))
+    }
+  }
+}
+
+pub proof fn writes_nothing(homes: Homes, instruction: Instruction) {
+  claim homes.writes([], instruction, 0, 0)
+
+  prove every state: State { write_part(state, instruction, 0, 0) == state } by {
+    if target_of(instruction) is some((to, _)) {
+      prove meaning.with_bytes(state.memory, state.address(to), []) == state.memory
+    }
+  }
+}
+
+pub proof fn writes_all(homes: Homes, code: [Instruction], instruction: Instruction) {
+  require target_of(instruction) is some((_, size)) and homes.writes(code, instruction, 0, size)
+  claim homes.replaces(code, instruction)
+
+  if target_of(instruction) is some((_, size)) {
+    prove every state: State {
+      if state.allows(instruction) {
+        state.step(instruction) == write_part(state, instruction, 0, size)
+      }
+    }
+  }
+}
+
+// A store or a fill writes the same bytes, whatever has been written so far.
+pub proof fn writes_in_turn(
+  homes: Homes,
+  first: [Instruction],
+  second: [Instruction],
+  instruction: Instruction,
+  middle: Int,
+  end: Int,
+) {
+  require instruction is not :copy_block(_, _, _)
+  require target_of(instruction) is some((_, size)) and 0 <= middle <= end <= size
+  require homes.writes(first, instruction, 0, middle),
+    homes.writes(second, instruction, middle, end)
+  claim homes.writes(first + second, instruction, 0, end)
+
+  prove every before: State, after: State {
+    if homes.matches(before, after) and before.allows(instruction) {
+      homes.leads_to(write_part(before, instruction, 0, end), after, first + second)
+    }
+  } by {
+    forward(before, instruction, middle, end)
+    run_in_turn(after, first, second)
+    halfway = write_part(before, instruction, 0, middle)
+    prove homes.leads_to(halfway, after, first)
+    if after.run(first) is some(next) {
+      prove homes.leads_to(write_part(halfway, instruction, middle, end), next, second)
+    }
+  }
+}
+
+proof fn forward(state: State, instruction: Instruction, middle: Int, end: Int) {
+  require instruction is not :copy_block(_, _, _), state.allows(instruction)
+  require target_of(instruction) is some((_, size)) and 0 <= middle <= end <= size
+  claim write_part(state, instruction, 0, middle).allows(instruction)
+  claim write_part(write_part(state, instruction, 0, middle), instruction, middle, end)
+    == write_part(state, instruction, 0, end)
+
+  if target_of(instruction) is some((to, _)) {
+    bytes = state.bytes_for(instruction)
+    meaning.write_in_turn(
+      state,
+      state.address(to),
+      bytes[..middle],
+      bytes[middle..end],
+      to is :pointer(_, _),
+    )
+    prove bytes[..middle] + bytes[middle..end] == bytes[..end]
+  }
+}
+
+pub proof fn skips_part(homes: Homes, instruction: Instruction, start: Int, end: Int) {
+  require homes.handles(instruction)
+  require target_of(instruction) is some((to, size))
+    and end <= size
+    and homes.holds(:nothing, to, start, end)
+  claim homes.writes([], instruction, start, end)
+
+  prove every before: State, after: State {
+    if homes.matches(before, after) and before.allows(instruction) {
+      homes.leads_to(write_part(before, instruction, start, end), after, [])
+    }
+  } by {
+    put_part(homes, before, after, instruction, :nothing, start, end)
+  }
+}
+
+pub proof fn fills_part(
+  homes: Homes,
+  code: Instruction,
+  to: Place,
+  byte: u8,
+  size: Offset,
+  segment: Segment,
+) {
+  spec instruction = Instruction.fill(to, byte, size)
+
+  require homes.handles(instruction),
+    segment.end() <= size,
+    homes.holds(segment.holder, to, segment.offset, segment.end())
+  require every state: State {
+    if state.order == homes.order {
+      state.step(code) == put_if_allowed(state, segment.holder, repeated_byte(byte, segment.size))
+    }
+  }
+
+  claim homes.writes([code], instruction, segment.offset, segment.end())
+
+  prove repeated_byte(byte, size)[segment.offset..segment.end()]
+    == repeated_byte(byte, segment.size)
+  prove every before: State, after: State {
+    if homes.matches(before, after) and before.allows(instruction) {
+      homes.leads_to(write_part(before, instruction, segment.offset, segment.end()), after, [code])
+    }
+  } by {
+    put_part(homes, before, after, instruction, segment.holder, segment.offset, segment.end())
+    prove after.order == homes.order
+    prove after.run([code]) == put(after, segment.holder, repeated_byte(byte, segment.size))
+  }
+}
+
+pub spec fn put_if_allowed(state: State, holder: Holder, bytes: [u8]) -> State? {
+  if holder is :memory(at) and not state.can_access(at, bytes.size) {
+    none
+  } else {
+    put(state, holder, bytes)
+  }
+}
+
+pub proof fn stores_to_scalar(
+  homes: Homes,
+  code: [Instruction],
+  offset: Offset,
+  from: Operand,
+  part: Part,
+  scalar: Variable,
+) {
+  spec instruction = Instruction.store(:local(offset), from, part.width)
+  spec end = part.offset + part.size
+
+  require homes.handles(instruction),
+    homes.holds(:variable(scalar), :local(offset), part.offset, end)
+  require homes.extracts(code, scalar, from, part)
+
+  claim homes.writes(code, instruction, part.offset, end)
+
+  prove every before: State, after: State {
+    if homes.matches(before, after) and before.allows(instruction) {
+      homes.leads_to(write_part(before, instruction, part.offset, end), after, code)
+    }
+  } by {
+    put_part(homes, before, after, instruction, :variable(scalar), part.offset, end)
+    prove before.value(from) == after.value(from)
+      and before.order == homes.order
+      and after.order == homes.order
+    byte_order.part_has_its_bytes(homes.order, part, before.value(from))
+    byte_order.loads_back(homes.order, part.extract(homes.order, before.value(from)), part.size)
+  }
+}
+
+pub proof fn stores_to_memory(
+  homes: Homes,
+  shifting: [Instruction],
+  offset: Offset,
+  from: Operand,
+  part: Part,
+  at: Place,
+  lowest: Operand,
+) {
+  spec instruction = Instruction.store(:local(offset), from, part.width)
+  spec end = part.offset + part.size
+  spec code = shifting + [Instruction.store(at, lowest, part.size)]
+
+  require homes.handles(instruction), homes.holds(:memory(at), :local(offset), part.offset, end)
+  require homes.lowers(shifting, lowest, from, part)
+
+  claim homes.writes(code, instruction, part.offset, end)
+
+  prove every before: State, after: State {
+    if homes.matches(before, after) and before.allows(instruction) {
+      homes.leads_to(write_part(before, instruction, part.offset, end), after, code)
+    }
+  } by {
+    run_in_turn(after, shifting, [:store(at, lowest, part.size)])
+    if after.run(shifting) is some(next) {
+      put_part(homes, before, next, instruction, :memory(at), part.offset, end)
+      prove before.order == homes.order and next.order == homes.order
+    }
+  }
+}

@@ -1,0 +1,52 @@
+// Steps in the proof that the rewriter's code does what the original does.
+part of rewrite
+
+spec fn listed(instruction: Instruction?) -> [Instruction] {
+  if instruction is some(one) { [one] } else { [] }
+}
+
+proof fn wrote_next(
+  first: Rewriter,
+  earlier: Rewriter,
+  now: Rewriter,
+  instruction: Instruction,
+  segment: Segment,
+) {
+  require first.out.body.is_prefix_of(earlier.out.body), earlier.out.body.is_prefix_of(now.out.body)
+  require instruction is not :copy_block(_, _, _)
+  require homes.target_of(instruction) is some((_, size)) and segment.end() <= size
+  require now.homes.writes(earlier.since(first), instruction, 0, segment.offset)
+  require now.homes.writes(now.since(earlier), instruction, segment.offset, segment.end())
+  claim now.homes.writes(now.since(first), instruction, 0, segment.end())
+
+  homes.writes_in_turn(
+    now.homes,
+    earlier.since(first),
+    now.since(earlier),
+    instruction,
+    segment.offset,
+    segment.end(),
+  )
+  prove now.since(first) == earlier.since(first) + now.since(earlier)
+}
+
+proof fn fill_of_is_right(layout: Homes, to: Place, byte: u8, size: Offset, segment: Segment) {
+  spec instruction = Instruction.fill(to, byte, size)
+
+  require layout.handles(instruction),
+    segment.end() <= size,
+    layout.holds(segment.holder, to, segment.offset, segment.end())
+
+  claim layout.writes(listed(fill_of(segment, byte)), instruction, segment.offset, segment.end())
+
+  if fill_of(segment, byte) is some(code) {
+    if code is :move(_, :constant(word)) {
+      byte_order.repeats_byte(layout.order, byte, segment.size)
+      byte_order.loads_back(layout.order, word, segment.size)
+    }
+
+    homes.fills_part(layout, code, to, byte, size, segment)
+  } else {
+    homes.skips_part(layout, instruction, segment.offset, segment.end())
+  }
+}

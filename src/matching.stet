@@ -1,0 +1,122 @@
+// What it means for rewritten code to do what the original does.
+part of homes
+
+// Whether a run of the rewritten routine has got to the same point as a run of the original.
+pub spec fn Homes.matches(self, before: State, after: State) -> Bool {
+  opaque
+
+  @is_setting_of(before)
+    and @is_setting_of(after)
+    and before.frame == after.frame
+    and before.memory.size == after.memory.size
+    and before.written == after.written
+    and (every variable in 0..@original.variables.size {
+      before.variable(variable) == after.variable(variable)
+    })
+    and (every at in 0..before.memory.size {
+      if @is_in_place(at) { before.memory[at] == after.memory[at] }
+    })
+    and every position, piece in @layout.pieces {
+      if @scalars[position] is some(scalar) {
+        after.variable(scalar)
+          == @order.value_of(before.read(piece.span.start, piece.span.size()), piece.span.size())
+      }
+    }
+}
+
+pub spec fn Homes.is_setting_of(self, state: State) -> Bool {
+  state.routine == @original and state.order == @order and state.memory.size >= ir.max_frame_size
+}
+
+// Whether both routines keep this byte in memory. That's true of any that's in no record.
+pub spec fn Homes.is_in_place(self, offset: Int) -> Bool {
+  every piece in @layout.pieces {
+    piece.home is :memory or not piece.span.start <= offset < piece.span.end
+  }
+}
+
+// Whether the code runs without a fault, and catches up with the original.
+pub spec fn Homes.leads_to(self, goal: State, start: State, code: [Instruction]) -> Bool {
+  start.run(code) is some(end) and @matches(goal, end)
+}
+
+// Whether the code does all that the instruction does, wherever that doesn't fault.
+pub spec fn Homes.replaces(self, code: [Instruction], instruction: Instruction) -> Bool {
+  opaque
+
+  every before: State, after: State {
+    if @matches(before, after) and before.step(instruction) is some(next) {
+      @leads_to(next, after, code)
+    }
+  }
+}
+
+// The same for the bytes from `start` to `end` of a store, a fill or a copy.
+pub spec fn Homes.writes(
+  self,
+  code: [Instruction],
+  instruction: Instruction,
+  start: Int,
+  end: Int,
+) -> Bool {
+  opaque
+
+  every before: State, after: State {
+    if @matches(before, after) and before.allows(instruction) {
+      @leads_to(write_part(before, instruction, start, end), after, code)
+    }
+  }
+}
+
+pub spec fn write_part(state: State, instruction: Instruction, start: Int, end: Int) -> State {
+  (to, _) = target_of(instruction) else return state
+  bytes = state.bytes_for(instruction)
+  if not 0 <= start <= end <= bytes.size { return state }
+  state.write(state.address(to) + start, bytes[start..end], to is :pointer(_, _))
+}
+
+// Where an instruction writes, and how many bytes.
+pub spec fn target_of(instruction: Instruction) -> (Place, Int)? {
+  match instruction {
+    :store(to, _, width) => (to, width)
+    :fill(to, _, size) | :copy_block(to, _, size) => (to, size)
+    else => none
+  }
+}
+
+// Whether the code leaves the bytes of a part of `from` in the low bits of `result`, and only
+// changes spare variables.
+pub spec fn Homes.lowers(
+  self,
+  code: [Instruction],
+  result: Operand,
+  from: Operand,
+  part: Part,
+) -> Bool {
+  every before: State, after: State {
+    if @matches(before, after) {
+      after.run(code) is some(next)
+        and @matches(before, next)
+        and @order.bytes_of(next.value(result), part.size)
+          == @order.bytes_of(before.value(from), part.width)[part.offset..part.offset + part.size]
+    }
+  }
+}
+
+// Whether the code sets `to` to a part of `from`, and does nothing else.
+pub spec fn Homes.extracts(
+  self,
+  code: [Instruction],
+  to: Variable,
+  from: Operand,
+  part: Part,
+) -> Bool {
+  every state: State {
+    state.run(code) == state.set(to, part.extract(@order, state.value(from)))
+  }
+}
+
+// Whether the rewritten routine may use this variable as it likes.
+pub spec fn Homes.is_spare(self, variable: Variable) -> Bool {
+  variable >= @original.variables.size and every scalar in @scalars { scalar != variable }
+}

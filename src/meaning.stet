@@ -1,0 +1,162 @@
+// What a routine's instructions do, as plainly as it can be said. The proofs about the rewrite are
+// in these terms. Nothing here is built into the program.
+import ./byte_order { Order }
+import ./ir { Instruction, Operand, Place, Routine, Variable, Width }
+import ./machine
+import ./pins
+
+// One call of a routine, partway through.
+pub spec data State {
+  routine: Routine,  // Its `addr` instructions say which local bytes a pointer may reach.
+  order: Order,
+  frame: u64,              // The address of the frame.
+  values: List<u64>,       // The variables. Any that are past the end are 0.
+  memory: List<u8>,        // All of memory, starting at the frame and wrapping around.
+  written: List<Written>,  // Every byte that was written through a pointer, in order.
+}
+
+pub spec data Written { address: Int, byte: u8 }
+
+// Returns none if the instruction faults, or isn't one of these five.
+pub spec fn State.step(self, instruction: Instruction) -> State? {
+  if not @allows(instruction) { return none }
+  match instruction {
+    :move(to, from) => @set(to, @value(from))
+    :compute(to, left, operator, right) =>
+      @set(to, machine.apply(operator, @value(left), @value(right)))
+    :load(to, from, width) => @set(to, @order.value_of(@read(@address(from), width), width))
+    :store(to, _, _) | :fill(to, _, _) | :copy_block(to, _, _) =>
+      @write(@address(to), @bytes_for(instruction), to is :pointer(_, _))
+    else => none
+  }
+}
+
+pub spec fn State.run(self, code: [Instruction]) -> State? {
+  last = code.last() else return self
+  before = @run(code[..code.size - 1]) else return none
+  before.step(last)
+}
+
+// The bytes that an instruction writes. A copy reads them all before it writes any.
+pub spec fn State.bytes_for(self, instruction: Instruction) -> [u8] {
+  match instruction {
+    :store(_, from, width) => @order.bytes_of(@value(from), width)
+    :fill(_, byte, size) => repeated_byte(byte, size)
+    :copy_block(_, from, size) => @read(@address(from), size)
+    else => []
+  }
+}
+
+pub spec fn State.allows(self, instruction: Instruction) -> Bool {
+  match instruction {
+    :load(_, place, width) | :store(place, _, width) => @can_access(place, width)
+    :fill(place, _, size) => @can_access(place, size)
+    :copy_block(to, from, size) => @can_access(to, size) and @can_access(from, size)
+    else => true
+  }
+}
+
+// An index has to be in range, and a pointer may only reach bytes of this frame that have escaped.
+pub spec fn State.can_access(self, place: Place, size: Int) -> Bool {
+  start = @address(place)
+  start + size <= @memory.size <= 1 << 64 and match place {
+    :local(_) => true
+    :indexed(_, index) => @variable(index.variable) < index.count
+    :pointer(_, _) => start >= ir.max_frame_size or pins.all_escape(@routine, start, start + size)
+  }
+}
+
+// Where a place is in `memory`.
+pub spec fn State.address(self, place: Place) -> Int {
+  match place {
+    :local(offset) => offset
+    :indexed(offset, index) => offset + Int(@variable(index.variable)) * index.stride
+    :pointer(base, offset) => Int(@variable(base) +% offset -% @frame)
+  }
+}
+
+pub spec fn State.value(self, operand: Operand) -> u64 {
+  match operand {
+    :variable(variable) => @variable(variable)
+    :constant(number) => number
+  }
+}
+
+pub spec fn State.variable(self, variable: Int) -> u64 { @values.get(variable) else 0 }
+
+pub spec fn State.set(self, variable: Variable, value: u64) -> State {
+  State { ..self, values: with_value(@values, variable, value) }
+}
+
+pub spec fn with_value(values: [u64], at: Variable, value: u64) -> [u64] {
+  opaque
+
+  claim result.size == max(values.size, at + 1)
+  claim every each in 0..result.size {
+    result[each] == if each == at { value } else { values.get(each) else 0 }
+  }
+
+  range_list(0, max(values.size, at + 1))
+    .map(each => if each == at { value } else { values.get(each) else 0 })
+}
+
+pub spec fn State.read(self, start: Int, size: Int) -> [u8] {
+  if 0 <= start <= start + size <= @memory.size { @memory[start..start + size] } else { [] }
+}
+
+pub spec fn State.write(self, start: Int, bytes: [u8], is_by_pointer: Bool) -> State {
+  State {
+    ..self,
+    memory: with_bytes(@memory, start, bytes),
+    written: if is_by_pointer { @written + entries(start, bytes) } else { @written },
+  }
+}
+
+pub spec fn with_bytes(memory: [u8], start: Int, bytes: [u8]) -> [u8] {
+  opaque
+
+  claim result.size == memory.size
+  claim every at in 0..memory.size {
+    result[at] == if start <= at < start + bytes.size { bytes[at - start] } else { memory[at] }
+  }
+
+  range_list(0, memory.size).map(at => bytes.get(at - start) else memory[at])
+}
+
+pub spec fn entries(start: Int, bytes: [u8]) -> [Written] {
+  opaque
+
+  claim result.size == bytes.size
+  claim every at, byte in bytes { result[at] == Written { address: start + at, byte } }
+
+  range_list(0, bytes.size).map(at => Written { address: start + at, byte: bytes[at] })
+}
+
+pub proof fn read_beside_write(
+  state: State,
+  start: Int,
+  bytes: [u8],
+  is_by_pointer: Bool,
+  from: Int,
+  size: Int,
+) {
+  require from + size <= start or start + bytes.size <= from or bytes.size == 0
+  claim state.write(start, bytes, is_by_pointer).read(from, size) == state.read(from, size)
+}
+
+pub proof fn set_twice(state: State, variable: Variable, first: u64, second: u64) {
+  claim state.set(variable, first).set(variable, second) == state.set(variable, second)
+
+  prove with_value(with_value(state.values, variable, first), variable, second)
+    == with_value(state.values, variable, second)
+}
+
+// Two writes that follow on from each other are the same as one.
+pub proof fn write_in_turn(state: State, start: Int, low: [u8], high: [u8], is_by_pointer: Bool) {
+  claim state.write(start, low, is_by_pointer).write(start + low.size, high, is_by_pointer)
+    == state.write(start, low + high, is_by_pointer)
+
+  prove with_bytes(with_bytes(state.memory, start, low), start + low.size, high)
+    == with_bytes(state.memory, start, low + high)
+  prove entries(start, low) + entries(start + low.size, high) == entries(start, low + high)
+}
