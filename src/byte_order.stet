@@ -163,6 +163,21 @@ pub proof fn joining_keeps_bytes(order: Order, part: Part, value: u64, position:
   claim (value <<% part.shift(order)) <= mask(part.width)
 }
 
+// Clears the bits below `lowest`.
+pub spec fn high_bits(value: u64, lowest: Int) -> u64 {
+  if 0 <= lowest < 64 { (value >> lowest) <<% lowest } else { 0 }
+}
+
+// Each part that's or-ed in gives a load more of its bits, from the top down.
+pub proof fn joining_adds_bits(order: Order, part: Part, whole: u64) {
+  spec shift = part.shift(order)
+  claim (high_bits(whole, shift + 8 * part.size) | (part.extract(order, whole) <<% shift))
+    == high_bits(whole, shift) by bits
+  claim if whole <= mask(part.width) and shift + 8 * part.size == 8 * part.width {
+    (part.extract(order, whole) <<% shift) == high_bits(whole, shift)
+  } by bits
+}
+
 expect Order.little.encode(0x11_223344, 3)[..3] == [0x44, 0x33, 0x22]
 expect Order.big.encode(0x11_223344, 3)[..3] == [0x22, 0x33, 0x44]
 expect Order.little.decode([1, 2, 3, 4, 5, 6, 7, 8], 2) == 0x0201

@@ -3,7 +3,7 @@
 // A scalar's variable holds what a load of its bytes would give, so its high bits are always 0.
 part matching, lemmas/matching
 
-import ./byte_order { Order, Part }
+import ./byte_order { Order, Part, high_bits }
 import ./ir { Instruction, Offset, Operand, Place, Routine, Variable, Width }
 import ./meaning { State }
 import ./pins

@@ -120,3 +120,57 @@ pub spec fn Homes.extracts(
 pub spec fn Homes.is_spare(self, variable: Variable) -> Bool {
   variable >= @original.variables.size and every scalar in @scalars { scalar != variable }
 }
+
+// What a load from the holder would give. It's none if that would fault.
+pub spec fn get(state: State, holder: Holder, size: Width) -> u64? {
+  match holder {
+    :variable(scalar) => state.variable(scalar)
+    :memory(at) if state.can_access(at, size) =>
+      state.order.value_of(state.read(state.address(at), size), size)
+    else => none
+  }
+}
+
+// Whether `result` gets a part's bits, in their place in the whole, and nothing else changes.
+pub spec fn Homes.fetches(
+  self,
+  code: [Instruction],
+  result: Variable,
+  holder: Holder,
+  part: Part,
+) -> Bool {
+  opaque
+
+  holder is not :nothing
+    and if code.is_empty() {
+      holder == :variable(result) and part.shift(@order) == 0
+    } else {
+      every state: State {
+        if get(state, holder, part.size) is some(value) {
+          state.run(code) == state.set(result, value <<% part.shift(@order))
+        }
+      }
+    }
+}
+
+// Whether the code does a load, but for the bits below `lowest`, which it leaves as 0.
+pub spec fn Homes.joins(
+  self,
+  code: [Instruction],
+  to: Variable,
+  offset: Offset,
+  width: Width,
+  lowest: Int,
+) -> Bool {
+  opaque
+
+  every before: State, after: State {
+    if @matches(before, after) and before.can_access(:local(offset), width) {
+      @leads_to(
+        before.set(to, high_bits(@order.value_of(before.read(offset, width), width), lowest)),
+        after,
+        code,
+      )
+    }
+  }
+}

@@ -156,35 +156,97 @@ fn Rewriter.scratch_variable(edit self) -> Variable {
 
 // Joins the pieces, starting with the most significant.
 fn Rewriter.load(edit self, to: Variable, offset: Offset, width: Width) {
-  proved require @homes.handles(:load(to, :local(offset), width))
+  spec instruction = Instruction.load(to, :local(offset), width)
+  proved require @homes.handles(instruction)
+  claim @homes.replaces(@since(old self), instruction)
 
   var segments = @homes.segments(:local(offset), width)
   if @homes.order is :little { segments.reverse() }
+  prove are_descending(segments, @homes.order, width)
+  prove every segment in segments {
+    @homes.holds(segment.holder, :local(offset), segment.offset, segment.end())
+  }
+
   for position, segment in segments {
-    is_first = position == 0
-    var value = match segment.holder {
-      :variable(scalar) => scalar
-      :memory(place) => {
-        loaded = if is_first { to } else { @scratch_variable() }
-        @emit(:load(loaded, place, segment.size))
-        loaded
-      }
-      :nothing => panic("the plan keeps every piece that's read")
+    invariant if position == 0 {
+      @since(old self).is_empty()
+    } else {
+      @homes.joins(
+        @since(old self),
+        to,
+        offset,
+        width,
+        segments[position - 1].part_of(width).shift(@homes.order),
+      )
     }
 
-    shift = segment.part_of(width).shift(@homes.order)
-    if shift > 0 {
-      shifted = if is_first { to } else { @scratch_variable() }
-      @emit(:compute(shifted, :variable(value), :shift_left, :constant(u64(shift))))
-      value = shifted
-    }
-
-    if not is_first {
+    spec earlier = self
+    part = segment.part_of(width)
+    value = @shift_into_place(segment.holder, part, if position == 0 { to } else { none })
+    spec fetching = @since(earlier)
+    if position > 0 {
       @emit(:compute(to, :variable(to), :bit_or, :variable(value)))
-    } else if value != to {
-      @emit(:move(to, :variable(value)))
+      proof homes.joins_next(
+        @homes,
+        earlier.since(old self),
+        fetching,
+        to,
+        offset,
+        part,
+        segment.holder,
+        value,
+      )
+      prove @since(old self)
+        == earlier.since(old self)
+          + fetching
+          + [:compute(to, :variable(to), :bit_or, :variable(value))]
+    } else {
+      if value != to { @emit(:move(to, :variable(value))) }
+      proof homes.joins_first(@homes, fetching, to, offset, part, segment.holder, value)
+      prove @since(old self)
+        == if value == to { fetching } else { fetching + [:move(to, :variable(value))] }
     }
   }
+
+  proof homes.joins_all(@homes, @since(old self), to, offset, width)
+}
+
+// Returns a variable that has a part's bits where they belong in the whole. If that takes any work,
+// it's done in `working`, or else in the scratch variable.
+fn Rewriter.shift_into_place(
+  edit self,
+  holder: Holder,
+  part: Part,
+  working: Variable?,
+) -> Variable {
+  claim @homes.fetches(@since(old self), result, holder, part)
+  claim @since(old self).is_empty()
+    or if working is some(given) { result == given } else { @homes.is_spare(result) }
+
+  shift = part.shift(@homes.order)
+  if holder is :variable(scalar) and shift == 0 { return scalar }
+
+  into = working else @scratch_variable()
+  value = match holder {
+    :variable(scalar) => scalar
+    :memory(place) => {
+      @emit(:load(into, place, part.size))
+      into
+    }
+    :nothing => panic("the plan keeps every piece that's read")
+  }
+
+  if shift > 0 {
+    @emit(:compute(into, :variable(value), :shift_left, :constant(u64(shift))))
+  }
+
+  prove every state: State, first: u64, second: u64 {
+    state.set(into, first).set(into, second) == state.set(into, second)
+  } by {
+    meaning.set_twice(state, into, first, second)
+  }
+
+  into
 }
 
 fn Rewriter.store(edit self, offset: Offset, from: Operand, width: Width) {

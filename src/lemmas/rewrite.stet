@@ -50,3 +50,18 @@ proof fn fill_of_is_right(layout: Homes, to: Place, byte: u8, size: Offset, segm
     homes.skips_part(layout, instruction, segment.offset, segment.end())
   }
 }
+
+// Whether the segments have the bits of a load, from the highest to the lowest.
+spec fn are_descending(segments: [Segment], order: Order, width: Width) -> Bool {
+  (every segment in segments { segment.size > 0 and segment.end() <= width })
+    and segments.size > 0
+    and segments[segments.size - 1].part_of(width).shift(order) == 0
+    and every position, segment in segments {
+      segment.part_of(width).shift(order) + 8 * segment.size
+        == if position == 0 {
+          8 * width
+        } else {
+          segments[position - 1].part_of(width).shift(order)
+        }
+    }
+}
