@@ -100,6 +100,11 @@ pub spec fn size_of(segments: [Segment], count: Int) -> Int {
   segments.get(count - 1).map(segment => segment.end()) else 0
 }
 
+// Whether the segment at this position has the byte at this offset.
+pub spec fn is_in(offset: Int, segments: [Segment], position: Int) -> Bool {
+  segments.get(position) is some(segment) and segment.offset <= offset < segment.end()
+}
+
 // Whether an access lies in one stretch of memory.
 pub spec fn Homes.is_whole(self, place: Place, size: Int) -> Bool {
   :local(first) = place else return true
@@ -149,6 +154,13 @@ pub fn Segment.end(self) -> Int { @offset + @size }
 pub fn Segment.part_of(self, width: Width) -> Part { Part { width, offset: @offset, size: @size } }
 
 pub fn Segment.holder_of(self, part: Span) -> Holder {
+  proved require @offset <= part.start and part.end <= @end()
+  claim every homes: Homes, place: Place {
+    if homes.holds(@holder, place, @offset, @end()) {
+      homes.holds(result, place, part.start, part.end)
+    }
+  }
+
   if @holder is :memory(place) { return :memory(advanced(place, part.start - @offset)) }
   if @holder is :variable(_) and part.size() != @size {
     panic("the plan cuts both sides of a copy alike")

@@ -174,3 +174,16 @@ pub spec fn Homes.joins(
     }
   }
 }
+
+// Whether the instruction copies what's in one holder to another.
+pub spec fn is_move(move: Instruction, to: Holder, from: Holder, size: Offset) -> Bool {
+  match (to, from) {
+    (:variable(target), :variable(source)) => move == :move(target, :variable(source))
+    (:variable(target), :memory(source)) =>
+      size <= 8 and size >= 1 and move == :load(target, source, size)
+    (:memory(target), :variable(source)) =>
+      size <= 8 and size >= 1 and move == :store(target, :variable(source), size)
+    (:memory(target), :memory(source)) => move == :copy_block(target, source, size)
+    else => false
+  }
+}

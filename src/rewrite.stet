@@ -373,29 +373,56 @@ fn fill_of(segment: Segment, byte: u8) -> Instruction? {
 }
 
 fn Rewriter.copy_block(edit self, to: Place, from: Place, size: Offset) {
-  proved require @homes.handles(:copy_block(to, from, size))
+  spec instruction = Instruction.copy_block(to, from, size)
+  proved require @homes.handles(instruction)
+  claim @homes.replaces(@since(old self), instruction)
+
+  // As in memmove, a copy to a higher offset goes backward, so that it reads each byte before it
+  // overwrites it. Any other goes forward, which keeps outside writes in their order.
+  is_backward = (to, from) is (:local(high), :local(low)) and high > low
 
   targets = @homes.segments(to, size)
   sources = @homes.segments(from, size)
   var moves = List<Instruction>(), target = 0, source = 0, done: Offset = 0
+  proof homes.writes_nothing(@homes, instruction)
   while done < size {
+    invariant done <= size
+      and (done == size
+        or homes.is_in(done, targets, target) and homes.is_in(done, sources, source))
+    invariant done == 0
+      or done == size
+      or not (@homes.is_whole(to, size) and @homes.is_whole(from, size))
+    invariant @homes.writes(
+      if is_backward { moves.reversed() } else { moves },
+      instruction,
+      0,
+      done,
+    )
+
     end = min(targets[target].end(), sources[source].end())
     part = Span { start: done, end }
-    move =
-      move_between(targets[target].holder_of(part), sources[source].holder_of(part), part.size())
-    if move is some(instruction) { moves.push(instruction) }
+    (into, out_of) = (targets[target].holder_of(part), sources[source].holder_of(part))
+    prove @homes.holds(into, to, done, end) and @homes.holds(out_of, from, done, end)
+    move = move_between(into, out_of, part.size())
+    proof copied_next(@homes, moves, move, to, from, size, part, into, out_of)
+    spec earlier = moves
+    if move is some(one) { moves.push(one) }
+    prove moves == earlier + listed(move)
     if targets[target].end() == end { target += 1 }
     if sources[source].end() == end { source += 1 }
     done = end
   }
 
-  // As in memmove, a copy to a higher offset goes backward, so that it reads each byte before it
-  // overwrites it. Any other goes forward, which keeps outside writes in their order.
-  if (to, from) is (:local(high), :local(low)) and high > low { moves.reverse() }
+  if is_backward { moves.reverse() }
+  proof homes.writes_all(@homes, moves, instruction)
+  spec code = moves
   @out.body.append(moves)
+  prove @since(old self) == code
 }
 
 fn move_between(to: Holder, from: Holder, size: Offset) -> Instruction? {
+  claim if result is some(move) { homes.is_move(move, to, from, size) } else { to is :nothing }
+
   match (to, from) {
     (:nothing, _) => none
     (_, :nothing) => panic("the plan keeps every piece that's copied to one it keeps")

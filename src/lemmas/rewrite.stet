@@ -13,7 +13,7 @@ proof fn wrote_next(
   segment: Segment,
 ) {
   require first.out.body.is_prefix_of(earlier.out.body), earlier.out.body.is_prefix_of(now.out.body)
-  require instruction is not :copy_block(_, _, _)
+  require instruction is not :copy_block(_, _, _), now.homes.handles(instruction)
   require homes.target_of(instruction) is some((_, size)) and segment.end() <= size
   require now.homes.writes(earlier.since(first), instruction, 0, segment.offset)
   require now.homes.writes(now.since(earlier), instruction, segment.offset, segment.end())
@@ -64,4 +64,52 @@ spec fn are_descending(segments: [Segment], order: Order, width: Width) -> Bool 
           segments[position - 1].part_of(width).shift(order)
         }
     }
+}
+
+proof fn copied_next(
+  layout: Homes,
+  moves: [Instruction],
+  move: Instruction?,
+  to: Place,
+  from: Place,
+  size: Offset,
+  part: Span,
+  into: Holder,
+  out_of: Holder,
+) {
+  spec instruction = Instruction.copy_block(to, from, size)
+  spec is_backward = (to, from) is (:local(high), :local(low)) and high > low
+  spec all = moves + listed(move)
+
+  require layout.handles(instruction), part.end <= size
+  require layout.holds(into, to, part.start, part.end),
+    layout.holds(out_of, from, part.start, part.end)
+  require if move is some(one) {
+    homes.is_move(one, into, out_of, part.size())
+  } else {
+    into is :nothing
+  }
+
+  require part.start == 0 or not (layout.is_whole(to, size) and layout.is_whole(from, size))
+  require layout.writes(
+    if is_backward { moves.reversed() } else { moves },
+    instruction,
+    0,
+    part.start,
+  )
+
+  claim layout.writes(if is_backward { all.reversed() } else { all }, instruction, 0, part.end)
+
+  if move is some(one) {
+    homes.copies_part(layout, one, to, from, size, part, into, out_of)
+  } else {
+    homes.skips_part(layout, instruction, part.start, part.end)
+  }
+
+  if is_backward {
+    homes.writes_backward(layout, listed(move), moves.reversed(), instruction, part.start, part.end)
+    prove all.reversed() == listed(move) + moves.reversed()
+  } else {
+    homes.writes_in_turn(layout, moves, listed(move), instruction, part.start, part.end)
+  }
 }
