@@ -5,6 +5,7 @@ part matching, lemmas/matching
 
 import ./byte_order { Order, Part, high_bits }
 import ./ir { Instruction, Offset, Operand, Place, Routine, Variable, Width }
+import ./machine
 import ./meaning { State }
 import ./pins
 import ./plan { Plan }

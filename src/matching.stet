@@ -51,7 +51,17 @@ pub spec fn Homes.replaces(self, code: [Instruction], instruction: Instruction) 
   }
 }
 
-// The same for the bytes from `start` to `end` of a store, a fill or a copy.
+// Whether the code may stand for the instruction. A label, a jump, a call, a return and an `addr`
+// can only stand for themselves.
+pub spec fn Homes.translates(self, code: [Instruction], instruction: Instruction) -> Bool {
+  if meaning.is_plain(instruction) {
+    meaning.is_straight(code) and @replaces(code, instruction)
+  } else {
+    code == [instruction]
+  }
+}
+
+// Whether the code writes the bytes from `start` to `end` of a store, a fill or a copy.
 pub spec fn Homes.writes(
   self,
   code: [Instruction],

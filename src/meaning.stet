@@ -17,7 +17,21 @@ pub spec data State {
 
 pub spec data Written { address: Int, byte: u8 }
 
-// Returns none if the instruction faults, or isn't one of these five.
+// Whether an instruction only works on variables and memory.
+pub spec fn is_plain(instruction: Instruction) -> Bool {
+  instruction is :move(_, _)
+    | :compute(_, _, _, _)
+    | :load(_, _, _)
+    | :store(_, _, _)
+    | :fill(_, _, _)
+    | :copy_block(_, _, _)
+}
+
+pub spec fn is_straight(code: [Instruction]) -> Bool {
+  every instruction in code { is_plain(instruction) }
+}
+
+// Returns none if the instruction faults, or isn't plain.
 pub spec fn State.step(self, instruction: Instruction) -> State? {
   if not @allows(instruction) { return none }
   match instruction {

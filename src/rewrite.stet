@@ -16,6 +16,9 @@ type Rewriter { homes: Homes, out: Routine, taken_names: Set<Text>, scratch: Var
   }
   claim if @scratch is some(variable) { @homes.is_spare(variable) }
   claim every method except [clear_unwritten_scalars] { (old @out.body).is_prefix_of(@out.body) }
+  claim every method except [emit, translate, clear_unwritten_scalars] {
+    meaning.is_straight(@since(old self))
+  }
   claim every method { @homes == old @homes and @out.records == old @out.records }
 
 pub fn split_records(program: Program, order: Order, limit: Limit) -> Program {
@@ -47,17 +50,7 @@ fn split_routine(routine: Routine, order: Order, limit: Limit) -> Routine {
   claim keeps_reachable(routine, result)
 
   var rewriter = Rewriter(routine, order, plan.make(routine, limit))
-  for instruction in routine.body {
-    match instruction {
-      :load(to, :local(offset), width) => rewriter.load(to, offset, width)
-      :store(:local(offset), from, width) => rewriter.store(offset, from, width)
-      :copy_block(to, from, size) => rewriter.copy_block(to, from, size)
-      :fill(to, byte, size) => rewriter.fill(to, byte, size)
-      // What stays in memory keeps its offset in the frame, so nothing else has to change.
-      else => rewriter.emit(instruction)
-    }
-  }
-
+  for instruction in routine.body { rewriter.translate(instruction) }
   rewriter.clear_unwritten_scalars()
   rewriter.out
 }
@@ -152,6 +145,24 @@ fn Rewriter.scratch_variable(edit self) -> Variable {
   variable = @scratch else new_variable("t", edit @out.variables, edit @taken_names)
   @scratch = variable
   variable
+}
+
+fn Rewriter.translate(edit self, instruction: Instruction) {
+  proved require @homes.handles(instruction)
+  claim @homes.translates(@since(old self), instruction)
+
+  match instruction {
+    :load(to, :local(offset), width) => @load(to, offset, width)
+    :store(:local(offset), from, width) => @store(offset, from, width)
+    :copy_block(to, from, size) => @copy_block(to, from, size)
+    :fill(to, byte, size) => @fill(to, byte, size)
+    // What stays in memory keeps its offset in the frame, so nothing else has to change.
+    else => {
+      @emit(instruction)
+      proof homes.needs_no_change(@homes, instruction)
+      prove @since(old self) == [instruction]
+    }
+  }
 }
 
 // Joins the pieces, starting with the most significant.
@@ -386,6 +397,7 @@ fn Rewriter.copy_block(edit self, to: Place, from: Place, size: Offset) {
   var moves = List<Instruction>(), target = 0, source = 0, done: Offset = 0
   proof homes.writes_nothing(@homes, instruction)
   while done < size {
+    invariant meaning.is_straight(moves)
     invariant done <= size
       and (done == size
         or homes.is_in(done, targets, target) and homes.is_in(done, sources, source))

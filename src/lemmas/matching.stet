@@ -715,3 +715,62 @@ pub proof fn copies_part(
     prove after.run([move]) == put(after, into, before.bytes_for(instruction)[part.start..part.end])
   }
 }
+
+// Arithmetic, and a load or a store by an index or a pointer, mean what they did before.
+pub proof fn needs_no_change(homes: Homes, instruction: Instruction) {
+  require homes.handles(instruction)
+  require instruction is not :load(_, :local(_), _)
+    | :store(:local(_), _, _)
+    | :copy_block(_, _, _)
+    | :fill(_, _, _)
+  claim homes.translates([instruction], instruction)
+
+  prove every before: State, after: State {
+    if homes.matches(before, after) and before.step(instruction) is some(next) {
+      homes.leads_to(next, after, [instruction])
+    }
+  } by {
+    prove before.order == after.order
+    prove after.run([instruction]) == after.step(instruction)
+    if instruction is :move(to, from) {
+      prove before.value(from) == after.value(from)
+      set_both(homes, before, after, to, before.value(from))
+    }
+
+    if instruction is :compute(to, left, operator, right) {
+      prove before.value(left) == after.value(left) and before.value(right) == after.value(right)
+      set_both(
+        homes,
+        before,
+        after,
+        to,
+        machine.apply(operator, before.value(left), before.value(right)),
+      )
+    }
+
+    if instruction is :load(to, from, width) {
+      get_part(homes, before, after, :memory(from), from, width, 0, width)
+      prove after.read(after.address(from), width) == before.read(before.address(from), width)
+      set_both(
+        homes,
+        before,
+        after,
+        to,
+        before.order.value_of(before.read(before.address(from), width), width),
+      )
+    }
+
+    if instruction is :store(to, from, width) {
+      prove before.value(from) == after.value(from)
+      same_address(homes, before, after, to, width, to, 0, width)
+      write_both(
+        homes,
+        before,
+        after,
+        before.address(to),
+        before.bytes_for(instruction),
+        to is :pointer(_, _),
+      )
+    }
+  }
+}
