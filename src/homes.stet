@@ -1,12 +1,12 @@
 // Says where the rewritten routine keeps the bytes of each access.
 //
 // A scalar's variable holds what a load of its bytes would give, so its high bits are always 0.
-part matching, lemmas/matching
+part matching, lemmas/matching, lemmas/runs
 
 import ./byte_order { Order, Part, high_bits }
 import ./ir { Instruction, Offset, Operand, Place, Routine, Variable, Width }
 import ./machine
-import ./meaning { State }
+import ./meaning { State, Steps }
 import ./pins
 import ./plan { Plan }
 import ./spans { Span }

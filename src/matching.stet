@@ -10,6 +10,8 @@ pub spec fn Homes.matches(self, before: State, after: State) -> Bool {
     and before.frame == after.frame
     and before.memory.size == after.memory.size
     and before.written == after.written
+    and before.calls == after.calls
+    and before.replies == after.replies
     and (every variable in 0..@original.variables.size {
       before.variable(variable) == after.variable(variable)
     })
@@ -195,5 +197,29 @@ pub spec fn is_move(move: Instruction, to: Holder, from: Holder, size: Offset) -
       size <= 8 and size >= 1 and move == :store(target, :variable(source), size)
     (:memory(target), :memory(source)) => move == :copy_block(target, source, size)
     else => false
+  }
+}
+
+// Whether the code has a translation of each of these instructions in turn, from `starts[0]` to its
+// end. Each translation ends where the next starts.
+pub spec fn Homes.translates_all(
+  self,
+  code: [Instruction],
+  starts: [Int],
+  body: [Instruction],
+) -> Bool {
+  starts.size == body.size + 1
+    and starts[body.size] == code.size
+    and (every start in starts { 0 <= start <= code.size })
+    and every position, instruction in body {
+      starts[position] <= starts[position + 1]
+        and @translates(code[starts[position]..starts[position + 1]], instruction)
+    }
+}
+
+// Whether the code does nothing but set scalars to 0.
+pub spec fn Homes.only_clears(self, code: [Instruction]) -> Bool {
+  every instruction in code {
+    instruction is :move(to, :constant(0)) and to >= @original.variables.size
   }
 }

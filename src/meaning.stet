@@ -13,9 +13,134 @@ pub spec data State {
   values: List<u64>,       // The variables. Any that are past the end are 0.
   memory: List<u8>,        // All of memory, starting at the frame and wrapping around.
   written: List<Written>,  // Every byte that was written through a pointer, in order.
+  calls: List<Call>,       // The calls that it has made.
+  replies: List<Reply>,    // What each of its calls will do.
 }
 
 pub spec data Written { address: Int, byte: u8 }
+
+// All that a callee can see.
+pub spec data Call { callee: Text, arguments: List<u64>, memory: List<u8?>, written: List<Written> }
+
+// A callee may return anything, and leave anything in the bytes that a pointer can reach.
+pub spec data Reply { results: List<u64>, memory: List<u8> }
+
+// All that a caller can see.
+pub spec data Outcome {
+  results: List<u64>,
+  memory: List<u8?>,
+  written: List<Written>,
+  calls: List<Call>,
+}
+
+pub spec data Steps { count: Int }
+
+// Whether the rewritten routine does all that the original does, in every run of that which returns
+// without a fault.
+pub spec fn does_the_same(original: Routine, rewritten: Routine, order: Order) -> Bool {
+  rewritten.name == original.name
+    and rewritten.parameter_count == original.parameter_count
+    and (every byte: Int {
+      pins.escapes(rewritten, byte) == pins.escapes(original, byte)
+    })
+    and every start: State, steps: Steps {
+      if start.is_start_of(original, order)
+          and start.outcome(original.body, steps.count) is some(expected) {
+        any others: Steps { start.outcome(rewritten.body, others.count) == expected }
+      }
+    }
+}
+
+// Records start as 0, and so do variables, but for the arguments. The rest may be anything.
+pub spec fn State.is_start_of(self, routine: Routine, order: Order) -> Bool {
+  @routine == routine
+    and @order == order
+    and @values.size <= routine.variables.size
+    and @memory.size >= ir.max_frame_size
+    and every at in 0..ir.max_frame_size { @memory[at] == 0 }
+}
+
+// Returns none unless the body comes to a `return` after just this many steps.
+pub spec fn State.outcome(self, body: [Instruction], steps: Int) -> Outcome? {
+  (position, state) = @after_steps(body, steps) else return none
+  some(:leave(results)) = body.get(position) else return none
+  Outcome {
+    results: state.values_of(results),
+    memory: state.visible(),
+    written: state.written,
+    calls: state.calls,
+  }
+}
+
+// The position of the next instruction, and the state. It's none after a fault or a `return`.
+pub spec fn State.after_steps(self, body: [Instruction], steps: Int) -> (Int, State)? {
+  if steps <= 0 { return (0, self) }
+  (position, state) = @after_steps(body, steps - 1) else return none
+  state.advance(body, position)
+}
+
+pub spec fn State.advance(self, body: [Instruction], position: Int) -> (Int, State)? {
+  instruction = body.get(position) else return none
+  if @jump_by(instruction) is some(label) {
+    target = body.find_where(each => each == :label(label)) else return none
+    return (target, self)
+  }
+
+  next = @perform(instruction) else return none
+  (position + 1, next)
+}
+
+pub spec fn State.jump_by(self, instruction: Instruction) -> ir.Label? {
+  match instruction {
+    :jump(to) => to
+    :jump_if(condition, to) if @value(condition) != 0 => to
+    else => none
+  }
+}
+
+pub spec fn State.perform(self, instruction: Instruction) -> State? {
+  match instruction {
+    :label(_) | :jump(_) | :jump_if(_, _) => self
+    :address(to, offset, _) => @set(to, @frame +% u64(offset))
+    :call(results, callee, arguments) => {
+      reply = @replies.get(@calls.size) else return none
+      call = Call {
+        callee,
+        arguments: @values_of(arguments),
+        memory: @visible(),
+        written: @written,
+      }
+
+      State { ..self, memory: @memory_after(reply), calls: @calls + [call] }.set_all(
+        results, reply.results,
+      )
+    }
+    else => @step(instruction)
+  }
+}
+
+pub spec fn State.is_visible(self, at: Int) -> Bool {
+  at >= ir.max_frame_size or pins.escapes(@routine, at)
+}
+
+// Memory, with none for each byte that no pointer may reach.
+pub spec fn State.visible(self) -> [u8?] {
+  range_list(0, @memory.size).map(at => if @is_visible(at) { some(@memory[at]) } else { none })
+}
+
+pub spec fn State.memory_after(self, reply: Reply) -> [u8] {
+  range_list(0, @memory.size)
+    .map(at => if @is_visible(at) { reply.memory.get(at) else 0 } else { @memory[at] })
+}
+
+pub spec fn State.values_of(self, operands: [Operand]) -> [u64] {
+  operands.map(operand => @value(operand))
+}
+
+pub spec fn State.set_all(self, variables: [Variable], values: [u64]) -> State {
+  last = variables.last() else return self
+  @set_all(variables[..variables.size - 1], values).set(last, values.get(variables.size - 1) else 0)
+}
 
 // Whether an instruction only works on variables and memory.
 pub spec fn is_plain(instruction: Instruction) -> Bool {

@@ -15,16 +15,19 @@ type Rewriter { homes: Homes, out: Routine, taken_names: Set<Text>, scratch: Var
     if scalar is some(variable) { variable < @out.variables.size }
   }
   claim if @scratch is some(variable) { @homes.is_spare(variable) }
-  claim every method except [clear_unwritten_scalars] { (old @out.body).is_prefix_of(@out.body) }
-  claim every method except [emit, translate, clear_unwritten_scalars] {
-    meaning.is_straight(@since(old self))
+  claim every method { (old @out.body).is_prefix_of(@out.body) }
+  claim every method except [emit, translate] { meaning.is_straight(@since(old self)) }
+  claim every method {
+    @homes == old @homes
+      and @out == Routine { ..old @out, variables: @out.variables, body: @out.body }
   }
-  claim every method { @homes == old @homes and @out.records == old @out.records }
 
 pub fn split_records(program: Program, order: Order, limit: Limit) -> Program {
   proved require program.is_well_formed()
   claim every name, routine in program.routines {
-    result.routines.get(name) is some(rewritten) and keeps_reachable(routine, rewritten)
+    result.routines.get(name) is some(rewritten)
+      and keeps_reachable(routine, rewritten)
+      and meaning.does_the_same(routine, rewritten, order)
   }
 
   var rewritten = Program { order, samples: program.samples }
@@ -48,10 +51,33 @@ pub spec fn keeps_reachable(routine: Routine, rewritten: Routine) -> Bool {
 fn split_routine(routine: Routine, order: Order, limit: Limit) -> Routine {
   proved require routine.is_well_formed()
   claim keeps_reachable(routine, result)
+  claim meaning.does_the_same(routine, result, order)
 
   var rewriter = Rewriter(routine, order, plan.make(routine, limit))
-  for instruction in routine.body { rewriter.translate(instruction) }
-  rewriter.clear_unwritten_scalars()
+  spec var starts: [Int] = [0]
+  for done, instruction in routine.body {
+    invariant rewriter.homes.translates_all(rewriter.out.body, starts, routine.body[..done])
+      and starts[0] == 0
+
+    spec earlier = rewriter
+    rewriter.translate(instruction)
+    proof homes.translate_next(
+      rewriter.homes,
+      earlier.out.body,
+      rewriter.since(earlier),
+      starts,
+      routine.body[..done],
+      instruction,
+    )
+    prove rewriter.out.body == earlier.out.body + rewriter.since(earlier)
+      and routine.body[..done + 1] == routine.body[..done] + [instruction]
+    spec starts = starts + [rewriter.out.body.size]
+  }
+
+  clearing = rewriter.clearing()
+  spec (prefix, translated) = (clearing, rewriter.out.body)
+  if not clearing.is_empty() { rewriter.out.body.replace_range(0, 0, clearing) }
+  proof homes.runs_alike(rewriter.homes, rewriter.out, prefix, translated, starts)
   rewriter.out
 }
 
@@ -61,6 +87,7 @@ fn Rewriter.new(routine: Routine, order: Order, take layout: Plan) -> Rewriter {
   claim result.homes.original == routine
     and result.homes.order == order
     and result.out.body.is_empty()
+  claim result.out.name == routine.name and result.out.parameter_count == routine.parameter_count
   claim keeps_reachable(routine, result.out)
 
   var out = Routine {
@@ -306,16 +333,6 @@ fn Rewriter.extract(edit self, to: Variable, from: Operand, part: Part) {
   if part.size == 8 { return @emit(:move(to, from)) }
 
   shift = part.shift(@homes.order)
-  prove every whole: u64 {
-    if shift + 8 * part.size == 64 { part.extract(@homes.order, whole) == whole >> shift }
-  }
-
-  prove every state: State, first: u64, second: u64 {
-    state.set(to, first).set(to, second) == state.set(to, second)
-  } by {
-    meaning.set_twice(state, to, first, second)
-  }
-
   if shift > 0 {
     @emit(:compute(to, from, :shift_right, :constant(u64(shift))))
   }
@@ -324,6 +341,8 @@ fn Rewriter.extract(edit self, to: Variable, from: Operand, part: Part) {
     shifted: Operand = if shift > 0 { :variable(to) } else { from }
     @emit(:compute(to, shifted, :bit_and, :constant(byte_order.mask(part.size))))
   }
+
+  proof homes.shifts_and_masks(@homes, @since(old self), to, from, part)
 }
 
 // A store drops the high bits itself, so its operand needs no mask.
@@ -445,9 +464,11 @@ fn move_between(to: Holder, from: Holder, size: Offset) -> Instruction? {
   }
 }
 
-// Variables start at 0 just as records do, but the parser takes one that's never assigned for a
-// typo.
-fn Rewriter.clear_unwritten_scalars(edit self) {
+// Sets each scalar that's never written. Variables start at 0 just as records do, but the parser
+// takes one that's never assigned for a typo.
+fn Rewriter.clearing(self) -> List<Instruction> {
+  claim @homes.only_clears(result)
+
   var is_written = List.filled(@out.variables.size, false)
   for instruction in @out.body {
     if instruction is :move(to, _) | :compute(to, _, _, _) | :load(to, _, _) {
@@ -460,5 +481,5 @@ fn Rewriter.clear_unwritten_scalars(edit self) {
     if scalar is some(to) and not is_written[to] { clearing.push(:move(to, :constant(0))) }
   }
 
-  if not clearing.is_empty() { @out.body.replace_range(0, 0, clearing) }
+  clearing
 }

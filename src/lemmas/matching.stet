@@ -774,3 +774,33 @@ pub proof fn needs_no_change(homes: Homes, instruction: Instruction) {
     }
   }
 }
+
+// A part at the bottom needs no shift, and one at the top needs no mask.
+pub proof fn shifts_and_masks(
+  homes: Homes,
+  code: [Instruction],
+  to: Variable,
+  from: Operand,
+  part: Part,
+) {
+  spec shift = part.shift(homes.order)
+  spec mask = Operand.constant(byte_order.mask(part.size))
+  spec shifting = Instruction.compute(to, from, :shift_right, :constant(u64(shift)))
+
+  require code == [shifting, :compute(to, :variable(to), :bit_and, mask)]
+    or code == [shifting] and shift + 8 * part.size == 64
+    or code == [:compute(to, from, :bit_and, mask)] and shift == 0
+
+  claim homes.extracts(code, to, from, part)
+
+  prove every state: State {
+    state.run(code) == state.set(to, part.extract(homes.order, state.value(from)))
+  } by {
+    (shifted, wanted) = (state.value(from) >> shift, part.extract(homes.order, state.value(from)))
+    prove if shift + 8 * part.size == 64 { wanted == shifted } by bits
+    prove state.run([shifting]) == state.set(to, shifted)
+    prove state.set(to, shifted).variable(to) == shifted
+    meaning.set_twice(state, to, shifted, wanted)
+    run_in_turn(state, [shifting], [:compute(to, :variable(to), :bit_and, mask)])
+  }
+}
