@@ -57,7 +57,9 @@ pub spec fn Homes.replaces(self, code: [Instruction], instruction: Instruction) 
 // can only stand for themselves.
 pub spec fn Homes.translates(self, code: [Instruction], instruction: Instruction) -> Bool {
   if meaning.is_plain(instruction) {
-    meaning.is_straight(code) and @replaces(code, instruction)
+    meaning.is_straight(code)
+      and @replaces(code, instruction)
+      and meaning.traffic_of(code) <= meaning.bytes_moved(instruction)
   } else {
     code == [instruction]
   }

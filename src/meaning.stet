@@ -35,8 +35,8 @@ pub spec data Outcome {
 
 pub spec data Steps { count: Int }
 
-// Whether the rewritten routine does all that the original does, in every run of that which returns
-// without a fault.
+// Whether the rewritten routine does all that the original does, and moves no more bytes, in every
+// run of the original that returns without a fault.
 pub spec fn does_the_same(original: Routine, rewritten: Routine, order: Order) -> Bool {
   rewritten.name == original.name
     and rewritten.parameter_count == original.parameter_count
@@ -46,7 +46,11 @@ pub spec fn does_the_same(original: Routine, rewritten: Routine, order: Order) -
     and every start: State, steps: Steps {
       if start.is_start_of(original, order)
           and start.outcome(original.body, steps.count) is some(expected) {
-        any others: Steps { start.outcome(rewritten.body, others.count) == expected }
+        any others: Steps {
+          start.outcome(rewritten.body, others.count) == expected
+            and start.traffic(rewritten.body, others.count)
+              <= start.traffic(original.body, steps.count)
+        }
       }
     }
 }
@@ -77,6 +81,27 @@ pub spec fn State.after_steps(self, body: [Instruction], steps: Int) -> (Int, St
   if steps <= 0 { return (0, self) }
   (position, state) = @after_steps(body, steps - 1) else return none
   state.advance(body, position)
+}
+
+// How many bytes the first steps of a run read from memory and write to it.
+pub spec fn State.traffic(self, body: [Instruction], steps: Int) -> Int {
+  if steps <= 0 { return 0 }
+  (position, _) = @after_steps(body, steps - 1) else return 0
+  instruction = body.get(position) else return 0
+  @traffic(body, steps - 1) + bytes_moved(instruction)
+}
+
+pub spec fn bytes_moved(instruction: Instruction) -> Int {
+  match instruction {
+    :load(_, _, width) | :store(_, _, width) => width
+    :fill(_, _, size) => size
+    :copy_block(_, _, size) => 2 * size
+    else => 0
+  }
+}
+
+pub spec fn traffic_of(code: [Instruction]) -> Int {
+  code.sum(instruction => bytes_moved(instruction))
 }
 
 pub spec fn State.advance(self, body: [Instruction], position: Int) -> (Int, State)? {

@@ -166,6 +166,10 @@ spec fn Rewriter.since(self, earlier: Rewriter) -> [Instruction] {
   @out.body[min(earlier.out.body.size, @out.body.size)..]
 }
 
+spec fn Rewriter.traffic_since(self, earlier: Rewriter) -> Int {
+  meaning.traffic_of(@out.body) - meaning.traffic_of(earlier.out.body)
+}
+
 fn Rewriter.emit(edit self, take instruction: Instruction) { @out.body.push(instruction) }
 
 fn Rewriter.scratch_variable(edit self) -> Variable {
@@ -190,6 +194,8 @@ fn Rewriter.translate(edit self, instruction: Instruction) {
       prove @since(old self) == [instruction]
     }
   }
+
+  prove @out.body == old @out.body + @since(old self)
 }
 
 // Joins the pieces, starting with the most significant.
@@ -197,6 +203,7 @@ fn Rewriter.load(edit self, to: Variable, offset: Offset, width: Width) {
   spec instruction = Instruction.load(to, :local(offset), width)
   proved require @homes.handles(instruction)
   claim @homes.replaces(@since(old self), instruction)
+  claim @traffic_since(old self) <= meaning.bytes_moved(instruction)
 
   var segments = @homes.segments(:local(offset), width)
   if @homes.order is :little { segments.reverse() }
@@ -206,6 +213,13 @@ fn Rewriter.load(edit self, to: Variable, offset: Offset, width: Width) {
   }
 
   for position, segment in segments {
+    invariant 8 * @traffic_since(old self)
+      <= if position == 0 {
+        0
+      } else {
+        8 * width - segments[position - 1].part_of(width).shift(@homes.order)
+      }
+
     invariant if position == 0 {
       @since(old self).is_empty()
     } else {
@@ -257,6 +271,7 @@ fn Rewriter.shift_into_place(
   part: Part,
   working: Variable?,
 ) -> Variable {
+  claim @traffic_since(old self) <= part.size
   claim @homes.fetches(@since(old self), result, holder, part)
   claim @since(old self).is_empty()
     or if working is some(given) { result == given } else { @homes.is_spare(result) }
@@ -291,11 +306,13 @@ fn Rewriter.store(edit self, offset: Offset, from: Operand, width: Width) {
   spec instruction = Instruction.store(:local(offset), from, width)
   proved require @homes.handles(instruction)
   claim @homes.replaces(@since(old self), instruction)
+  claim @traffic_since(old self) <= meaning.bytes_moved(instruction)
 
   segments = @homes.segments(:local(offset), width)
   proof homes.writes_nothing(@homes, instruction)
   for done, segment in segments {
     invariant @homes.writes(@since(old self), instruction, 0, homes.size_of(segments, done))
+    invariant @traffic_since(old self) <= homes.size_of(segments, done)
 
     spec earlier = self
     part = segment.part_of(width)
@@ -324,6 +341,7 @@ fn Rewriter.store(edit self, offset: Offset, from: Operand, width: Width) {
 }
 
 fn Rewriter.extract(edit self, to: Variable, from: Operand, part: Part) {
+  claim @traffic_since(old self) == 0
   claim @homes.extracts(@since(old self), to, from, part)
 
   if from is :constant(whole) {
@@ -348,6 +366,7 @@ fn Rewriter.extract(edit self, to: Variable, from: Operand, part: Part) {
 // A store drops the high bits itself, so its operand needs no mask.
 fn Rewriter.with_part_lowest(edit self, from: Operand, part: Part) -> Operand {
   proved require from.fits(@homes.original.variables.size)
+  claim @traffic_since(old self) == 0
   claim @homes.lowers(@since(old self), result, from, part)
 
   prove every whole: u64 {
@@ -377,11 +396,13 @@ fn Rewriter.fill(edit self, to: Place, byte: u8, size: Offset) {
   spec instruction = Instruction.fill(to, byte, size)
   proved require @homes.handles(instruction)
   claim @homes.replaces(@since(old self), instruction)
+  claim @traffic_since(old self) <= meaning.bytes_moved(instruction)
 
   segments = @homes.segments(to, size)
   proof homes.writes_nothing(@homes, instruction)
   for done, segment in segments {
     invariant @homes.writes(@since(old self), instruction, 0, homes.size_of(segments, done))
+    invariant @traffic_since(old self) <= homes.size_of(segments, done)
 
     spec earlier = self
     if fill_of(segment, byte) is some(part) { @emit(part) }
@@ -406,6 +427,7 @@ fn Rewriter.copy_block(edit self, to: Place, from: Place, size: Offset) {
   spec instruction = Instruction.copy_block(to, from, size)
   proved require @homes.handles(instruction)
   claim @homes.replaces(@since(old self), instruction)
+  claim @traffic_since(old self) <= meaning.bytes_moved(instruction)
 
   // As in memmove, a copy to a higher offset goes backward, so that it reads each byte before it
   // overwrites it. Any other goes forward, which keeps outside writes in their order.
@@ -416,7 +438,7 @@ fn Rewriter.copy_block(edit self, to: Place, from: Place, size: Offset) {
   var moves = List<Instruction>(), target = 0, source = 0, done: Offset = 0
   proof homes.writes_nothing(@homes, instruction)
   while done < size {
-    invariant meaning.is_straight(moves)
+    invariant meaning.is_straight(moves) and meaning.traffic_of(moves) <= 2 * done
     invariant done <= size
       and (done == size
         or homes.is_in(done, targets, target) and homes.is_in(done, sources, source))

@@ -53,7 +53,10 @@ pub proof fn runs_alike(
   prove every start: State, steps: Steps {
     if start.is_start_of(homes.original, homes.order)
         and start.outcome(body, steps.count) is some(expected) {
-      any others: Steps { start.outcome(code, others.count) == expected }
+      any others: Steps {
+        start.outcome(code, others.count) == expected
+          and start.traffic(code, others.count) <= start.traffic(body, steps.count)
+      }
     }
   } by {
     same_outcome(homes, code, moved, start, steps.count)
@@ -135,6 +138,8 @@ proof fn walks_through(
   decreases to - from
   claim if state.run(code[from..to]) is some(end) {
     start.after_steps(code, steps + to - from) == (to, end)
+      and start.traffic(code, steps + to - from)
+        == start.traffic(code, steps) + meaning.traffic_of(code[from..to])
   }
 
   if from < to {
@@ -296,6 +301,7 @@ proof fn keeps_up(homes: Homes, code: [Instruction], starts: [Int], start: State
       and start.after_steps(code, steps_for(body, starts, start, steps)) is some((at, after))
       and at == starts[position]
       and homes.matches(before, after)
+      and start.traffic(code, steps_for(body, starts, start, steps)) <= start.traffic(body, steps)
   }
 
   if steps <= 0 {
@@ -332,6 +338,8 @@ proof fn takes_one_step(
       and start.after_steps(code, taken + starts[position + 1] - starts[position])
         is some((at, other))
       and at == starts[following]
+      and start.traffic(code, taken + starts[position + 1] - starts[position])
+        <= start.traffic(code, taken) + meaning.bytes_moved(body[position])
       and homes.matches(next, other)
   }
 
@@ -354,7 +362,10 @@ proof fn same_outcome(homes: Homes, code: [Instruction], starts: [Int], start: S
   require is_rewrite(homes, code, starts), start.is_start_of(homes.original, homes.order)
 
   claim if start.outcome(body, steps) is some(expected) {
-    any others: Steps { start.outcome(code, others.count) == expected }
+    any others: Steps {
+      start.outcome(code, others.count) == expected
+        and start.traffic(code, others.count) <= start.traffic(body, steps)
+    }
   }
 
   keeps_up(homes, code, starts, start, steps)
