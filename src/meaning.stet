@@ -1,5 +1,7 @@
 // What a routine's instructions do, as plainly as it can be said. The proofs about the rewrite are
 // in these terms. Nothing here is built into the program.
+part lemmas/meaning
+
 import ./byte_order { Order }
 import ./ir { Instruction, Operand, Place, Routine, Variable, Width }
 import ./machine
@@ -294,33 +296,4 @@ pub spec fn entries(start: Int, bytes: [u8]) -> [Written] {
   claim every at, byte in bytes { result[at] == Written { address: start + at, byte } }
 
   range_list(0, bytes.size).map(at => Written { address: start + at, byte: bytes[at] })
-}
-
-pub proof fn read_beside_write(
-  state: State,
-  start: Int,
-  bytes: [u8],
-  is_by_pointer: Bool,
-  from: Int,
-  size: Int,
-) {
-  require from + size <= start or start + bytes.size <= from or bytes.size == 0
-  claim state.write(start, bytes, is_by_pointer).read(from, size) == state.read(from, size)
-}
-
-pub proof fn set_twice(state: State, variable: Variable, first: u64, second: u64) {
-  claim state.set(variable, first).set(variable, second) == state.set(variable, second)
-
-  prove with_value(with_value(state.values, variable, first), variable, second)
-    == with_value(state.values, variable, second)
-}
-
-// Two writes that follow on from each other are the same as one.
-pub proof fn write_in_turn(state: State, start: Int, low: [u8], high: [u8], is_by_pointer: Bool) {
-  claim state.write(start, low, is_by_pointer).write(start + low.size, high, is_by_pointer)
-    == state.write(start, low + high, is_by_pointer)
-
-  prove with_bytes(with_bytes(state.memory, start, low), start + low.size, high)
-    == with_bytes(state.memory, start, low + high)
-  prove entries(start, low) + entries(start + low.size, high) == entries(start, low + high)
 }
