@@ -71,13 +71,6 @@ pub proof fn loads_back(order: Order, value: u64, width: Width) {
   claim order.value_of(order.bytes_of(value, width), width) == value
 
   other = order.value_of(order.bytes_of(value, width), width)
-  prove every position in 0..width {
-    order.bytes_of(other, width)[position] == byte_at(order, other, width, position)
-  }
-
-  prove every position in 0..width {
-    order.bytes_of(value, width)[position] == byte_at(order, value, width, position)
-  }
 
   same_bytes_same_value(order, value, other, width)
 }

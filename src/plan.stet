@@ -112,13 +112,10 @@ pub fn make(routine: Routine, limit: Limit) -> Plan {
   var rough = cut_records(routine.records, points, memory)
   rough.find_needed(uses)
   var plan = rough.fit_to_variables(limit, edit all_pins)
-  prove plan.serves(uses)
   prove every instruction in routine.body { plan.suits(routine, instruction) } by {
-    is_not_starved(plan, routine, instruction, uses)
     has_pins_in_memory(plan, routine, instruction, memory, must_stay)
   }
 
-  prove plan.is_right_for(routine)
   plan.add_reasons(all_pins)
   plan
 }
@@ -129,8 +126,6 @@ fn find_cuts(uses: Uses, limit: Limit, edit all_pins: List<Pin>) -> (List<Offset
   claim every pin in old all_pins { result.1.covers(pin.span) }
 
   loop {
-    invariant every pin in old all_pins { all_pins.has(pin) }
-
     memory = SpanSet.of(all_pins.map(pin => pin.span))
     var seeds = copy uses.edges
     for run in memory.runs { seeds.extend([run.start, run.end]) }
@@ -151,11 +146,6 @@ fn Plan.add_reasons(edit self, all_pins: [Pin]) {
   for pin in all_pins {
     @pieces[@position_of(pin.span.start)].reasons.push_unique(pin.reason)
   }
-
-  prove every offset: Int { @has(offset) == (old self).has(offset) }
-  prove every offset: Int { @drops(offset) == (old self).drops(offset) }
-  prove every offset: Int { @has_in_memory(offset) == (old self).has_in_memory(offset) }
-  prove every span: Span { @has_whole(span) == (old self).has_whole(span) }
 }
 
 // Whether no byte that's read is dropped, and a dropped byte is only copied to another.
@@ -249,16 +239,11 @@ fn cut_records(records: [Record], points: [Offset], memory: SpanSet) -> Plan {
 
   var plan = Plan { pieces: [] }, next = 0
   for done, record in records {
-    invariant every offset: Int {
-      plan.has(offset) == ir.lie_in(records[..done], offset, offset + 1)
-    }
-
     invariant plan.keeps(memory)
     invariant every later in records[done..] { plan.ends_by(later.start) }
 
     var start = record.start
     while start < record.end() {
-      invariant record.start <= start <= record.end() and plan.ends_by(start) and plan.keeps(memory)
       invariant every offset: Int {
         plan.has(offset)
           == (ir.lie_in(records[..done], offset, offset + 1) or record.start <= offset < start)
@@ -300,7 +285,6 @@ fn Plan.sources(self, copies: [Copy]) -> List<List<Size>> {
   var sources = List.filled(@pieces.size, List<Size>())
   distinct = Set.of(copies)
   for one in distinct {
-    invariant sources.size == @pieces.size
     invariant every other in copies { _rest.has(other) or @lists_sources(other, sources) }
 
     @add_sources(one, edit sources)
@@ -326,11 +310,6 @@ fn Plan.add_sources(self, one: Copy, edit sources: List<List<Size>>) {
 
   var to = @position_of(one.to.start), from = @position_of(one.from.start)
   loop {
-    invariant sources.size == @pieces.size
-    invariant every at, before in old sources {
-      every source in before { sources[at].has(source) }
-    }
-
     invariant every i, target in @pieces {
       every j, source in @pieces {
         if one.links(target.span, source.span) { sources[i].has(j) or to <= i and from <= j }
@@ -369,11 +348,6 @@ fn Plan.find_needed(edit self, uses: Uses) {
   pending.append(@positions_in(SpanSet.of(uses.reads)))
   spec wanted = pending
   while pending.pop() is some(position) {
-    invariant @pieces.size == (old @pieces).size
-    invariant every at, piece in old @pieces {
-      @pieces[at].span == piece.span and (@pieces[at].home is :memory) == (piece.home is :memory)
-    }
-
     invariant every at in wanted { @is_needed(at, pending) }
     invariant every to, piece in @pieces {
       piece.home is :unused or every from in sources[to] { @is_needed(from, pending) }
@@ -421,11 +395,6 @@ fn Plan.fit_to_variables(self, limit: Limit, edit all_pins: List<Pin>) -> Plan {
       plan.has(offset) == any earlier in @pieces[..done] { earlier.span.has(offset) }
     }
 
-    invariant every offset: Int {
-      plan.drops(offset)
-        == any earlier in @pieces[..done] { earlier.span.has(offset) and earlier.home is :unused }
-    }
-
     span = piece.span
     if piece.home is not :scalar {
       plan.add_joined(span, piece.home)
@@ -460,13 +429,6 @@ fn Plan.add_words(edit self, span: Span) {
 
   var start = span.start
   while start < span.end {
-    invariant span.start <= start <= span.end
-    invariant if start == span.start {
-      self == old self
-    } else {
-      @has_added(old self, Span { start: span.start, end: start }, :scalar)
-    }
-
     word = Span { start, end: min(start + 8, span.end) }
     @add(word, :scalar)
     start = word.end

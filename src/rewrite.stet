@@ -56,21 +56,10 @@ fn split_routine(routine: Routine, order: Order, limit: Limit) -> Routine {
   var rewriter = Rewriter(routine, order, plan.make(routine, limit))
   spec var starts: [Int] = [0]
   for done, instruction in routine.body {
+    // Each instruction so far has its own stretch of the new body, and `starts` says where.
     invariant rewriter.homes.translates_all(rewriter.out.body, starts, routine.body[..done])
-      and starts[0] == 0
 
-    spec earlier = rewriter
     rewriter.translate(instruction)
-    proof homes.translate_next(
-      rewriter.homes,
-      earlier.out.body,
-      rewriter.since(earlier),
-      starts,
-      routine.body[..done],
-      instruction,
-    )
-    prove rewriter.out.body == earlier.out.body + rewriter.since(earlier)
-      and routine.body[..done + 1] == routine.body[..done] + [instruction]
     spec starts = starts + [rewriter.out.body.size]
   }
 
@@ -101,8 +90,6 @@ fn Rewriter.new(routine: Routine, order: Order, take layout: Plan) -> Rewriter {
   var taken_names = Set.of(routine.variables + routine.records.map(record => record.name))
   var scalars = List<Variable?>()
   for done, piece in layout.pieces {
-    invariant homes.are_scalars_of(scalars, layout.pieces[..done], routine)
-    invariant out.variables.size >= routine.variables.size
     invariant every scalar in scalars {
       if scalar is some(variable) { variable < out.variables.size }
     }
@@ -194,8 +181,6 @@ fn Rewriter.translate(edit self, instruction: Instruction) {
       prove @since(old self) == [instruction]
     }
   }
-
-  prove @out.body == old @out.body + @since(old self)
 }
 
 // Joins the pieces, starting with the most significant.
@@ -295,8 +280,6 @@ fn Rewriter.shift_into_place(
 
   prove every state: State, first: u64, second: u64 {
     state.set(into, first).set(into, second) == state.set(into, second)
-  } by {
-    meaning.set_twice(state, into, first, second)
   }
 
   into
@@ -311,6 +294,7 @@ fn Rewriter.store(edit self, offset: Offset, from: Operand, width: Width) {
   segments = @homes.segments(:local(offset), width)
   proof homes.writes_nothing(@homes, instruction)
   for done, segment in segments {
+    // The code so far stores the bytes of the segments that are done.
     invariant @homes.writes(@since(old self), instruction, 0, homes.size_of(segments, done))
     invariant @traffic_since(old self) <= homes.size_of(segments, done)
 
@@ -330,7 +314,6 @@ fn Rewriter.store(edit self, offset: Offset, from: Operand, width: Width) {
       }
       :nothing => {
         proof homes.skips_part(@homes, instruction, segment.offset, segment.end())
-        prove @since(earlier) == []
       }
     }
 
@@ -438,29 +421,24 @@ fn Rewriter.copy_block(edit self, to: Place, from: Place, size: Offset) {
   var moves = List<Instruction>(), target = 0, source = 0, done: Offset = 0
   proof homes.writes_nothing(@homes, instruction)
   while done < size {
-    invariant meaning.is_straight(moves) and meaning.traffic_of(moves) <= 2 * done
-    invariant done <= size
-      and (done == size
-        or homes.is_in(done, targets, target) and homes.is_in(done, sources, source))
-    invariant done == 0
-      or done == size
-      or not (@homes.is_whole(to, size) and @homes.is_whole(from, size))
+    // In the order that they'll run, the moves so far copy the first `done` bytes.
     invariant @homes.writes(
       if is_backward { moves.reversed() } else { moves },
       instruction,
       0,
       done,
     )
+    invariant meaning.is_straight(moves) and meaning.traffic_of(moves) <= 2 * done
+    invariant done <= size
+      and (done == size
+        or homes.is_in(done, targets, target) and homes.is_in(done, sources, source))
 
     end = min(targets[target].end(), sources[source].end())
     part = Span { start: done, end }
     (into, out_of) = (targets[target].holder_of(part), sources[source].holder_of(part))
-    prove @homes.holds(into, to, done, end) and @homes.holds(out_of, from, done, end)
     move = move_between(into, out_of, part.size())
     proof copied_next(@homes, moves, move, to, from, size, part, into, out_of)
-    spec earlier = moves
     if move is some(one) { moves.push(one) }
-    prove moves == earlier + listed(move)
     if targets[target].end() == end { target += 1 }
     if sources[source].end() == end { source += 1 }
     done = end
@@ -468,9 +446,7 @@ fn Rewriter.copy_block(edit self, to: Place, from: Place, size: Offset) {
 
   if is_backward { moves.reverse() }
   proof homes.writes_all(@homes, moves, instruction)
-  spec code = moves
   @out.body.append(moves)
-  prove @since(old self) == code
 }
 
 fn move_between(to: Holder, from: Holder, size: Offset) -> Instruction? {

@@ -84,7 +84,6 @@ pub proof fn is_in_one_run(set: SpanSet, start: Int, end: Int) {
   require start < end, every offset in start..end { set.has(offset) }
   claim any run in set.runs { run.start <= start and end <= run.end }
 
-  prove set.has(start)
   prove every run in set.runs {
     if start < run.end < end { set.has(run.end) }
   }

@@ -6,10 +6,7 @@ pub proof fn run_in_turn(state: State, first: [Instruction], second: [Instructio
   claim state.run(first + second)
     == if state.run(first) is some(middle) { middle.run(second) } else { none }
 
-  if second.size > 0 {
-    run_in_turn(state, first, second[..second.size - 1])
-    prove (first + second)[..first.size + second.size - 1] == first + second[..second.size - 1]
-  }
+  if second.size > 0 { run_in_turn(state, first, second[..second.size - 1]) }
 }
 
 pub proof fn set_spare(homes: Homes, before: State, after: State, spare: Variable, value: u64) {
@@ -49,14 +46,6 @@ proof fn write_both(
         or start + bytes.size <= piece.span.start
         or homes.is_in_place(max(start, piece.span.start))
         or piece.span.end <= start
-      meaning.read_beside_write(
-        before,
-        start,
-        bytes,
-        is_by_pointer,
-        piece.span.start,
-        piece.span.size(),
-      )
     }
   }
 }
@@ -96,15 +85,10 @@ proof fn write_scalar(
   )
 
   next = before.write(start, bytes, false)
-  prove next.read(start, bytes.size) == bytes
   prove every position, piece in homes.layout.pieces {
     if piece.home is :scalar and homes.scalars[position] != scalar {
       next.read(piece.span.start, piece.span.size())
         == before.read(piece.span.start, piece.span.size())
-    }
-  } by {
-    if piece.home is :scalar and homes.scalars[position] != scalar {
-      meaning.read_beside_write(before, start, bytes, false, piece.span.start, piece.span.size())
     }
   }
 }
@@ -129,16 +113,12 @@ proof fn same_address(
 
   first = before.address(place)
   if place is :indexed(_, index) {
-    prove before.variable(index.variable) == after.variable(index.variable)
     prove every byte in first..first + size { pins.index_can_reach(place, size, byte) } by {
       pins.element_is_reached(place, size, Int(before.variable(index.variable)), byte)
     }
-
-    prove every byte in first..first + size { homes.layout.has_in_memory(byte) }
   }
 
-  if place is :pointer(base, _) {
-    prove before.variable(base) == after.variable(base)
+  if place is :pointer(_, _) {
     prove after.address(at) == first + start
     prove every byte: Int {
       if pins.escapes(homes.original, byte) { homes.layout.has_in_memory(byte) }
@@ -178,9 +158,6 @@ proof fn put_part(
   claim if holder is :variable(_) { end - start <= 8 }
 
   if target_of(instruction) is some((to, size)) {
-    prove before.bytes_for(instruction).size == size
-      and before.can_access(to, size)
-      and homes.is_access(to, size)
     bytes = before.bytes_for(instruction)[start..end]
     first = before.address(to) + start
     if holder is :variable(scalar) { write_scalar(homes, before, after, scalar, first, bytes) }
@@ -194,25 +171,11 @@ proof fn put_part(
 
 pub proof fn writes_nothing(homes: Homes, instruction: Instruction) {
   claim homes.writes([], instruction, 0, 0)
-
-  prove every state: State { write_part(state, instruction, 0, 0) == state } by {
-    if target_of(instruction) is some((to, _)) {
-      prove meaning.with_bytes(state.memory, state.address(to), []) == state.memory
-    }
-  }
 }
 
 pub proof fn writes_all(homes: Homes, code: [Instruction], instruction: Instruction) {
   require target_of(instruction) is some((_, size)) and homes.writes(code, instruction, 0, size)
   claim homes.replaces(code, instruction)
-
-  if target_of(instruction) is some((_, size)) {
-    prove every state: State {
-      if state.allows(instruction) {
-        state.step(instruction) == write_part(state, instruction, 0, size)
-      }
-    }
-  }
 }
 
 // Whether a write can be split, with its lower bytes first.
@@ -244,20 +207,6 @@ proof fn stays_clear_of_source(homes: Homes, state: State, instruction: Instruct
 
     if from is :local(known) and to is not :local(_) {
       overlap_is_foreseen(state, to, Span { start: known, end: known + size })
-    }
-
-    if to is :local(known) and from is not :local(_) {
-      prove pins.is_unsafe_to_split(homes.original, instruction, Span {
-        start: known,
-        end: known + size,
-      })
-    }
-
-    if from is :local(known) and to is not :local(_) {
-      prove pins.is_unsafe_to_split(homes.original, instruction, Span {
-        start: known,
-        end: known + size,
-      })
     }
   }
 }
@@ -305,7 +254,6 @@ pub proof fn writes_in_turn(
     forward(before, instruction, middle, end)
     run_in_turn(after, first, second)
     halfway = write_part(before, instruction, 0, middle)
-    prove homes.leads_to(halfway, after, first)
     if after.run(first) is some(next) {
       prove homes.leads_to(write_part(halfway, instruction, middle, end), next, second)
     }
@@ -331,7 +279,6 @@ proof fn forward(state: State, instruction: Instruction, middle: Int, end: Int) 
     prove write_part(state, instruction, 0, middle).bytes_for(instruction).size == bytes.size
     prove write_part(state, instruction, 0, middle).bytes_for(instruction)[middle..end]
       == bytes[middle..end]
-    prove bytes[..middle] + bytes[middle..end] == bytes[..end]
   }
 }
 
@@ -380,8 +327,6 @@ pub proof fn fills_part(
     }
   } by {
     put_part(homes, before, after, instruction, segment.holder, segment.offset, segment.end())
-    prove after.order == homes.order
-    prove after.run([code]) == put(after, segment.holder, repeated_byte(byte, segment.size))
   }
 }
 
@@ -416,9 +361,6 @@ pub proof fn stores_to_scalar(
     }
   } by {
     put_part(homes, before, after, instruction, :variable(scalar), part.offset, end)
-    prove before.value(from) == after.value(from)
-      and before.order == homes.order
-      and after.order == homes.order
     byte_order.part_has_its_bytes(homes.order, part, before.value(from))
     byte_order.loads_back(homes.order, part.extract(homes.order, before.value(from)), part.size)
   }
@@ -447,10 +389,8 @@ pub proof fn stores_to_memory(
       homes.leads_to(write_part(before, instruction, part.offset, end), after, code)
     }
   } by {
-    run_in_turn(after, shifting, [:store(at, lowest, part.size)])
     if after.run(shifting) is some(next) {
       put_part(homes, before, next, instruction, :memory(at), part.offset, end)
-      prove before.order == homes.order and next.order == homes.order
     }
   }
 }
@@ -485,8 +425,6 @@ proof fn get_part(
   if holder is :memory(at) {
     same_address(homes, before, after, place, size, at, start, end)
   }
-
-  prove bytes[start..end] == before.read(before.address(place) + start, end - start)
 }
 
 proof fn get_bits(
@@ -519,7 +457,6 @@ proof fn get_bits(
   )
   byte_order.part_has_its_bytes(homes.order, part, whole)
   byte_order.loads_back(homes.order, part.extract(homes.order, whole), part.size)
-  prove after.order == homes.order
 }
 
 pub proof fn joins_first(
@@ -602,7 +539,6 @@ pub proof fn joins_next(
     (high, bits) =
       (high_bits(whole, shift + 8 * part.size), part.extract(homes.order, whole) <<% shift)
     so_far = before.set(to, high)
-    prove homes.leads_to(so_far, after, earlier)
     run_in_turn(after, earlier, fetching)
     run_in_turn(after, earlier + fetching, [merge])
     if after.run(earlier) is some(middle) {
@@ -613,7 +549,6 @@ pub proof fn joins_next(
       prove so_far.variable(to) == high
       prove fetched.variable(to) == high
       byte_order.joining_adds_bits(homes.order, part, whole)
-      prove fetched.run([merge]) == fetched.set(to, high_bits(whole, shift))
       set_both(homes, so_far, fetched, to, high_bits(whole, shift))
       meaning.set_twice(before, to, high, high_bits(whole, shift))
     }
@@ -629,10 +564,6 @@ pub proof fn joins_all(
 ) {
   require homes.joins(code, to, offset, width, 0)
   claim homes.replaces(code, :load(to, :local(offset), width))
-
-  prove every before: State, after: State {
-    if homes.matches(before, after) { before.order == homes.order }
-  }
 }
 
 // A copy to a higher offset can be split, with its higher bytes first.
@@ -659,7 +590,6 @@ pub proof fn writes_backward(
     backward(before, instruction, middle, end)
     run_in_turn(after, first, second)
     halfway = write_part(before, instruction, middle, end)
-    prove homes.leads_to(halfway, after, first)
     if after.run(first) is some(next) {
       prove homes.leads_to(write_part(halfway, instruction, 0, middle), next, second)
     }
@@ -676,14 +606,6 @@ proof fn backward(state: State, instruction: Instruction, middle: Int, end: Int)
 
   claim halfway.allows(instruction)
   claim write_part(halfway, instruction, 0, middle) == write_part(state, instruction, 0, end)
-
-  if instruction is :copy_block(:local(to), _, _) {
-    bytes = state.bytes_for(instruction)
-    prove halfway.bytes_for(instruction).size == bytes.size
-    prove halfway.bytes_for(instruction)[..middle] == bytes[..middle]
-    prove meaning.with_bytes(halfway.memory, to, bytes[..middle])
-      == meaning.with_bytes(state.memory, to, bytes[..end])
-  }
 }
 
 pub proof fn copies_part(
@@ -712,7 +634,6 @@ pub proof fn copies_part(
     get_part(homes, before, after, out_of, from, size, part.start, part.end)
     put_part(homes, before, after, instruction, into, part.start, part.end)
     prove after.order == homes.order
-    prove after.run([move]) == put(after, into, before.bytes_for(instruction)[part.start..part.end])
   }
 }
 
@@ -730,38 +651,13 @@ pub proof fn needs_no_change(homes: Homes, instruction: Instruction) {
       homes.leads_to(next, after, [instruction])
     }
   } by {
-    prove before.order == after.order
-    prove after.run([instruction]) == after.step(instruction)
-    if instruction is :move(to, from) {
-      prove before.value(from) == after.value(from)
-      set_both(homes, before, after, to, before.value(from))
-    }
-
-    if instruction is :compute(to, left, operator, right) {
-      prove before.value(left) == after.value(left) and before.value(right) == after.value(right)
-      set_both(
-        homes,
-        before,
-        after,
-        to,
-        machine.apply(operator, before.value(left), before.value(right)),
-      )
-    }
+    if instruction is :move(to, from) { set_both(homes, before, after, to, before.value(from)) }
 
     if instruction is :load(to, from, width) {
       get_part(homes, before, after, :memory(from), from, width, 0, width)
-      prove after.read(after.address(from), width) == before.read(before.address(from), width)
-      set_both(
-        homes,
-        before,
-        after,
-        to,
-        before.order.value_of(before.read(before.address(from), width), width),
-      )
     }
 
     if instruction is :store(to, from, width) {
-      prove before.value(from) == after.value(from)
       same_address(homes, before, after, to, width, to, 0, width)
       write_both(
         homes,
@@ -800,7 +696,5 @@ pub proof fn shifts_and_masks(
     prove if shift + 8 * part.size == 64 { wanted == shifted } by bits
     prove state.run([shifting]) == state.set(to, shifted)
     prove state.set(to, shifted).variable(to) == shifted
-    meaning.set_twice(state, to, shifted, wanted)
-    run_in_turn(state, [shifting], [:compute(to, :variable(to), :bit_and, mask)])
   }
 }

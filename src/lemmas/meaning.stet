@@ -15,19 +15,12 @@ pub proof fn read_beside_write(
 
 pub proof fn set_twice(state: State, variable: Variable, first: u64, second: u64) {
   claim state.set(variable, first).set(variable, second) == state.set(variable, second)
-
-  prove with_value(with_value(state.values, variable, first), variable, second)
-    == with_value(state.values, variable, second)
 }
 
 // Two writes that follow on from each other are the same as one.
 pub proof fn write_in_turn(state: State, start: Int, low: [u8], high: [u8], is_by_pointer: Bool) {
   claim state.write(start, low, is_by_pointer).write(start + low.size, high, is_by_pointer)
     == state.write(start, low + high, is_by_pointer)
-
-  prove with_bytes(with_bytes(state.memory, start, low), start + low.size, high)
-    == with_bytes(state.memory, start, low + high)
-  prove entries(start, low) + entries(start + low.size, high) == entries(start, low + high)
 }
 
 // A model in which nothing ever returned would call any two routines the same. These show that this

@@ -1,16 +1,6 @@
 // Steps in the proof that a plan is right for its routine.
 part of plan
 
-proof fn is_not_starved(plan: Plan, routine: Routine, instruction: Instruction, uses: Uses) {
-  require every offset: Int {
-    plan.has(offset) == ir.lie_in(routine.records, offset, offset + 1)
-  }
-
-  require instruction.fits(routine.variables.size, routine.records)
-  require uses.notes_read_by(instruction), plan.serves(uses)
-  claim not plan.starves(instruction)
-}
-
 proof fn has_pins_in_memory(
   plan: Plan,
   routine: Routine,
@@ -52,7 +42,6 @@ proof fn is_in_one_piece(plan: Plan, span: Span) {
   require plan.is_joined(), every byte in span.start..span.end { plan.has_in_memory(byte) }
   claim plan.has_whole(span)
 
-  prove plan.has_in_memory(span.start)
   prove every piece in plan.pieces {
     if span.has(piece.span.end) { plan.has_in_memory(piece.span.end) }
   }

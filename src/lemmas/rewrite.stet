@@ -27,7 +27,6 @@ proof fn wrote_next(
     segment.offset,
     segment.end(),
   )
-  prove now.since(first) == earlier.since(first) + now.since(earlier)
 }
 
 proof fn fill_of_is_right(layout: Homes, to: Place, byte: u8, size: Offset, segment: Segment) {
@@ -108,7 +107,6 @@ proof fn copied_next(
 
   if is_backward {
     homes.writes_backward(layout, listed(move), moves.reversed(), instruction, part.start, part.end)
-    prove all.reversed() == listed(move) + moves.reversed()
   } else {
     homes.writes_in_turn(layout, moves, listed(move), instruction, part.start, part.end)
   }

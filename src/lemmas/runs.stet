@@ -5,25 +5,6 @@ spec fn is_rewrite(homes: Homes, code: [Instruction], starts: [Int]) -> Bool {
   homes.translates_all(code, starts, homes.original.body) and homes.only_clears(code[..starts[0]])
 }
 
-pub proof fn translate_next(
-  homes: Homes,
-  code: [Instruction],
-  more: [Instruction],
-  starts: [Int],
-  body: [Instruction],
-  instruction: Instruction,
-) {
-  require homes.translates_all(code, starts, body), homes.translates(more, instruction)
-  claim homes.translates_all(code + more, starts + [code.size + more.size], body + [instruction])
-
-  prove every position in 0..body.size {
-    (code + more)[starts[position]..starts[position + 1]]
-      == code[starts[position]..starts[position + 1]]
-  }
-
-  prove (code + more)[code.size..code.size + more.size] == more
-}
-
 pub proof fn runs_alike(
   homes: Homes,
   rewritten: Routine,
@@ -39,16 +20,8 @@ pub proof fn runs_alike(
 
   (body, code, moved) =
     (homes.original.body, rewritten.body, starts.map(start => clearing.size + start))
-  prove every position in 0..body.size {
-    code[moved[position]..moved[position + 1]] == translated[starts[position]..starts[position + 1]]
-  }
 
-  prove code[..moved[0]] == clearing
-  prove is_rewrite(homes, code, moved)
   same_landmarks(homes, code, moved)
-  prove every byte: Int {
-    pins.escapes(rewritten, byte) == pins.escapes(homes.original, byte)
-  }
 
   prove every start: State, steps: Steps {
     if start.is_start_of(homes.original, homes.order)
@@ -73,15 +46,6 @@ spec fn source_of(starts: [Int], at: Int) -> Int {
   } else {
     source_of(starts[..starts.size - 1], at)
   }
-}
-
-proof fn starts_rise(starts: [Int], low: Int, high: Int) {
-  require every position in 0..starts.size - 1 { starts[position] <= starts[position + 1] },
-    0 <= low <= high < starts.size
-  decreases high
-  claim starts[low] <= starts[high]
-
-  if low < high { starts_rise(starts, low, high - 1) }
 }
 
 // An instruction that isn't plain is in the rewritten routine just where it was in the original.
@@ -117,10 +81,7 @@ proof fn same_target(homes: Homes, code: [Instruction], starts: [Int], label: ir
 
   same_landmarks(homes, code, starts)
   if homes.original.body.find_where(each => each == :label(label)) is some(target) {
-    prove code[starts[target]] == :label(label)
-    prove every later in target..starts.size { starts[target] <= starts[later] } by {
-      starts_rise(starts, target, later)
-    }
+    prove every later in target..starts.size { starts[target] <= starts[later] }
   }
 }
 
@@ -142,11 +103,7 @@ proof fn walks_through(
         == start.traffic(code, steps) + meaning.traffic_of(code[from..to])
   }
 
-  if from < to {
-    prove code[from..to][..to - from - 1] == code[from..to - 1]
-      and code[from..to][to - from - 1] == code[to - 1]
-    walks_through(start, code, steps, state, from, to - 1)
-  }
+  if from < to { walks_through(start, code, steps, state, from, to - 1) }
 }
 
 proof fn starts_matching(homes: Homes, start: State, clearing: [Instruction]) {
@@ -159,12 +116,6 @@ proof fn starts_matching(homes: Homes, start: State, clearing: [Instruction]) {
   prove every piece in homes.layout.pieces {
     if piece.home is :scalar {
       homes.order.value_of(start.read(piece.span.start, piece.span.size()), piece.span.size()) == 0
-    }
-  } by {
-    if piece.home is :scalar {
-      byte_order.repeats_byte(homes.order, 0, piece.span.size())
-      byte_order.loads_back(homes.order, 0, piece.span.size())
-      prove start.read(piece.span.start, piece.span.size()) == repeated_byte(0, piece.span.size())
     }
   }
 
@@ -182,10 +133,6 @@ proof fn look_alike(homes: Homes, before: State, after: State, operands: [Operan
 
   prove every byte: Int {
     if pins.escapes(homes.original, byte) { homes.layout.has_in_memory(byte) }
-  }
-
-  prove every at in 0..before.memory.size {
-    if before.is_visible(at) { homes.is_in_place(at) }
   }
 }
 
@@ -233,10 +180,6 @@ proof fn reply_to_both(
       next.read(piece.span.start, piece.span.size())
         == before.read(piece.span.start, piece.span.size())
     }
-  } by {
-    prove every at in piece.span.start..piece.span.end {
-      piece.home is :memory or not before.is_visible(at)
-    }
   }
 }
 
@@ -247,15 +190,6 @@ proof fn perform_on_both(homes: Homes, before: State, after: State, instruction:
   claim after.jump_by(instruction) == before.jump_by(instruction)
   claim if before.perform(instruction) is some(next) {
     after.perform(instruction) is some(other) and homes.matches(next, other)
-  }
-
-  prove before.frame == after.frame
-    and before.calls == after.calls
-    and before.replies == after.replies
-    and before.written == after.written
-
-  if instruction is :address(to, offset, _) {
-    set_both(homes, before, after, to, before.frame +% u64(offset))
   }
 
   if instruction is :call(results, callee, arguments)
@@ -343,14 +277,9 @@ proof fn takes_one_step(
       and homes.matches(next, other)
   }
 
-  prove homes.translates(code[starts[position]..starts[position + 1]], body[position])
   if meaning.is_plain(body[position]) {
     walks_through(start, code, taken, after, starts[position], starts[position + 1])
-    prove if before.step(body[position]) is some(next) {
-      homes.leads_to(next, after, code[starts[position]..starts[position + 1]])
-    }
   } else {
-    prove starts[position + 1] == starts[position] + 1 and code[starts[position]] == body[position]
     perform_on_both(homes, before, after, body[position])
     if before.jump_by(body[position]) is some(label) { same_target(homes, code, starts, label) }
   }
@@ -369,12 +298,10 @@ proof fn same_outcome(homes: Homes, code: [Instruction], starts: [Int], start: S
   }
 
   keeps_up(homes, code, starts, start, steps)
-  same_landmarks(homes, code, starts)
   others = Steps { count: steps_for(body, starts, start, steps) }
   if start.after_steps(body, steps) is some((position, before))
       and body.get(position) is some(:leave(results))
       and start.after_steps(code, others.count) is some((_, after)) {
     look_alike(homes, before, after, results)
-    prove start.outcome(code, others.count) == start.outcome(body, steps)
   }
 }
