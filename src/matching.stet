@@ -125,6 +125,7 @@ pub spec fn Homes.extracts(
   from: Operand,
   part: Part,
 ) -> Bool {
+  opaque
   every state: State {
     state.run(code) == state.set(to, part.extract(@order, state.value(from)))
   }

@@ -30,22 +30,20 @@ pub fn Report.compare(
   order: Order,
   trials: Trials,
 ) {
-  // The totals count each run once, by its verdict.
-  claim @total.same
-    == old @total.same + Pair.run.calls.count(call => call.result is some(:same(_, _)))
-  claim @total.differing
-    == old @total.differing + Pair.run.calls.count(call => call.result is some(:differs(_)))
-  claim @total.skipped
-    == old @total.skipped + Pair.run.calls.count(call => call.result is some(:skipped(_)))
+  claim has_counted_runs(old @total, @total)
   claim @total.differing > old @total.differing or Pair.run never returned :differs(_)
 
   (before, after) = (Machine(original), Machine(rewritten))
   pair = Pair { original: before, rewritten: after, order, max_steps: trials.max_steps }
   written_samples = original.samples.group_by(sample => copy sample.routine)
   for name, routine in original.routines {
+    invariant has_counted_runs(old @total, @total)
+
     var tally = Tally {}
     if written_samples.get(name) is some(samples) {
       for sample in samples {
+        invariant has_counted_runs(old @total, @total)
+
         verdict = pair.run(sample, trials.seed)
         @remark(order, sample, describe(verdict, original, rewritten))
         tally.add(verdict)
@@ -55,6 +53,8 @@ pub fn Report.compare(
 
     var rng = random.new(trials.seed)
     for _ in 0..trials.random_samples {
+      invariant has_counted_runs(old @total, @total)
+
       sample = compare.random_sample(routine, edit rng)
       verdict = pair.run(sample, rng.next())
       if is_first_problem(verdict, tally) {
@@ -67,6 +67,15 @@ pub fn Report.compare(
 
     @rows.push(row(routine, rewritten.routines[name], order, tally))
   }
+}
+
+// Whether the totals have gained each run so far once, by its verdict.
+pub spec fn has_counted_runs(before: Tally, after: Tally) -> Bool {
+  after.same == before.same + Pair.run.calls.count(call => call.result is some(:same(_, _)))
+    and after.differing
+      == before.differing + Pair.run.calls.count(call => call.result is some(:differs(_)))
+    and after.skipped
+      == before.skipped + Pair.run.calls.count(call => call.result is some(:skipped(_)))
 }
 
 fn is_first_problem(verdict: Verdict, earlier: Tally) -> Bool {

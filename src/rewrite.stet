@@ -192,51 +192,24 @@ fn Rewriter.load(edit self, to: Variable, offset: Offset, width: Width) {
 
   var segments = @homes.segments(:local(offset), width)
   if @homes.order is :little { segments.reverse() }
-  prove are_descending(segments, @homes.order, width)
-  prove every segment in segments {
-    @homes.holds(segment.holder, :local(offset), segment.offset, segment.end())
-  }
-
+  prove are_descending(segments, @homes, offset, width)
   for position, segment in segments {
-    invariant 8 * @traffic_since(old self)
-      <= if position == 0 {
-        0
-      } else {
-        8 * width - segments[position - 1].part_of(width).shift(@homes.order)
-      }
+    spec lowest = lowest_bit(segments, position, @homes.order, width)
 
-    invariant if position == 0 {
-      @since(old self).is_empty()
-    } else {
-      @homes.joins(
-        @since(old self),
-        to,
-        offset,
-        width,
-        segments[position - 1].part_of(width).shift(@homes.order),
-      )
-    }
+    invariant position > 0 or @since(old self).is_empty()
+    invariant position == 0 or @homes.joins(@since(old self), to, offset, width, lowest)
+    invariant 8 * @traffic_since(old self) <= 8 * width - lowest
 
     spec earlier = self
     part = segment.part_of(width)
     value = @shift_into_place(segment.holder, part, if position == 0 { to } else { none })
-    spec fetching = @since(earlier)
+    spec (joined, fetching) = (earlier.since(old self), @since(earlier))
     if position > 0 {
-      @emit(:compute(to, :variable(to), :bit_or, :variable(value)))
-      proof homes.joins_next(
-        @homes,
-        earlier.since(old self),
-        fetching,
-        to,
-        offset,
-        part,
-        segment.holder,
-        value,
-      )
-      prove @since(old self)
-        == earlier.since(old self)
-          + fetching
-          + [:compute(to, :variable(to), :bit_or, :variable(value))]
+      merge: Instruction = :compute(to, :variable(to), :bit_or, :variable(value))
+      proof homes.joins_next(@homes, joined, fetching, to, offset, part, segment.holder, value)
+      spec code = joined + fetching + [merge]
+      @emit(merge)
+      prove @since(old self) == code
     } else {
       if value != to { @emit(:move(to, :variable(value))) }
       proof homes.joins_first(@homes, fetching, to, offset, part, segment.holder, value)
@@ -327,20 +300,20 @@ fn Rewriter.extract(edit self, to: Variable, from: Operand, part: Part) {
   claim @traffic_since(old self) == 0
   claim @homes.extracts(@since(old self), to, from, part)
 
-  if from is :constant(whole) {
-    return @emit(:move(to, :constant(part.extract(@homes.order, whole))))
-  }
-
-  if part.size == 8 { return @emit(:move(to, from)) }
-
   shift = part.shift(@homes.order)
-  if shift > 0 {
-    @emit(:compute(to, from, :shift_right, :constant(u64(shift))))
-  }
+  if from is :constant(whole) {
+    @emit(:move(to, :constant(part.extract(@homes.order, whole))))
+  } else if part.size == 8 {
+    @emit(:move(to, from))
+  } else {
+    if shift > 0 {
+      @emit(:compute(to, from, :shift_right, :constant(u64(shift))))
+    }
 
-  if shift + 8 * part.size < 64 {
-    shifted: Operand = if shift > 0 { :variable(to) } else { from }
-    @emit(:compute(to, shifted, :bit_and, :constant(byte_order.mask(part.size))))
+    if shift + 8 * part.size < 64 {
+      shifted: Operand = if shift > 0 { :variable(to) } else { from }
+      @emit(:compute(to, shifted, :bit_and, :constant(byte_order.mask(part.size))))
+    }
   }
 
   proof homes.shifts_and_masks(@homes, @since(old self), to, from, part)

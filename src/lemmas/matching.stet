@@ -126,6 +126,38 @@ proof fn same_address(
   }
 }
 
+// A holder has the same bytes as the original's memory.
+proof fn get_part(
+  homes: Homes,
+  before: State,
+  after: State,
+  holder: Holder,
+  place: Place,
+  size: Int,
+  start: Int,
+  end: Int,
+) {
+  spec bytes = before.read(before.address(place), size)
+
+  require homes.matches(before, after), homes.is_access(place, size), before.can_access(place, size)
+  require homes.holds(holder, place, start, end), end <= size
+
+  claim bytes.size == size
+  claim if holder is :variable(scalar) {
+    end - start <= 8
+      and after.variable(scalar) == homes.order.value_of(bytes[start..end], end - start)
+  }
+
+  claim if holder is :memory(at) {
+    after.can_access(at, end - start)
+      and after.read(after.address(at), end - start) == bytes[start..end]
+  }
+
+  if holder is :memory(at) {
+    same_address(homes, before, after, place, size, at, start, end)
+  }
+}
+
 // The rewritten side, once these bytes are in their holder.
 pub spec fn put(state: State, holder: Holder, bytes: [u8]) -> State {
   match holder {
@@ -169,474 +201,6 @@ proof fn put_part(
   }
 }
 
-pub proof fn writes_nothing(homes: Homes, instruction: Instruction) {
-  claim homes.writes([], instruction, 0, 0)
-}
-
-pub proof fn writes_all(homes: Homes, code: [Instruction], instruction: Instruction) {
-  require target_of(instruction) is some((_, size)) and homes.writes(code, instruction, 0, size)
-  claim homes.replaces(code, instruction)
-}
-
-// Whether a write can be split, with its lower bytes first.
-pub spec fn Homes.may_go_forward(self, instruction: Instruction) -> Bool {
-  match instruction {
-    :copy_block(:local(to), :local(from), _) => to <= from
-    :copy_block(to, from, size) => not (@is_whole(to, size) and @is_whole(from, size))
-    else => true
-  }
-}
-
-// Whether writing the lower bytes would overwrite a higher one that's yet to be read.
-spec fn runs_into_source(state: State, instruction: Instruction) -> Bool {
-  instruction is :copy_block(to, from, size)
-    and state.address(from) < state.address(to) < state.address(from) + size
-}
-
-proof fn stays_clear_of_source(homes: Homes, state: State, instruction: Instruction) {
-  require homes.is_setting_of(state),
-    homes.handles(instruction),
-    state.allows(instruction),
-    homes.may_go_forward(instruction)
-  claim not runs_into_source(state, instruction)
-
-  if instruction is :copy_block(to, from, size) and runs_into_source(state, instruction) {
-    if to is :local(known) and from is not :local(_) {
-      overlap_is_foreseen(state, from, Span { start: known, end: known + size })
-    }
-
-    if from is :local(known) and to is not :local(_) {
-      overlap_is_foreseen(state, to, Span { start: known, end: known + size })
-    }
-  }
-}
-
-proof fn overlap_is_foreseen(state: State, other: Place, known: Span) {
-  spec start = state.address(other)
-
-  require other is not :local(_),
-    state.can_access(other, known.size()),
-    start < known.end,
-    known.start < start + known.size()
-
-  claim pins.can_overlap(state.routine, other, known)
-
-  if other is :indexed(_, index) {
-    pins.element_is_reached(
-      other,
-      known.size(),
-      Int(state.variable(index.variable)),
-      max(start, known.start),
-    )
-  }
-}
-
-pub proof fn writes_in_turn(
-  homes: Homes,
-  first: [Instruction],
-  second: [Instruction],
-  instruction: Instruction,
-  middle: Int,
-  end: Int,
-) {
-  require homes.handles(instruction), middle == 0 or homes.may_go_forward(instruction)
-  require target_of(instruction) is some((_, size)) and 0 <= middle <= end <= size
-  require homes.writes(first, instruction, 0, middle),
-    homes.writes(second, instruction, middle, end)
-  claim homes.writes(first + second, instruction, 0, end)
-
-  prove every before: State, after: State {
-    if homes.matches(before, after) and before.allows(instruction) {
-      homes.leads_to(write_part(before, instruction, 0, end), after, first + second)
-    }
-  } by {
-    if middle > 0 { stays_clear_of_source(homes, before, instruction) }
-    forward(before, instruction, middle, end)
-    run_in_turn(after, first, second)
-    halfway = write_part(before, instruction, 0, middle)
-    if after.run(first) is some(next) {
-      prove homes.leads_to(write_part(halfway, instruction, middle, end), next, second)
-    }
-  }
-}
-
-proof fn forward(state: State, instruction: Instruction, middle: Int, end: Int) {
-  require state.allows(instruction), middle == 0 or not runs_into_source(state, instruction)
-  require target_of(instruction) is some((_, size)) and 0 <= middle <= end <= size
-  claim write_part(state, instruction, 0, middle).allows(instruction)
-  claim write_part(write_part(state, instruction, 0, middle), instruction, middle, end)
-    == write_part(state, instruction, 0, end)
-
-  if target_of(instruction) is some((to, _)) {
-    bytes = state.bytes_for(instruction)
-    meaning.write_in_turn(
-      state,
-      state.address(to),
-      bytes[..middle],
-      bytes[middle..end],
-      to is :pointer(_, _),
-    )
-    prove write_part(state, instruction, 0, middle).bytes_for(instruction).size == bytes.size
-    prove write_part(state, instruction, 0, middle).bytes_for(instruction)[middle..end]
-      == bytes[middle..end]
-  }
-}
-
-pub proof fn skips_part(homes: Homes, instruction: Instruction, start: Int, end: Int) {
-  require homes.handles(instruction)
-  require target_of(instruction) is some((to, size))
-    and end <= size
-    and homes.holds(:nothing, to, start, end)
-  claim homes.writes([], instruction, start, end)
-
-  prove every before: State, after: State {
-    if homes.matches(before, after) and before.allows(instruction) {
-      homes.leads_to(write_part(before, instruction, start, end), after, [])
-    }
-  } by {
-    put_part(homes, before, after, instruction, :nothing, start, end)
-  }
-}
-
-pub proof fn fills_part(
-  homes: Homes,
-  code: Instruction,
-  to: Place,
-  byte: u8,
-  size: Offset,
-  segment: Segment,
-) {
-  spec instruction = Instruction.fill(to, byte, size)
-
-  require homes.handles(instruction),
-    segment.end() <= size,
-    homes.holds(segment.holder, to, segment.offset, segment.end())
-  require every state: State {
-    if state.order == homes.order {
-      state.step(code) == put_if_allowed(state, segment.holder, repeated_byte(byte, segment.size))
-    }
-  }
-
-  claim homes.writes([code], instruction, segment.offset, segment.end())
-
-  prove repeated_byte(byte, size)[segment.offset..segment.end()]
-    == repeated_byte(byte, segment.size)
-  prove every before: State, after: State {
-    if homes.matches(before, after) and before.allows(instruction) {
-      homes.leads_to(write_part(before, instruction, segment.offset, segment.end()), after, [code])
-    }
-  } by {
-    put_part(homes, before, after, instruction, segment.holder, segment.offset, segment.end())
-  }
-}
-
-pub spec fn put_if_allowed(state: State, holder: Holder, bytes: [u8]) -> State? {
-  if holder is :memory(at) and not state.can_access(at, bytes.size) {
-    none
-  } else {
-    put(state, holder, bytes)
-  }
-}
-
-pub proof fn stores_to_scalar(
-  homes: Homes,
-  code: [Instruction],
-  offset: Offset,
-  from: Operand,
-  part: Part,
-  scalar: Variable,
-) {
-  spec instruction = Instruction.store(:local(offset), from, part.width)
-  spec end = part.offset + part.size
-
-  require homes.handles(instruction),
-    homes.holds(:variable(scalar), :local(offset), part.offset, end)
-  require homes.extracts(code, scalar, from, part)
-
-  claim homes.writes(code, instruction, part.offset, end)
-
-  prove every before: State, after: State {
-    if homes.matches(before, after) and before.allows(instruction) {
-      homes.leads_to(write_part(before, instruction, part.offset, end), after, code)
-    }
-  } by {
-    put_part(homes, before, after, instruction, :variable(scalar), part.offset, end)
-    byte_order.part_has_its_bytes(homes.order, part, before.value(from))
-    byte_order.loads_back(homes.order, part.extract(homes.order, before.value(from)), part.size)
-  }
-}
-
-pub proof fn stores_to_memory(
-  homes: Homes,
-  shifting: [Instruction],
-  offset: Offset,
-  from: Operand,
-  part: Part,
-  at: Place,
-  lowest: Operand,
-) {
-  spec instruction = Instruction.store(:local(offset), from, part.width)
-  spec end = part.offset + part.size
-  spec code = shifting + [Instruction.store(at, lowest, part.size)]
-
-  require homes.handles(instruction), homes.holds(:memory(at), :local(offset), part.offset, end)
-  require homes.lowers(shifting, lowest, from, part)
-
-  claim homes.writes(code, instruction, part.offset, end)
-
-  prove every before: State, after: State {
-    if homes.matches(before, after) and before.allows(instruction) {
-      homes.leads_to(write_part(before, instruction, part.offset, end), after, code)
-    }
-  } by {
-    if after.run(shifting) is some(next) {
-      put_part(homes, before, next, instruction, :memory(at), part.offset, end)
-    }
-  }
-}
-
-// A holder has the same bytes as the original's memory.
-proof fn get_part(
-  homes: Homes,
-  before: State,
-  after: State,
-  holder: Holder,
-  place: Place,
-  size: Int,
-  start: Int,
-  end: Int,
-) {
-  spec bytes = before.read(before.address(place), size)
-
-  require homes.matches(before, after), homes.is_access(place, size), before.can_access(place, size)
-  require homes.holds(holder, place, start, end), end <= size
-
-  claim bytes.size == size
-  claim if holder is :variable(scalar) {
-    end - start <= 8
-      and after.variable(scalar) == homes.order.value_of(bytes[start..end], end - start)
-  }
-
-  claim if holder is :memory(at) {
-    after.can_access(at, end - start)
-      and after.read(after.address(at), end - start) == bytes[start..end]
-  }
-
-  if holder is :memory(at) {
-    same_address(homes, before, after, place, size, at, start, end)
-  }
-}
-
-proof fn get_bits(
-  homes: Homes,
-  before: State,
-  after: State,
-  holder: Holder,
-  offset: Offset,
-  part: Part,
-) {
-  spec whole = homes.order.value_of(before.read(offset, part.width), part.width)
-
-  require homes.matches(before, after),
-    homes.is_access(:local(offset), part.width),
-    before.can_access(:local(offset), part.width)
-  require holder is not :nothing,
-    homes.holds(holder, :local(offset), part.offset, part.offset + part.size)
-
-  claim get(after, holder, part.size) == part.extract(homes.order, whole)
-
-  get_part(
-    homes,
-    before,
-    after,
-    holder,
-    :local(offset),
-    part.width,
-    part.offset,
-    part.offset + part.size,
-  )
-  byte_order.part_has_its_bytes(homes.order, part, whole)
-  byte_order.loads_back(homes.order, part.extract(homes.order, whole), part.size)
-}
-
-pub proof fn joins_first(
-  homes: Homes,
-  fetching: [Instruction],
-  to: Variable,
-  offset: Offset,
-  part: Part,
-  holder: Holder,
-  value: Variable,
-) {
-  spec shift = part.shift(homes.order)
-  spec code = if value == to {
-    fetching
-  } else {
-    fetching + [Instruction.move(to, :variable(value))]
-  }
-
-  require homes.handles(:load(to, :local(offset), part.width)),
-    shift + 8 * part.size == 8 * part.width
-  require homes.holds(holder, :local(offset), part.offset, part.offset + part.size)
-  require homes.fetches(fetching, value, holder, part), fetching.is_empty() or value == to
-
-  claim homes.joins(code, to, offset, part.width, shift)
-
-  prove fetching.is_empty() == (value != to)
-  prove every before: State, after: State {
-    if homes.matches(before, after) and before.can_access(:local(offset), part.width) {
-      homes.leads_to(
-        before.set(
-          to,
-          high_bits(homes.order.value_of(before.read(offset, part.width), part.width), shift),
-        ),
-        after,
-        code,
-      )
-    }
-  } by {
-    whole = homes.order.value_of(before.read(offset, part.width), part.width)
-    get_bits(homes, before, after, holder, offset, part)
-    byte_order.joining_adds_bits(homes.order, part, whole)
-    prove after.run(code) == after.set(to, high_bits(whole, shift))
-    set_both(homes, before, after, to, high_bits(whole, shift))
-  }
-}
-
-pub proof fn joins_next(
-  homes: Homes,
-  earlier: [Instruction],
-  fetching: [Instruction],
-  to: Variable,
-  offset: Offset,
-  part: Part,
-  holder: Holder,
-  value: Variable,
-) {
-  spec shift = part.shift(homes.order)
-  spec merge = Instruction.compute(to, :variable(to), :bit_or, :variable(value))
-
-  require homes.handles(:load(to, :local(offset), part.width)),
-    homes.joins(earlier, to, offset, part.width, shift + 8 * part.size)
-  require homes.holds(holder, :local(offset), part.offset, part.offset + part.size)
-  require homes.fetches(fetching, value, holder, part), fetching.is_empty() or homes.is_spare(value)
-
-  claim homes.joins(earlier + fetching + [merge], to, offset, part.width, shift)
-
-  prove every before: State, after: State {
-    if homes.matches(before, after) and before.can_access(:local(offset), part.width) {
-      homes.leads_to(
-        before.set(
-          to,
-          high_bits(homes.order.value_of(before.read(offset, part.width), part.width), shift),
-        ),
-        after,
-        earlier + fetching + [merge],
-      )
-    }
-  } by {
-    whole = homes.order.value_of(before.read(offset, part.width), part.width)
-    (high, bits) =
-      (high_bits(whole, shift + 8 * part.size), part.extract(homes.order, whole) <<% shift)
-    so_far = before.set(to, high)
-    run_in_turn(after, earlier, fetching)
-    run_in_turn(after, earlier + fetching, [merge])
-    if after.run(earlier) is some(middle) {
-      get_bits(homes, so_far, middle, holder, offset, part)
-      fetched = if fetching.is_empty() { middle } else { middle.set(value, bits) }
-      if not fetching.is_empty() { set_spare(homes, so_far, middle, value, bits) }
-      prove middle.run(fetching) == fetched and fetched.variable(value) == bits
-      prove so_far.variable(to) == high
-      prove fetched.variable(to) == high
-      byte_order.joining_adds_bits(homes.order, part, whole)
-      set_both(homes, so_far, fetched, to, high_bits(whole, shift))
-      meaning.set_twice(before, to, high, high_bits(whole, shift))
-    }
-  }
-}
-
-pub proof fn joins_all(
-  homes: Homes,
-  code: [Instruction],
-  to: Variable,
-  offset: Offset,
-  width: Width,
-) {
-  require homes.joins(code, to, offset, width, 0)
-  claim homes.replaces(code, :load(to, :local(offset), width))
-}
-
-// A copy to a higher offset can be split, with its higher bytes first.
-pub proof fn writes_backward(
-  homes: Homes,
-  first: [Instruction],
-  second: [Instruction],
-  instruction: Instruction,
-  middle: Int,
-  end: Int,
-) {
-  require instruction is :copy_block(:local(to), :local(from), size)
-    and to > from
-    and 0 <= middle <= end <= size
-  require homes.writes(first, instruction, middle, end),
-    homes.writes(second, instruction, 0, middle)
-  claim homes.writes(first + second, instruction, 0, end)
-
-  prove every before: State, after: State {
-    if homes.matches(before, after) and before.allows(instruction) {
-      homes.leads_to(write_part(before, instruction, 0, end), after, first + second)
-    }
-  } by {
-    backward(before, instruction, middle, end)
-    run_in_turn(after, first, second)
-    halfway = write_part(before, instruction, middle, end)
-    if after.run(first) is some(next) {
-      prove homes.leads_to(write_part(halfway, instruction, 0, middle), next, second)
-    }
-  }
-}
-
-proof fn backward(state: State, instruction: Instruction, middle: Int, end: Int) {
-  spec halfway = write_part(state, instruction, middle, end)
-
-  require instruction is :copy_block(:local(to), :local(from), size)
-    and to > from
-    and 0 <= middle <= end <= size
-  require state.allows(instruction)
-
-  claim halfway.allows(instruction)
-  claim write_part(halfway, instruction, 0, middle) == write_part(state, instruction, 0, end)
-}
-
-pub proof fn copies_part(
-  homes: Homes,
-  move: Instruction,
-  to: Place,
-  from: Place,
-  size: Offset,
-  part: Span,
-  into: Holder,
-  out_of: Holder,
-) {
-  spec instruction = Instruction.copy_block(to, from, size)
-
-  require homes.handles(instruction), part.end <= size, is_move(move, into, out_of, part.size())
-  require homes.holds(into, to, part.start, part.end),
-    homes.holds(out_of, from, part.start, part.end)
-
-  claim homes.writes([move], instruction, part.start, part.end)
-
-  prove every before: State, after: State {
-    if homes.matches(before, after) and before.allows(instruction) {
-      homes.leads_to(write_part(before, instruction, part.start, part.end), after, [move])
-    }
-  } by {
-    get_part(homes, before, after, out_of, from, size, part.start, part.end)
-    put_part(homes, before, after, instruction, into, part.start, part.end)
-    prove after.order == homes.order
-  }
-}
-
 // Arithmetic, and a load or a store by an index or a pointer, mean what they did before.
 pub proof fn needs_no_change(homes: Homes, instruction: Instruction) {
   require homes.handles(instruction)
@@ -668,33 +232,5 @@ pub proof fn needs_no_change(homes: Homes, instruction: Instruction) {
         to is :pointer(_, _),
       )
     }
-  }
-}
-
-// A part at the bottom needs no shift, and one at the top needs no mask.
-pub proof fn shifts_and_masks(
-  homes: Homes,
-  code: [Instruction],
-  to: Variable,
-  from: Operand,
-  part: Part,
-) {
-  spec shift = part.shift(homes.order)
-  spec mask = Operand.constant(byte_order.mask(part.size))
-  spec shifting = Instruction.compute(to, from, :shift_right, :constant(u64(shift)))
-
-  require code == [shifting, :compute(to, :variable(to), :bit_and, mask)]
-    or code == [shifting] and shift + 8 * part.size == 64
-    or code == [:compute(to, from, :bit_and, mask)] and shift == 0
-
-  claim homes.extracts(code, to, from, part)
-
-  prove every state: State {
-    state.run(code) == state.set(to, part.extract(homes.order, state.value(from)))
-  } by {
-    (shifted, wanted) = (state.value(from) >> shift, part.extract(homes.order, state.value(from)))
-    prove if shift + 8 * part.size == 64 { wanted == shifted } by bits
-    prove state.run([shifting]) == state.set(to, shifted)
-    prove state.set(to, shifted).variable(to) == shifted
   }
 }

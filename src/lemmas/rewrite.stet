@@ -50,18 +50,20 @@ proof fn fill_of_is_right(layout: Homes, to: Place, byte: u8, size: Offset, segm
   }
 }
 
+// The lowest bit of a load that its first `count` segments have.
+spec fn lowest_bit(segments: [Segment], count: Int, order: Order, width: Width) -> Int {
+  last = segments.get(count - 1) else return 8 * width
+  8 * if order is :little { last.offset } else { width - last.end() }
+}
+
 // Whether the segments have the bits of a load, from the highest to the lowest.
-spec fn are_descending(segments: [Segment], order: Order, width: Width) -> Bool {
-  (every segment in segments { segment.size > 0 and segment.end() <= width })
-    and segments.size > 0
-    and segments[segments.size - 1].part_of(width).shift(order) == 0
+spec fn are_descending(segments: [Segment], layout: Homes, offset: Offset, width: Width) -> Bool {
+  lowest_bit(segments, segments.size, layout.order, width) == 0
     and every position, segment in segments {
-      segment.part_of(width).shift(order) + 8 * segment.size
-        == if position == 0 {
-          8 * width
-        } else {
-          segments[position - 1].part_of(width).shift(order)
-        }
+      segment.end() <= width
+        and layout.holds(segment.holder, :local(offset), segment.offset, segment.end())
+        and lowest_bit(segments, position + 1, layout.order, width) + 8 * segment.size
+          == lowest_bit(segments, position, layout.order, width)
     }
 }
 
