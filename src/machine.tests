@@ -45,6 +45,7 @@ test "each operator" {
     ("3 << 63", Int.min_value()),
     ("1 << 64", 0),
     ("-1 >> 62", 3),
+    ("-1 >> 64", 0),
     ("-1 >> -1", 0),
     ("2 == 2", 1),
     ("2 != 2", 0),
@@ -104,4 +105,19 @@ test "a run stops at a bad index, an endless loop or endless calls" {
   expect outcome("p = 0; fill [p], 0, 4294967296; return") fails Stop { reason: :out_of_steps, .. }
   expect results("call descend(4095); return").is_empty()
   expect outcome("call descend(4096); return") fails Stop { reason: :too_deep, .. }
+}
+
+test "outside memory goes right up to the frames' addresses, on both sides" {
+  expect outcome("p = 0x700000000000; store2 [p-2], 1; return").writes.bytes == [1, 0]
+  expect outcome("p = 0x800000000000; store2 [p], 1; return").writes.bytes == [1, 0]
+  edge = each("0x700000000000", "0x800000000000")
+  expect outcome("p = {edge}; store2 [p-1], 1; return") fails Stop { reason: :stray_pointer, .. }
+}
+
+test "a step is an instruction, or 8 bytes of a block or a frame" {
+  text = "routine f() \{\nlocal a 80\nfill a, 1, 16\ncopy a+40, a, 24\nreturn\n}"
+  (program, sample) = (parser.parse(text), Sample { routine: "f", arguments: [] })
+  expect Machine(program).run(sample, :little, 0, 18).steps == 3 + 2 + 3 + 10
+  expect Machine(program).run(sample, :little, 0, 17) fails Stop { reason: :out_of_steps, .. }
+  expect Machine(program).run(sample, :little, 0, 9) fails Stop { reason: :out_of_steps, .. }
 }

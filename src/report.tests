@@ -71,3 +71,10 @@ test "the seed chooses the random arguments, and a written sample's outside memo
   (zero, one) = (routine_text("return 0"), routine_text("return 1"))
   expect report_on(zero, one, 1, seed: 1).remarks != report_on(zero, one, 1, seed: 2).remarks
 }
+
+test "skipped random runs are counted every time, and described once" {
+  text = "routine f() \{\ntop:\ngoto top\n}"
+  report = report_on(text, text, 5)
+  expect report.total == Tally { skipped: 5 }
+  expect report.remarks == ["big: f() is skipped: it ran out of steps in f"]
+}
