@@ -52,6 +52,7 @@ test "mistakes in numbers" {
     == "3: `0x10000000000000000` isn't a number that fits in 64 bits"
   expect mistake_in_body("x = -9223372036854775809")
     == "3: `-9223372036854775809` isn't a number that fits in 64 bits"
+  expect mistake_in_body("fill a, x, 1") == "3: expected a number at `x, 1`"
   expect mistake_in_body("fill a, 256, 1") == "3: a byte must be from 0 to 255"
   expect mistake_in_body("copy a, a, 0") == "3: a size must be from 1 to 4294967296"
   expect mistake_in_body("local b 4294967296") == "3: the records don't fit in 4 GiB"

@@ -21,6 +21,7 @@ test "a copy stays whole only if its other side could overlap it" {
   expect pins_of("copy a+8, a[i of 2 by 4], 4") == "0..8 indexed"
   expect pins_of("q = addr a, 8; copy a+4, [p], 8") == "0..8 escaped, 4..12 overlap"
   expect pins_of("q = addr a+8, 8; copy [p], a+1, 8") == "8..16 escaped, 1..9 overlap"
+  expect pins_of("q = addr a+8, 8; copy [p], a, 8") == "8..16 escaped"
   expect pins_of("q = addr a, 8; copy a+4, [p], 9") == "0..8 escaped"
   expect pins_of("q = addr a, 8; copy a+4, [p], 4") == "0..8 escaped"
 }

@@ -56,3 +56,16 @@ test "a crowded block doesn't take the other side of its copy with it" {
   expect plan_of("local a 16; local b 16; {stores}; copy b, a, 16; x = load4 b+2", 8)
     == "a: 16/crowded b: 2- 4 10-"
 }
+
+test "a fill, or a copy to or from outside, stays in memory if it has one piece too many" {
+  block = each("fill a, 1, 16", "copy [p], a, 16", "copy a, [p], 16")
+  expect plan_of("local a 16; {byte_loads(7)}; {block}", 8).starts_with("a: 1 1 1 1 1 1 1 9")
+  expect plan_of("local a 16; {byte_loads(8)}; {block}", 8) == "a: 16/crowded"
+}
+
+test "a block with just one piece too many doesn't crowd the other side of its copy either" {
+  expect plan_of("local a 16; local b 16; {byte_loads(8)}; copy b, a, 16; x = load4 b+2", 8)
+    == "a: 16/crowded b: 2- 4 10-"
+}
+
+fn byte_loads(count: Size) -> Text { List.filled_by(count, at => "x = load1 a+{at}").join("; ") }

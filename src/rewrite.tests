@@ -41,6 +41,15 @@ test "an access may be partly in memory, and that part keeps its place" {
       + "x = load4 a.4; x = x << 32; x = x | a.0; return x"
 }
 
+test "a part gets no shift or mask that it doesn't need" {
+  expect rewritten("local a 8; store8 a, v; x = load4 a+4; return x")
+    == "a.4 = v >> 32; x = a.4; return x"
+  expect rewritten("local a 8; p = addr a, 4; store8 a, v; x = load4 a; return x")
+    == "local a.0 4; p = addr a.0, 4; store4 a.0, v; x = load4 a.0; return x"
+  expect rewritten("local a 2; p = addr a+1, 1; store2 a, 0x0102; return")
+    == "local a.1 1 at 1; p = addr a.1, 1; store1 a.1, 1; return"
+}
+
 test "a record that's wholly indexed is left alone" {
   statements = "local a 16; copy a, [p], 16; x = load4 a[v of 4 by 4]; return x"
   expect rewritten(statements) == statements
