@@ -24,6 +24,9 @@ type Rewriter { homes: Homes, out: Routine, taken_names: Set<Text>, scratch: Var
 
 pub fn split_records(program: Program, order: Order, limit: Limit) -> Program {
   proved require program.is_well_formed()
+  claim result.order == order
+
+  // The spec's promises, for every routine that the parser accepts.
   claim every name, routine in program.routines {
     result.routines.get(name) is some(rewritten)
       and keeps_reachable(routine, rewritten)
