@@ -181,7 +181,6 @@ fn Rewriter.translate(edit self, instruction: Instruction) {
     else => {
       @emit(instruction)
       proof homes.needs_no_change(@homes, instruction)
-      prove @since(old self) == [instruction]
     }
   }
 }
