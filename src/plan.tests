@@ -64,8 +64,8 @@ test "a fill, or a copy to or from outside, stays in memory if it has one piece 
 }
 
 test "a block with just one piece too many doesn't crowd the other side of its copy either" {
-  expect plan_of("local a 16; local b 16; {byte_loads(8)}; copy b, a, 16; x = load4 b+10", 8)
-    == "a: 16/crowded b: 10- 4 2-"
+  expect plan_of("local b 16; local a 16; {byte_loads(8)}; copy b, a, 16; x = load4 b+10", 8)
+    == "b: 10- 4 2- a: 16/crowded"
 }
 
 fn byte_loads(count: Size) -> Text { List.filled_by(count, at => "x = load1 a+{at}").join("; ") }
