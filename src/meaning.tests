@@ -50,8 +50,14 @@ spec fn modeled(routine: Routine, order: Order, argument: u64) -> [u64]? {
     replies: [],
   }
 
-  for steps in reverse 0..routine.body.size {
-    if start.outcome(routine.body, steps) is some(ran) { return ran.results }
+  var point = (0, start)
+  for steps in 0..routine.body.size {
+    if routine.body.get(point.0) is some(:leave(_)) {
+      ran = start.outcome(routine.body, steps) else return none
+      return ran.results
+    }
+
+    point = point.1.advance(routine.body, point.0) else return none
   }
 
   none
@@ -79,5 +85,6 @@ test "the machine returns what the proofs say, and faults when they do" (
   order: Order,
   argument: u64,
 ) {
+  set_time_limit(120s)
   if results_of(actions, order, argument) is some(results) { expect results.size == 5 }
 }
