@@ -50,6 +50,12 @@ test "a part gets no shift or mask that it doesn't need" {
     == "local a.1 1 at 1; p = addr a.1, 1; store1 a.1, 1; return"
 }
 
+test "a copy of a large record with a few fields in use becomes no more moves than the limit" {
+  fields = List.filled_by(32, number => "store8 a+{72 * number}, v").join("; ")
+  statements = rewritten("local a 2304; {fields}; copy [p], a, 2304; return").split(';').list()
+  expect statements.count(statement => statement.contains("[p")) <= 64
+}
+
 test "a record that's wholly indexed is left alone" {
   statements = "local a 16; copy a, [p], 16; x = load4 a[v of 4 by 4]; return x"
   expect rewritten(statements) == statements
