@@ -1,3 +1,4 @@
+import ./generated
 import ./parser
 
 // Describes the plan for statements that are separated by semicolons. A record's pieces are listed
@@ -69,3 +70,46 @@ test "a block with just one piece too many doesn't crowd the other side of its c
 }
 
 fn byte_loads(count: Size) -> Text { List.filled_by(count, at => "x = load1 a+{at}").join("; ") }
+
+type SmallLimit = Int where 8 <= it <= 24
+
+// A record of 1,000 bytes, whose fields are used this far apart.
+type Gaps = List<Gap> where it.size <= 24
+type Gap = Int where 1 <= it <= 40
+
+fn expect_blocks_within(limit: Limit, text: Str) {
+  for _, routine in parser.parse(text).routines {
+    pieces = make(routine, limit).pieces
+    for instruction in routine.body {
+      blocks: List<(Place, Offset)> = match instruction {
+        :fill(place, _, size) => [(place, size)]
+        :copy_block(to, from, size) => [(to, size), (from, size)]
+        else => []
+      }
+
+      for (place, size) in blocks {
+        :local(start) = place else continue
+        expect pieces.count(piece => piece.span.overlaps(Span(start, size))) <= limit
+      }
+    }
+  }
+}
+
+test "no block of a random routine has more pieces than the limit" (seed: u32, limit: SmallLimit) {
+  expect_blocks_within(limit, generated.program_text(seed))
+}
+
+test "no block has more pieces than the limit, wherever its fields lie" (
+  gaps: Gaps,
+  limit: SmallLimit,
+) {
+  var text = "routine f(p) \{\nlocal a 1000\nlocal b 1000\n", end = 0
+  for gap in gaps {
+    end += gap
+    text.add("store1 a+{end - 1}, 1\n")
+  }
+
+  size = end + 1
+  block = each("copy b, a, {size}\ncopy [p], b, {size}", "fill a, 1, {size}\ncopy [p], a, {size}")
+  expect_blocks_within(limit, "{text}{block}\nreturn\n}")
+}
