@@ -23,8 +23,10 @@
 - A piece is unused if no load reads it, and no chain of copies takes it to a load or to memory.
   Writes to it are dropped. The order of the statements isn't considered.
 - An index keeps everything from its first element to its last in memory, gaps included.
-- A stretch with no cut becomes 8-byte words, or stays in memory if it's longer than `--limit` bytes.
-- A block that would fall into more than `--limit` pieces stays in memory.
+- A block (a fill, or one side of a copy) never has more than `--limit` pieces. If its cuts alone would
+  give it more, all of it stays in memory.
+- A stretch with no cut becomes 8-byte words. One of more than 8 bytes stays in memory if it's longer
+  than `--limit` bytes, or if words would give a block that it's in too many pieces.
 - A copy's known side stays in memory if the other side is a pointer or an index that could overlap it.
 - A piece is named for its record and offset, as in `a.8`, with `_` added if that name is taken.
 - The rewrite is for one byte order, which its first line names. It's little unless the file or

@@ -49,8 +49,8 @@ pub spec fn Plan.starves(self, instruction: Instruction) -> Bool {
   }
 }
 
-// A block stays in memory if it would fall into more pieces than this, and so does a stretch of
-// more bytes than this that has no cut.
+// The most pieces that a block may have, and the most bytes that may become words without a cut.
+// What doesn't fit stays in memory.
 pub type Limit = Int where 8 <= it <= ir.max_frame_size
 
 // What a routine does at known offsets.
@@ -111,7 +111,8 @@ pub fn make(routine: Routine, limit: Limit) -> Plan {
   (points, memory) = find_cuts(uses, limit, edit all_pins)
   var rough = cut_records(routine.records, points, memory)
   rough.find_needed(uses)
-  var plan = rough.fit_to_variables(limit, edit all_pins)
+  wordy = rough.too_many_words(uses.blocks, limit)
+  var plan = rough.fit_to_variables(limit, wordy, edit all_pins)
   prove every instruction in routine.body { plan.suits(routine, instruction) } by {
     has_pins_in_memory(plan, routine, instruction, memory, must_stay)
   }
@@ -379,9 +380,22 @@ fn Plan.positions_in(self, bytes: SpanSet) -> List<Size> {
   positions
 }
 
-// Cuts long scalars into words, or leaves them in memory. Both choices depend only on a piece's
-// size, so the two sides of a copy stay alike. Neighbors that aren't scalars are joined.
-fn Plan.fit_to_variables(self, limit: Limit, edit all_pins: List<Pin>) -> Plan {
+// Returns the bytes of the blocks that would have too many pieces if their scalars became words.
+fn Plan.too_many_words(self, blocks: [Block], limit: Limit) -> SpanSet {
+  SpanSet.of(blocks.map(block => block.span).filter(span => @count_as_words(span, limit) > limit))
+}
+
+fn Plan.count_as_words(self, block: Span, limit: Limit) -> Int {
+  @pieces[@position_of(block.start)..@position_of(block.end - 1) + 1].sum(piece => {
+    size: Int = piece.span.size()
+    if piece.home is :scalar and size <= limit { size.ceil_div(8) } else { 1 }
+  })
+}
+
+// Cuts long scalars into words, or leaves them in memory if they're too long or `wordy` has them.
+// Words count from a piece's start, so they're alike on both sides of a copy. Neighbors that aren't
+// scalars are joined.
+fn Plan.fit_to_variables(self, limit: Limit, wordy: SpanSet, edit all_pins: List<Pin>) -> Plan {
   claim every offset: Int { result.has(offset) == @has(offset) }
   claim every offset: Int { result.drops(offset) == @drops(offset) }
   claim result.is_joined(), result.has_small_scalars()
@@ -398,7 +412,7 @@ fn Plan.fit_to_variables(self, limit: Limit, edit all_pins: List<Pin>) -> Plan {
     span = piece.span
     if piece.home is not :scalar {
       plan.add_joined(span, piece.home)
-    } else if span.size() > limit {
+    } else if span.size() > limit or span.size() > 8 and wordy.covers(span) {
       plan.add_joined(span, :memory)
       all_pins.push(Pin { span, reason: :bulk })
     } else {

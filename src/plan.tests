@@ -46,6 +46,18 @@ test "a stretch with no cuts becomes words, unless it's long" {
   expect plan_of("local a 4096; copy a, [p], 4096; x = load4 a") == "a: 4 4092-"
 }
 
+test "long stretches stay in memory only if their words would give a block too many pieces" {
+  // Each stretch of 9 bytes is two words, and each field is one.
+  stores = "local a 64; store1 a+9, 1; store1 a+19, 1; store8 a+29, 1"
+  expect plan_of("{stores}; copy [p], a, 37", 9) == "a: 8 1 1 8 1 1 8 1 8 27-"
+  expect plan_of("{stores}; copy [p], a, 38", 9) == "a: 9/bulk 1 9/bulk 1 9/bulk 8 1 26-"
+
+  // A stretch that's unused or too long is one piece, and one outside the block isn't affected.
+  expect plan_of("{stores}; fill a, 0, 64; copy [p], a, 9", 9) == "a: 8 1 55-"
+  expect plan_of("{stores}; copy [p], a+9, 55", 9) == "a: 9- 1 8 1 1 8 1 8 27/bulk"
+  expect plan_of("{stores}; copy [p], a, 38; copy [p], a+38, 9", 9).ends_with(" 8 1 8 1 17-")
+}
+
 test "a block that would shatter stays in memory" {
   expect plan_of("local a 9; copy a+1, a, 8; x = load8 a+1", 8) == "a: 1 1 1 1 1 1 1 1 1"
   expect plan_of("local a 4000000008; copy a+1, a, 3999999999; x = load8 a+4000000000")

@@ -79,10 +79,11 @@ test "random routines return and write the same, and move no more bytes" {
     sample = ir.Sample { routine: "f", arguments: [1000, 1000 + noise % 300, noise, noise >> 20] }
     for order in Order.all {
       once = printed_rewrite(original, order, if seed % 3 == 0 { 8 } else { 64 })
+      with_few_words = printed_rewrite(original, order, 9 + seed % 16)
       before = Machine(original).run(sample, order, noise, 1_000_000)
 
       // Rewriting the output tries records that have an `at`, and names that are already taken.
-      for program in [once, printed_rewrite(once, order, 64)] {
+      for program in [once, with_few_words, printed_rewrite(once, order, 64)] {
         after = Machine(program).run(sample, order, noise, 1_000_000)
         expect (seed, after.results, after.writes) == (seed, before.results, before.writes)
         expect after.traffic.local_bytes <= before.traffic.local_bytes
