@@ -121,3 +121,10 @@ test "a step is an instruction, or 8 bytes of a block or a frame" {
   expect Machine(program).run(sample, :little, 0, 17) fails Stop { reason: :out_of_steps, .. }
   expect Machine(program).run(sample, :little, 0, 9) fails Stop { reason: :out_of_steps, .. }
 }
+
+test "every 8 values that a routine returns take a step" {
+  text = "routine f() \{\nreturn {List.filled(80, "1").join(", ")}\n}"
+  (program, sample) = (parser.parse(text), Sample { routine: "f", arguments: [] })
+  expect Machine(program).run(sample, :little, 0, 11).steps == 1 + 10
+  expect Machine(program).run(sample, :little, 0, 10) fails Stop { reason: :out_of_steps, .. }
+}
