@@ -40,7 +40,7 @@
 - Every other address is outside memory, which starts as noise that `--seed` chooses. To try a routine
   on particular bytes, sample another that stores them and then calls it.
 - An instruction takes one step, and so does every 8 bytes of a block or a frame, and every 8
-  variables of a call.
+  variables or results of a call.
 - A block counts as one access for every 8 bytes. Splitting it can raise the number of accesses.
 - Skipped runs don't change the exit code. Of a routine's random runs under one order, only the first
   that's skipped and the first that differs are described.

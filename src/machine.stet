@@ -27,7 +27,12 @@ pub data Traffic { local_bytes: Int = 0, outside_bytes: Int = 0, accesses: Int =
 pub data Outcome { results: List<u64>, writes: WriteLog, traffic: Traffic, steps: Int }
 
 // What's worked out once for each routine.
-data Layout { frame_size: Offset, label_positions: List<Size>, escaped: SpanSet }
+data Layout {
+  frame_size: Offset,
+  label_positions: List<Size>,
+  callees: Map<Size, Size>,  // The position of each call has the number of its routine.
+  escaped: SpanSet,
+}
 
 pub type Machine { program: read Program, layouts: List<Layout> }
 
@@ -47,26 +52,34 @@ type Run {
 }
 
 pub fn Machine.new(program: Program) -> Machine {
-  Machine { program, layouts: program.routines.map((_, routine) => layout_of(routine)) }
+  Machine { program, layouts: program.routines.map((_, routine) => layout_of(routine, program)) }
 }
 
-fn layout_of(routine: Routine) -> Layout {
+fn routine_number(program: Program, name: Str) -> Size {
+  program.routines.position(name) else panic("the parser checks every call")
+}
+
+fn layout_of(routine: Routine, program: Program) -> Layout {
   var label_positions = List<Size>.filled(routine.labels.size, 0), escaped = List<Span>()
+  var callees = Map<Size, Size>()
   for position, instruction in routine.body {
     if instruction is :label(label) { label_positions[label] = position }
+    if instruction is :call(_, name, _) { callees[position] = routine_number(program, name) }
     if instruction is :address(_, offset, size) { escaped.push(Span(offset, size)) }
   }
 
   frame_size = routine.records.last().map(record => record.end()) else 0
-  Layout { frame_size, label_positions, escaped: SpanSet.of(escaped) }
+  Layout { frame_size, label_positions, callees, escaped: SpanSet.of(escaped) }
 }
 
 // `seed` chooses what's in the outside memory. An instruction takes one step, and so does every 8
-// bytes of a block or a frame, so `max_steps` limits both the time and the memory of a run.
+// bytes of a block or a frame, and every 8 variables or results of a call. So `max_steps` limits
+// both the time and the memory of a run.
 pub fn Machine.run(self, sample: Sample, order: Order, seed: u64, max_steps: Int) -> Outcome
     fails Stop {
   var run = Run { order, steps_left: max_steps, outside: Outside(seed) }
-  results = run.call(self, sample.routine, sample.arguments) catch Reason(reason) {
+  number = routine_number(@program, sample.routine)
+  results = run.call(self, number, sample.arguments) catch Reason(reason) {
     fail Stop { reason, routine: sample.routine, position: 0 }
   }
 
@@ -84,9 +97,8 @@ fn Run.spend(edit self, steps: Int) {
 }
 
 // Fails with a Reason if the call can't start, and with a Stop once it has.
-fn Run.call(edit self, machine: Machine, name: Str, arguments: [u64]) -> List<u64>
+fn Run.call(edit self, machine: Machine, number: Size, arguments: [u64]) -> List<u64>
     fails Reason | Stop {
-  number = machine.program.routines.position(name) else panic("the parser checks every call")
   routine = machine.program.routines.value_at(number)
   layout = machine.layouts[number]
   if @frames.size == max_depth { fail Reason.too_deep }
@@ -101,8 +113,8 @@ fn Run.call(edit self, machine: Machine, name: Str, arguments: [u64]) -> List<u6
   var position: Size = 0
   loop {
     instruction = routine.body[position]
-    target = @execute(machine, frame, instruction) catch Reason(reason) {
-      fail Stop { reason, routine: name, position }
+    target = @execute(machine, frame, position, instruction) catch Reason(reason) {
+      fail Stop { reason, routine: routine.name, position }
     }
 
     if instruction is :leave(operands) {
@@ -122,6 +134,7 @@ inline fn Run.execute(
   edit self,
   machine: Machine,
   frame: Frame,
+  position: Size,
   instruction: Instruction,
 ) -> ir.Label? {
   @spend(1)
@@ -152,13 +165,15 @@ inline fn Run.execute(
     :address(to, offset, _) => {
       @set(frame, to, stack_base + u64((@frames.size - 1) * ir.max_frame_size + offset))
     }
-    :call(results, callee, arguments) => {
+    :call(results, _, arguments) => {
+      callee = machine.layouts[frame.routine].callees[position]
       values = @call(machine, callee, arguments.map(operand => @value(frame, operand)))
       for i, to in results { @set(frame, to, values[i]) }
     }
     :jump(to) => return to
     :jump_if(condition, to) => if @value(frame, condition) != 0 { return to }
-    :label(_) | :leave(_) => {}
+    :leave(results) => @spend(results.size / 8)
+    :label(_) => {}
   }
 
   none
