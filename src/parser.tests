@@ -80,5 +80,6 @@ test "mistakes in form" {
   expect mistake_in_body("x = p % 2") == "3: expected an operator at `% 2`"
   expect mistake_in_body("x = p + 1 + 2") == "3: expected the end of the line at `+ 2`"
   expect mistake_in_body("store4 a") == "3: expected `,` at the end of the line"
+  expect mistake_in_body("x = load1 [p 8]") == "3: expected `]` at `8]`"
   expect mistake_in_body("x = addr [p], 4") == "3: `addr` needs a known offset"
 }
