@@ -50,3 +50,28 @@ test "any constant reads back the same" (number: u64) {
   add_routine(edit out, routine)
   expect parser.parse(out).routines["f"] == routine
 }
+
+// Splits text into its names, numbers and symbols. Each line's end is a token too.
+fn tokens_of(text: Str) -> List<Text> {
+  var spaced = text.replace("\n", " ; ")
+  for symbol in ["(", ")", "[", "]", "\{", "}", ",", ":", "+", "-"] {
+    spaced = spaced.replace(symbol, " {symbol} ")
+  }
+
+  spaced.words().map(word => Text(word))
+}
+
+fn one_line(tokens: [Text]) -> Text { tokens.filter(token => token != ";").join(" ") }
+
+test "text that lacks a token is refused, or else read as it's written" {
+  tokens = tokens_of(every_form)
+  var read_count = 0
+  for missing in 0..tokens.size {
+    others = tokens[..missing] + tokens[missing + 1..]
+    program = parser.parse(others.join(" ").replace(";", "\n")) catch _ { continue }
+    expect one_line(tokens_of(program_text(program))) == one_line(others)
+    read_count += 1
+  }
+
+  expect read_count > 0
+}
