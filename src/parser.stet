@@ -401,7 +401,7 @@ fn Draft.place(edit self, edit line: Line) -> UnsizedPlace {
   if line.eat("[") {
     name = line.name()
     base = @variable(name, line)
-    offset = if line.eat("+") or line.is_at_number() { line.constant() } else { 0 }
+    offset = if line.eat("+") or line.is_at_minus() { line.constant() } else { 0 }
     line.skip("]")
     return UnsizedPlace { place: :pointer(base, offset), room: ir.max_frame_size }
   }

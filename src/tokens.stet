@@ -18,6 +18,8 @@ pub fn Line.is_at_end(edit self) -> Bool { @scanner.skip_to_token() is none }
 
 pub fn Line.is_at_number(edit self) -> Bool { @scanner.skip_to_token() is some('0'..='9' | '-') }
 
+pub fn Line.is_at_minus(edit self) -> Bool { @scanner.skip_to_token() is some('-') }
+
 // Each `eat` consumes its argument if that comes next, and returns whether it did.
 pub fn Line.eat(edit self, symbol: Str) -> Bool { @scanner.eat_token(symbol) }
 
