@@ -385,11 +385,21 @@ fn Plan.too_many_words(self, blocks: [Block], limit: Limit) -> SpanSet {
   SpanSet.of(blocks.map(block => block.span).filter(span => @count_as_words(span, limit) > limit))
 }
 
+// How many pieces `fit_to_variables` would leave in a block that isn't wordy.
 fn Plan.count_as_words(self, block: Span, limit: Limit) -> Int {
-  @pieces[@position_of(block.start)..@position_of(block.end - 1) + 1].sum(piece => {
-    size: Int = piece.span.size()
-    if piece.home is :scalar and size <= limit { size.ceil_div(8) } else { 1 }
-  })
+  var count = 0, previous: Home? = none
+  for piece in @pieces[@position_of(block.start)..@position_of(block.end - 1) + 1] {
+    home: Home = if piece.home is :scalar and piece.span.size() > limit {
+      :memory
+    } else {
+      piece.home
+    }
+
+    count += if home is :scalar { piece.span.size().ceil_div(8) } else { Int(home != previous) }
+    previous = home
+  }
+
+  count
 }
 
 // Cuts long scalars into words, or leaves them in memory if they're too long or `wordy` has them.

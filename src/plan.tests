@@ -58,6 +58,13 @@ test "long stretches stay in memory only if their words would give a block too m
   expect plan_of("{stores}; copy [p], a, 38; copy [p], a+38, 9", 9).ends_with(" 8 1 8 1 17-")
 }
 
+test "neighbors that are joined count as one piece" {
+  read_part = "local a 80; store1 a+9, 1; store1 a+19, 1; copy [p], a, 29"
+  expect plan_of("{read_part}; store1 a+40, 1; fill a, 0, 80", 9) == "a: 8 1 1 8 1 1 8 1 51-"
+  expect plan_of("{read_part}; q = addr a+40, 4; copy [p], a, 80", 9)
+    == "a: 8 1 1 8 1 1 8 1 51/escaped/bulk"
+}
+
 test "a block that would shatter stays in memory" {
   expect plan_of("local a 9; copy a+1, a, 8; x = load8 a+1", 8) == "a: 1 1 1 1 1 1 1 1 1"
   expect plan_of("local a 4000000008; copy a+1, a, 3999999999; x = load8 a+4000000000")
