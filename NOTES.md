@@ -8,6 +8,17 @@
   aren't followed, so one that never leaves the routine still keeps its part in memory.
 - **What are "the same outside writes"?** The same bytes to the same addresses in the same order. A
   block copy may turn into several stores, so the widths of the writes may differ.
+- **Should it be an error if a routine was never compared?** Today the exit code is 0 even if every
+  run was skipped, and only the table shows it. That's always so for a routine that never returns, or
+  whose frame has 8 MB at the default `--steps`. One with a few indexes as parameters may get only a run
+  or two, unless it has a `sample`. The alternative is an exit code for a routine with no run compared.
+- **Should a block with too many cuts keep the blocks around it in memory too?** Today it does. If a
+  200-byte buffer in a record is shifted by one byte, and the record is copied whole, both records stay
+  in memory with all of their fields. The alternative is to keep the smallest such block first, and
+  count the others again, which takes more rounds.
+- **Should a small record be split even if that takes more accesses?** Today it is, by rule 5. A 64-byte
+  record that's copied onto itself one byte along becomes 64 variables, and each copy of it 64 moves.
+  The alternative is to keep such a record in memory, as a smaller `--limit` does.
 
 ## Rules that must always hold
 1. My rewritten routine returns the same values as the original.
