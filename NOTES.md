@@ -1,41 +1,34 @@
 # Notes
 
 ## Open questions
-- **What is promised when the original faults?** The spec doesn't say. As in a C compiler, nothing:
-  an index that's out of range, or a pointer that strays from the part it was given, makes the run
-  invalid. This lets a copy skip bytes that nobody reads.
-- **When does an address escape?** Whenever `addr` takes it, wherever in the routine that is. Pointers
-  aren't followed, so one that never leaves the routine still keeps its part in memory.
-- **What are "the same outside writes"?** The same bytes to the same addresses in the same order. A
-  block copy may turn into several stores, so the widths of the writes may differ.
-- **Should it be an error if a routine was never compared?** Today the exit code is 0 even if every
-  run was skipped, and only the table shows it. That's always so for a routine that never returns, or
-  whose frame has 8 MB at the default `--steps`. One with a few indexes as parameters may get only a run
-  or two, unless it has a `sample`. The alternative is an exit code for a routine with no run compared.
-- **Should a block with too many cuts keep the blocks around it in memory too?** Today it does. If a
-  200-byte buffer in a record is shifted by one byte, and the record is copied whole, both records stay
-  in memory with all of their fields. The alternative is to keep the smallest such block first, and
-  count the others again, which takes more rounds.
-- **Should a small record be split even if that takes more accesses?** Today it is, by rule 5. A 64-byte
-  record that's copied onto itself one byte along becomes 64 variables, and each copy of it 64 moves.
-  The alternative is to keep such a record in memory, as a smaller `--limit` does.
+None.
 
 ## Rules that must always hold
 1. My rewritten routine returns the same values as the original.
-2. It makes the same outside writes.
+2. It makes the same outside writes, even if it never returns: the same bytes to the same addresses in
+   the same order, and no others. Their widths may differ, since a copy may turn into several stores.
 3. Bytes that an escaped address or an unknown index can reach stay in memory, at the same addresses.
 4. Overlapping reads see the same bits as before, under either byte order.
 5. A small record with no such bytes leaves memory, and a copy of it becomes a few moves.
 6. The rewritten routine never moves more bytes through memory than the original did.
 7. I'm told that a run agreed only if the original and the printed rewrite both ran to the end, and
    agreed.
+8. Exit code 0 means that no run differed, and that each routine that was run was compared at least
+   once under each order that was tried.
+9. A sample's printed results are true. Each call runs the routine that it names, each result goes to
+   its own variable, and outside addresses that differ in any of their 64 bits are different bytes.
 
 ## Other rules
+- Nothing is promised of a run in which the original faults, as at an index that's out of range, or a
+  pointer that strays from the part it was given. This lets a copy skip bytes that nobody reads.
+- Every `addr` is an escape, wherever in the routine it is, even if its pointer never leaves the routine.
 - A piece is unused if no load reads it, and no chain of copies takes it to a load or to memory.
   Writes to it are dropped. The order of the statements isn't considered.
 - An index keeps everything from its first element to its last in memory, gaps included.
 - A block (a fill, or one side of a copy) never has more than `--limit` pieces. If its cuts alone would
-  give it more, all of it stays in memory.
+  give it more, all of it stays in memory, and so do the blocks around it, with all of their fields.
+- A small record is split even if that takes more accesses. A 64-byte record that's copied onto itself
+  one byte along becomes 64 variables, and each copy of it 64 moves.
 - A stretch with no cut becomes 8-byte words. One of more than 8 bytes stays in memory if it's longer
   than `--limit` bytes, or if words would give a block that it's in too many pieces.
 - A copy's known side stays in memory if the other side is a pointer or an index that could overlap it.
@@ -53,5 +46,9 @@
 - An instruction takes one step, and so does every 8 bytes of a block or a frame, and every 8
   variables or results of a call.
 - A block counts as one access for every 8 bytes. Splitting it can raise the number of accesses.
-- Skipped runs don't change the exit code. Of a routine's random runs under one order, only the first
-  that's skipped and the first that differs are described.
+- A routine was never compared if, under either order that was tried, its own row of the table has at
+  least one run, and all of them were skipped. Being called by another routine doesn't count as a run.
+- Each routine that was never compared gets one line on standard error, in the file's order, and the
+  exit code is 4. Codes 1, 2, 3 and 141 outrank that, and then those lines aren't printed.
+- Of a routine's random runs under one order, only the first that's skipped and the first that differs
+  are described.
