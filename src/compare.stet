@@ -72,6 +72,9 @@ pub fn Tally.add(edit self, verdict: Verdict) {
   }
 }
 
+// Whether there were runs, and every one was skipped.
+pub fn Tally.is_all_skipped(self) -> Bool { @skipped > 0 and @same == 0 and @differing == 0 }
+
 // Nothing says which parameters are indexes or counts, and which are data, so each is small about
 // as often as not. Any of them will do as a pointer, and small ones make blocks overlap.
 const argument_bits = [1, 2, 3, 4, 8, 32, 64, 64]

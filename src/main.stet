@@ -26,6 +26,7 @@ Options is cli.Cli { file as "FILE", order as "--order" }
 const exit_differs: u8 = 1
 const exit_bad_input: u8 = 2
 const exit_output_lost: u8 = 3
+const exit_never_compared: u8 = 4
 
 fn report_error(exit_code: u8, message: Str) -> u8 {
   io.report(exit_code, "scalars: {system.unquoted_line(message)}")
@@ -90,6 +91,15 @@ fn run(split: fn(Program, Order, plan.Limit) -> Program) -> u8 {
 
   if findings.total.differing > 0 {
     report_error(exit_differs, "a rewrite differs from its original")
+  } else if not findings.never_compared.is_empty() {
+    for name, _ in program.routines {
+      if findings.never_compared.has(name) {
+        reason = "every run under one byte order or both was skipped"
+        _ = report_error(exit_never_compared, "{name} was never compared, since {reason}")
+      }
+    }
+
+    exit_never_compared
   } else {
     0
   }

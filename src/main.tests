@@ -4,6 +4,7 @@ import server/scenarios { CommandResult, run_command, write_file }
 const union: [u8] = embed "../examples/union.ir"
 const union_output: [u8] = embed "../examples/union.out"
 const tour: [u8] = embed "../examples/tour.ir"
+const cases = embed "../test/cases/"
 
 fn with_tool(scene: fn()) { scenarios.run(main, autostart: false, scene) }
 
@@ -75,9 +76,101 @@ test "one run that differs is an error, whichever order is printed" with scenari
   })
 }
 
-test "skipped runs aren't an error" with scenarios {
+// What standard error says of these routines.
+fn never_compared(names: [Str]) -> Text {
+  reason = "since every run under one byte order or both was skipped"
+  names.map(name => "scalars: {name} was never compared, {reason}\n").join("")
+}
+
+fn case_file(name: Str) -> Text {
+  found = cases.first_where(file => file.0 == name) else panic("there's no such case")
+  found.1.utf8_lossy()
+}
+
+// Runs NAME.ir in test/cases/ on its written samples, and expects it to print NAME.out.
+fn expect_case(name: Str, exit_code: Int = 0, stderr: Str = "") {
+  expect run_command("--samples 0 --steps 1000", input: case_file("{name}.ir"))
+    == CommandResult { exit_code, stdout: case_file("{name}.out"), stderr }
+}
+
+test "a routine that was never compared is an error, and is still printed" with scenarios {
+  with_tool(() => {
+    expect_case("all_skipped", 4, never_compared(["pick"]))
+    expect_case("one_routine_skipped", 4, never_compared(["pick"]))
+    expect_case("one_order_skipped", 4, never_compared(["first_byte"]))
+    expect_case("endless", 4, never_compared(["ticker"]))
+  })
+}
+
+test "a routine with some runs skipped, or with no runs, is no error" with scenarios {
+  with_tool(() => expect_case("some_skipped"))
+}
+
+test "random runs count, as written samples do" with scenarios {
   with_tool(() => {
     ran = run_command("--steps 1", input: union)
-    expect ran.exit_code == 0 and ran.stdout.ends_with("0 the same, 0 different, 66 skipped.\n")
+    expect ran.exit_code == 4 and ran.stderr == never_compared(["header"])
+    expect ran.stdout.ends_with("0 the same, 0 different, 66 skipped.\n")
+
+    // The written sample is skipped, but some random indexes are in range.
+    cured = run_command("", input: case_file("all_skipped.ir"))
+    expect cured.exit_code == 0 and cured.stderr == ""
+  })
+}
+
+test "a call from another routine doesn't count as a run" with scenarios {
+  caller = "routine caller() \{\nx = call pick(3)\nreturn x\n}\nsample caller()"
+  with_tool(() => {
+    ran = run_command("--samples 0", input: case_file("all_skipped.ir") + caller)
+    expect ran.exit_code == 4 and ran.stderr == never_compared(["pick"])
+  })
+}
+
+test "a run that differs outranks a routine that was never compared" with scenarios {
+  scenarios.run(() => run(split_as_little), autostart: false, () => {
+    ran = run_command("--samples 0", input: case_file("all_skipped.ir") + union.utf8_lossy())
+    expect ran.exit_code == 1 and ran.stderr == "scalars: a rewrite differs from its original\n"
+  })
+}
+
+// The file has these routines in this order, which isn't that of their names.
+type Name = north | east | south
+
+// A written sample, which is skipped under the orders that it says.
+data Try { routine: Name, skips_little: Bool, skips_big: Bool }
+type Tries = List<Try> where it.size <= 8
+
+fn Try.is_skipped(self, order: Order) -> Bool {
+  if order is :little { @skips_little } else { @skips_big }
+}
+
+// The first byte of each routine's argument is an index that has to be 0.
+fn file_of(tries: Tries, only_order: Order?) -> Text {
+  var text = if only_order is some(order) { "order {order.name}\n" } else { "" }
+  body = "local u 2\nlocal v 1\nstore2 u, x\ni = load1 u\ny = load1 v[i of 1 by 1]\nreturn y"
+  for routine in Name.all { text.add("routine {routine.name}(x) \{\n{body}\n}\n") }
+  for one in tries {
+    text.add("sample {one.routine.name}({Int(one.skips_little) + 256 * Int(one.skips_big)})\n")
+  }
+
+  text
+}
+
+test "just the routines that were never compared are named, once each and in the file's order" (
+  tries: Tries,
+  printed: Order,
+  is_only_order: Bool,
+) with scenarios {
+  tried = Order.all.filter(order => order == printed or not is_only_order)
+  expected = Name.all.filter(routine => {
+    own = tries.filter(one => one.routine == routine)
+    not own.is_empty() and tried.any(order => own.all(one => one.is_skipped(order)))
+  })
+
+  with_tool(() => {
+    input = file_of(tries, if is_only_order { printed } else { none })
+    ran = run_command("--samples 0 --order {printed.name}", input: input)
+    expect ran.exit_code == if expected.is_empty() { 0 } else { 4 }
+    expect ran.stderr == never_compared(expected.map(routine => routine.name))
   })
 }

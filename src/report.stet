@@ -11,6 +11,8 @@ pub data Trials { random_samples: Size, seed: u64, max_steps: Steps }
 
 pub type Report {
   pub readonly total: Tally = Tally {},
+  // The routines whose runs under some order were all skipped.
+  pub readonly never_compared: Set<Text> = Set(),
   rows: List<List<Text>> = [],
   remarks: List<Text> = [],
 }
@@ -65,6 +67,7 @@ pub fn Report.compare(
       @total.add(verdict)
     }
 
+    if tally.is_all_skipped() { @never_compared.add(name) }
     @rows.push(row(routine, rewritten.routines[name], order, tally))
   }
 }

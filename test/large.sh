@@ -5,6 +5,14 @@ set -eu
 
 expect_line() { grep -qxF -- "$1" out || { echo "expected '$1', but got: $(tail -n 8 out)"; exit 1; }; }
 
+# Runs the program, which has to say that `f` was never compared.
+never_compared() {
+  code=0
+  "$PROGRAM" > out 2> err || code=$?
+  test "$code" = 4
+  grep -q '^scalars: f was never compared' err
+}
+
 # The cuts of one store travel back along a chain of 100,000 records.
 awk 'BEGIN {
   n = 100000
@@ -32,10 +40,17 @@ awk 'BEGIN {
   print "routine f() {\nlocal a 4294967296"
   for (i = 0; i < 100000; i++) print "copy a+" 7 * i + 1 ", a+" 3 * i ", 1000000000"
   print "x = load8 a+4294967288\nreturn x\n}"
-}' | "$PROGRAM" > out
+}' | never_compared
 expect_line '  x = a.4294967288'
 expect_line '# Runs: 0 the same, 0 different, 64 skipped.'
 
 # Endless recursion is reported, and doesn't overflow the program's own stack.
-printf 'routine f() {\ncall f()\nreturn\n}\n' | "$PROGRAM" > out
+printf 'routine f() {\ncall f()\nreturn\n}\n' | never_compared
 expect_line '# big: f() is skipped: calls nest more than 4096 deep at `call f()` in f'
+
+# Each of 100,000 routines that were never compared gets its own line, in order.
+awk 'BEGIN { for (i = 0; i < 100000; i++) print "routine r" i "() {\ntop:\ngoto top\n}" }' > in
+code=0
+"$PROGRAM" in --samples 1 --steps 10 > out 2> err || code=$?
+test "$code" = 4
+awk '$2 != "r" NR - 1 { exit 1 } END { if (NR != 100000) exit 1 }' err

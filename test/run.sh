@@ -16,3 +16,20 @@ if [ -w /dev/full ]; then
   test "$code" = 3
   grep -q 'the output is incomplete' err
 fi
+
+# Lost output outranks a routine that was never compared, which then isn't named.
+printf 'routine f() {\ntop:\ngoto top\n}\n' > endless
+if [ -w /dev/full ]; then
+  code=0
+  "$PROGRAM" endless --steps 10 > /dev/full 2> err || code=$?
+  test "$code" = 3
+  test "$(grep -c 'never compared' err)" = 0
+fi
+
+# So does a closed pipe. Descriptor 4 writes to one whose only reader, 3, has gone.
+mkfifo pipe
+exec 3<> pipe 4> pipe 3<&-
+code=0
+"$PROGRAM" endless --steps 10 >&4 2> err || code=$?
+test "$code" = 141
+test ! -s err

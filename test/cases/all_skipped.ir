@@ -1,0 +1,7 @@
+routine pick(i) {
+  local v 16
+  store4 v+12, 7
+  x = load4 v[i of 4 by 4]
+  return x
+}
+sample pick(4)
