@@ -44,6 +44,9 @@ fn rewrite_and_compare(
   claim findings.total.differing >= old findings.total.differing
   claim findings.total.differing > old findings.total.differing
     or compare.Pair.run never returned :differs(_)
+  claim if findings.never_compared.is_empty() {
+    (old findings.never_compared).is_empty() and report.has_compared_each_routine()
+  }
 
   text = printer.program_text(split(program, order, options.limit))
   rewritten = parser.parse(text) catch e { panic("the rewrite can't be read back: {e.message}") }
@@ -55,6 +58,9 @@ fn rewrite_and_compare(
 fn main() -> u8 {
   // The command never succeeds after a run that differed.
   claim if result == 0 { compare.Pair.run never returned :differs(_) }
+
+  // Nor does it if a routine was run under an order, and never compared under it.
+  claim if result == 0 { report.has_compared_each_routine() }
 
   run(rewrite.split_records)
 }

@@ -34,17 +34,25 @@ pub fn Report.compare(
 ) {
   claim has_counted_runs(old @total, @total)
   claim @total.differing > old @total.differing or Pair.run never returned :differs(_)
+  claim if @never_compared.is_empty() {
+    (old @never_compared).is_empty() and has_compared_each_routine()
+  }
 
   (before, after) = (Machine(original), Machine(rewritten))
   pair = Pair { original: before, rewritten: after, order, max_steps: trials.max_steps }
   written_samples = original.samples.group_by(sample => copy sample.routine)
   for name, routine in original.routines {
     invariant has_counted_runs(old @total, @total)
+    invariant if @never_compared.is_empty() {
+      (old @never_compared).is_empty() and has_compared_each_routine()
+    }
 
     var tally = Tally {}
-    if written_samples.get(name) is some(samples) {
+    if written_samples.get(routine.name) is some(samples) {
       for sample in samples {
         invariant has_counted_runs(old @total, @total)
+        invariant tally.same >= 0 and tally.differing >= 0 and tally.skipped >= 0
+        invariant if @never_compared.is_empty() { is_tallying(routine.name, order, tally) }
 
         verdict = pair.run(sample, trials.seed)
         @remark(order, sample, describe(verdict, original, rewritten))
@@ -56,6 +64,8 @@ pub fn Report.compare(
     var rng = random.new(trials.seed)
     for _ in 0..trials.random_samples {
       invariant has_counted_runs(old @total, @total)
+      invariant tally.same >= 0 and tally.differing >= 0 and tally.skipped >= 0
+      invariant if @never_compared.is_empty() { is_tallying(routine.name, order, tally) }
 
       sample = compare.random_sample(routine, edit rng)
       verdict = pair.run(sample, rng.next())
@@ -79,6 +89,26 @@ pub spec fn has_counted_runs(before: Tally, after: Tally) -> Bool {
       == before.differing + Pair.run.calls.count(call => call.result is some(:differs(_)))
     and after.skipped
       == before.skipped + Pair.run.calls.count(call => call.result is some(:skipped(_)))
+}
+
+// Whether each routine that was run under an order had a run under it that wasn't skipped.
+pub spec fn has_compared_each_routine() -> Bool {
+  every Pair.run(pair, sample, _) returned _ { was_compared(sample.routine, pair.order) }
+}
+
+pub spec fn was_compared(routine: Text, order: Order) -> Bool {
+  any Pair.run(pair, sample, _) returned verdict {
+    sample.routine == routine and pair.order == order and verdict is not :skipped(_)
+  }
+}
+
+// Whether the tally is right about the routine whose turn it is, and all the others were compared.
+spec fn is_tallying(routine: Text, order: Order, tally: Tally) -> Bool {
+  (if tally.same + tally.differing > 0 { was_compared(routine, order) })
+    and every Pair.run(pair, sample, _) returned _ {
+      was_compared(sample.routine, pair.order)
+        or sample.routine == routine and pair.order == order and tally.skipped > 0
+    }
 }
 
 fn is_first_problem(verdict: Verdict, earlier: Tally) -> Bool {
