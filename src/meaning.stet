@@ -38,13 +38,14 @@ pub spec data Outcome {
 pub spec data Steps { count: Int }
 
 // Whether the rewritten routine does all that the original does, and moves no more bytes, in every
-// run of the original that returns without a fault.
+// run of the original that returns without a fault. It has to write the same in the others too.
 pub spec fn does_the_same(original: Routine, rewritten: Routine, order: Order) -> Bool {
   rewritten.name == original.name
     and rewritten.parameter_count == original.parameter_count
     and (every byte: Int {
       pins.escapes(rewritten, byte) == pins.escapes(original, byte)
     })
+    and writes_the_same(original, rewritten, order)
     and every start: State, steps: Steps {
       if start.is_start_of(original, order)
           and start.outcome(original.body, steps.count) is some(expected) {
@@ -55,6 +56,57 @@ pub spec fn does_the_same(original: Routine, rewritten: Routine, order: Order) -
         }
       }
     }
+}
+
+// Whether the two make the same writes and calls as they go, whether or not they ever return.
+pub spec fn writes_the_same(original: Routine, rewritten: Routine, order: Order) -> Bool {
+  every start: State, steps: Steps {
+    if start.is_start_of(original, order) {
+      start.catches_up(original.body, rewritten.body, steps.count)
+        and start.adds_nothing(original.body, rewritten.body, steps.count)
+    }
+  }
+}
+
+// If the original gets this far without a fault, the rewrite comes to a point where it has made
+// just the same writes and calls. A call records the writes before it, so this also covers a run
+// that's stuck in a callee, or never stops making calls.
+pub spec fn State.catches_up(
+  self,
+  original: [Instruction],
+  rewritten: [Instruction],
+  steps: Int,
+) -> Bool {
+  (_, before) = @after_steps(original, steps) else return true
+  any others: Steps {
+    @after_steps(rewritten, others.count) is some((_, after))
+      and after.written == before.written
+      and after.calls == before.calls
+  }
+}
+
+// If the original runs forever, the rewrite is still running after this many steps, and has only
+// made writes and calls that the original makes too.
+pub spec fn State.adds_nothing(
+  self,
+  original: [Instruction],
+  rewritten: [Instruction],
+  steps: Int,
+) -> Bool {
+  if not @runs_forever(original) { return true }
+  (_, after) = @after_steps(rewritten, steps) else return false
+  any others: Steps {
+    @after_steps(original, others.count) is some((_, before)) and after.comes_before(before)
+  }
+}
+
+pub spec fn State.runs_forever(self, body: [Instruction]) -> Bool {
+  every steps: Steps { @after_steps(body, steps.count) is not none }
+}
+
+// Whether the writes and calls so far are the first of those in another state.
+pub spec fn State.comes_before(self, later: State) -> Bool {
+  @written.is_prefix_of(later.written) and @calls.is_prefix_of(later.calls)
 }
 
 // Records start as 0, and so do variables, but for the arguments. The rest may be anything.
@@ -165,6 +217,8 @@ pub spec fn State.values_of(self, operands: [Operand]) -> [u64] {
 }
 
 pub spec fn State.set_all(self, variables: [Variable], values: [u64]) -> State {
+  claim result.written == @written and result.calls == @calls
+
   last = variables.last() else return self
   @set_all(variables[..variables.size - 1], values).set(last, values.get(variables.size - 1) else 0)
 }

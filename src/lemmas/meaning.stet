@@ -23,6 +23,26 @@ pub proof fn write_in_turn(state: State, start: Int, low: [u8], high: [u8], is_b
     == state.write(start, low + high, is_by_pointer)
 }
 
+// A run gets to a step by way of all the earlier ones, and never takes back a write or a call.
+pub proof fn only_adds(start: State, body: [Instruction], steps: Int, more: Int) {
+  require steps <= more
+  decreases more - steps
+  claim if start.after_steps(body, more) is some((_, later)) {
+    start.after_steps(body, steps) is some((_, state)) and state.comes_before(later)
+  }
+
+  if steps < more {
+    only_adds(start, body, steps, more - 1)
+    if start.after_steps(body, more - 1) is some((position, state)) {
+      step_only_adds(state, body, position)
+    }
+  }
+}
+
+proof fn step_only_adds(state: State, body: [Instruction], position: Int) {
+  claim if state.advance(body, position) is some((_, next)) { state.comes_before(next) }
+}
+
 // A model in which nothing ever returned would call any two routines the same. These show that this
 // one tells them apart, by a result or by a write far from the frame.
 pub proof fn a_lost_result_is_noticed(original: Routine, wrong: Routine, order: Order) {
@@ -62,6 +82,32 @@ pub proof fn a_lost_write_is_noticed(original: Routine, wrong: Routine, order: O
   }
 }
 
+// It also tells apart two routines that never return, if one loses a write or adds one.
+pub proof fn an_endless_writer_is_noticed(writer: Routine, idler: Routine, order: Order) {
+  require writer.body == [:label(0), :store(:pointer(0, 1 << 63), :constant(0), 1), :jump(0)]
+  require idler.body == [:label(0), :jump(0)]
+  claim not does_the_same(writer, idler, order)
+  claim not does_the_same(idler, writer, order)
+
+  steps = Steps { count: 2 }
+  (writing, idling) = (blank(writer, order), blank(idler, order))
+  prove writing.is_start_of(writer, order) and idling.is_start_of(idler, order)
+  prove writing.after_steps(writer.body, steps.count) is some((_, ran)) and ran.written.size == 1
+  prove idling.after_steps(writer.body, steps.count) is some((_, ran)) and ran.written.size == 1
+  prove every others: Steps {
+    writing.after_steps(idler.body, others.count) is some((_, one))
+      and one == writing
+      and idling.after_steps(idler.body, others.count) is some((_, other))
+      and other == idling
+  } by {
+    idles(writing, idler.body, others.count)
+    idles(idling, idler.body, others.count)
+  }
+
+  prove not writing.catches_up(writer.body, idler.body, steps.count)
+  prove not idling.adds_nothing(idler.body, writer.body, steps.count)
+}
+
 spec fn blank(routine: Routine, order: Order) -> State {
   State {
     routine,
@@ -78,4 +124,14 @@ spec fn blank(routine: Routine, order: Order) -> State {
 proof fn returns_at_once(start: State, body: [Instruction], steps: Int) {
   require body.first() is some(:leave(_))
   claim if start.after_steps(body, steps) is some(point) { point == (0, start) }
+}
+
+proof fn idles(start: State, body: [Instruction], steps: Int) {
+  require body == [:label(0), :jump(0)]
+  decreases steps
+  claim start.after_steps(body, steps) is some((position, state))
+    and 0 <= position <= 1
+    and state == start
+
+  if steps > 0 { idles(start, body, steps - 1) }
 }

@@ -24,6 +24,15 @@ pub proof fn runs_alike(
   same_landmarks(homes, code, moved)
 
   prove every start: State, steps: Steps {
+    if start.is_start_of(homes.original, homes.order) {
+      start.catches_up(body, code, steps.count) and start.adds_nothing(body, code, steps.count)
+    }
+  } by {
+    same_writes(homes, code, moved, start, steps.count)
+    no_other_writes(homes, code, moved, start, steps.count)
+  }
+
+  prove every start: State, steps: Steps {
     if start.is_start_of(homes.original, homes.order)
         and start.outcome(body, steps.count) is some(expected) {
       any others: Steps {
@@ -303,5 +312,64 @@ proof fn same_outcome(homes: Homes, code: [Instruction], starts: [Int], start: S
       and body.get(position) is some(:leave(results))
       and start.after_steps(code, others.count) is some((_, after)) {
     look_alike(homes, before, after, results)
+  }
+}
+
+proof fn same_writes(homes: Homes, code: [Instruction], starts: [Int], start: State, steps: Int) {
+  spec body = homes.original.body
+
+  require is_rewrite(homes, code, starts), start.is_start_of(homes.original, homes.order)
+
+  claim start.catches_up(body, code, steps)
+
+  keeps_up(homes, code, starts, start, steps)
+  others = Steps { count: steps_for(body, starts, start, steps) }
+  prove if start.after_steps(body, steps) is some((_, before)) {
+    start.after_steps(code, others.count) is some((_, after))
+      and after.written == before.written
+      and after.calls == before.calls
+  }
+}
+
+// Some instructions turn into nothing, but a jump never does. So the rewrite takes a step at least
+// once in each pass through the original's body.
+proof fn never_stalls(homes: Homes, code: [Instruction], starts: [Int], start: State, steps: Int) {
+  spec body = homes.original.body
+
+  require is_rewrite(homes, code, starts)
+  decreases steps
+
+  claim if start.after_steps(body, steps) is some((position, _)) {
+    0 <= position <= body.size
+      and steps <= position + body.size * steps_for(body, starts, start, steps)
+  }
+
+  if steps > 0 {
+    never_stalls(homes, code, starts, start, steps - 1)
+    same_landmarks(homes, code, starts)
+  }
+}
+
+proof fn no_other_writes(
+  homes: Homes,
+  code: [Instruction],
+  starts: [Int],
+  start: State,
+  steps: Int,
+) {
+  spec body = homes.original.body
+
+  require is_rewrite(homes, code, starts), start.is_start_of(homes.original, homes.order)
+
+  claim start.adds_nothing(body, code, steps)
+
+  if start.runs_forever(body) {
+    // By this step of the original, the rewrite has taken at least `steps`.
+    far = Steps { count: body.size * (max(steps, 0) + 1) + 1 }
+    prove start.after_steps(body, far.count) is not none
+    never_stalls(homes, code, starts, start, far.count)
+    keeps_up(homes, code, starts, start, far.count)
+    prove steps <= steps_for(body, starts, start, far.count)
+    meaning.only_adds(start, code, steps, steps_for(body, starts, start, far.count))
   }
 }
