@@ -1,6 +1,7 @@
 import splitmix
 import ./generated
 import ./machine { Machine }
+import ./outside { WriteLog }
 import ./parser
 import ./printer
 
@@ -89,6 +90,34 @@ test "random routines return and write the same, and move no more bytes" {
         expect after.traffic.local_bytes <= before.traffic.local_bytes
         expect after.traffic.outside_bytes <= before.traffic.outside_bytes
       }
+    }
+  }
+}
+
+// A random program whose `f` has no `return`, and goes back to its first statement instead.
+fn endless_text(seed: Int) -> Text {
+  (first, rest) = generated.program_text(seed).cut_text("return h, v")
+  "{first.replace("h = 0\n", "h = 0\nagain:\n")}goto again{rest else panic("f returns")}"
+}
+
+// Makes that loop end after three laps, in the text as it was printed, and returns what it wrote.
+fn writes_in_laps(text: Str, order: Order, seed: u64) -> WriteLog {
+  counting = "laps = laps + 1\nmore = laps < 3\nif more goto again\nreturn"
+  program = parser.parse(text.replace("goto again", counting))
+  noise = splitmix.mix(seed)
+  sample = ir.Sample { routine: "f", arguments: [1000, 1000 + noise % 300, noise, noise >> 20] }
+  Machine(program).run(sample, order, noise, 1_000_000).writes
+}
+
+test "random routines that never return are printed with the same writes" {
+  set_time_limit(120s)
+  for seed in 0..300 {
+    original = endless_text(seed)
+    for order in Order.all {
+      printed = printer.program_text(split_records(parser.parse(original), order, 64))
+      expected = writes_in_laps(original, order, u64(seed))
+      expect not expected.bytes.is_empty()
+      expect (seed, writes_in_laps(printed, order, u64(seed))) == (seed, expected)
     }
   }
 }
