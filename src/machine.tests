@@ -78,6 +78,39 @@ test "a callee changes an escaped byte" {
   expect results("p = addr a+3, 1; call bump(p); call bump(p); x = load1 a+3; return x") == [2]
 }
 
+// One of the variables v0 to v3, or of the routines g0 to g3.
+type Slot = Int where 0 <= it < 4
+data Call { callee: Slot, arguments: (Slot, Slot), first_result: Slot }
+type Calls = List<Call> where it.size <= 12
+
+// Routine gN has N + 1 results, and no two results of any of them are worked out alike.
+fn callee_text(number: Slot) -> Text {
+  var text = "routine g{number}(x, y) \{\nx = x * 1000003\nx = x + y\n"
+  for at in 0..=number { text.add("r{at} = x + {10 * number + at}\n") }
+  text + "return {List.filled_by(number + 1, at => "r{at}").join(", ")}\n}\n"
+}
+
+test "each call runs the routine that it names, and each result goes to its own variable" (
+  calls: Calls,
+) {
+  var text = "routine f(v0, v1, v2, v3) \{\n", expected: List<u64> = [1, 2, 3, 4]
+  for call in calls {
+    (x, y) = call.arguments
+    targets = List.filled_by(call.callee + 1, at => (call.first_result + at) % 4)
+    text.add("{targets.map(to => "v{to}").join(", ")} = call g{call.callee}(v{x}, v{y})\n")
+    mixed = expected[x] *% 1000003 +% expected[y]
+    for at, to in targets { expected[to] = mixed +% u64(10 * call.callee + at) }
+  }
+
+  // `outer` has a call at the same position as f's first, to another routine.
+  text.add("return v0, v1, v2, v3\n}\n")
+  text.add("routine outer() \{\na, b, c, d = call f(1, 2, 3, 4)\nreturn a, b, c, d\n}\n")
+  for number in 0..4 { text.add(callee_text(number)) }
+  program = parser.parse(text)
+  sample = Sample { routine: "outer", arguments: [] }
+  expect Machine(program).run(sample, :little, 0, 100_000).results == expected
+}
+
 test "traffic is counted, and only outside writes are logged" {
   ran = outcome("p = 64; copy a, [p], 12; q = addr a, 4; store4 [q], 1; store2 [p], 0x0102; return")
   expect ran.traffic == Traffic { local_bytes: 16, outside_bytes: 14, accesses: 6 }

@@ -174,3 +174,7 @@ test "just the routines that were never compared are named, once each and in the
     expect ran.stderr == never_compared(expected.map(routine => routine.name))
   })
 }
+
+test "a sample's results come from the routines that it calls" with scenarios {
+  with_tool(() => expect_case("two_calls"))
+}
