@@ -221,6 +221,11 @@ fn Run.locate(self, machine: Machine, frame: Frame, place: Place, size: Offset) 
 
 // A pointer reaches outside memory, or escaped bytes of a call that's still in progress.
 fn Run.follow(self, machine: Machine, address: u64, size: Offset) -> Location {
+  // Every bit of an outside address counts.
+  claim if succeeds {
+    if result is :in_outside(reached) { reached == address }
+  }
+
   if address >= stack_end or address + u64(size) <= stack_base { return :in_outside(address) }
   if address < stack_base { fail Reason.stray_pointer }
 

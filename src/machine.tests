@@ -147,6 +147,21 @@ test "outside memory goes right up to the frames' addresses, on both sides" {
   expect outcome("p = {edge}; store2 [p-1], 1; return") fails Stop { reason: :stray_pointer, .. }
 }
 
+test "outside addresses that differ in any one bit are different bytes, and are logged apart" {
+  base: u64 = each(0, 0xffff_ffff_ffff_ffff)
+  for bit in 0..64 {
+    other = base ^ (u64(1) << bit)
+    for place in ["[q]", "[p+{other -% base}]"] {
+      start = "p = {base}; q = {other}; store1 a, 2; store1 [p], 1"
+      for write in ["store1 {place}, 2", "fill {place}, 2, 1", "copy {place}, a, 1"] {
+        ran = outcome("{start}; {write}; x = load1 [p]; y = load1 [q]; return x, y")
+        expect (bit, ran.results) == (bit, [1, 2])
+        expect ran.writes != outcome("{start}; store1 [p], 2; return").writes
+      }
+    }
+  }
+}
+
 test "a step is an instruction, or 8 bytes of a block or a frame" {
   text = "routine f() \{\nlocal a 80\nfill a, 1, 16\ncopy a+40, a, 24\nreturn\n}"
   (program, sample) = (parser.parse(text), Sample { routine: "f", arguments: [] })

@@ -178,3 +178,7 @@ test "just the routines that were never compared are named, once each and in the
 test "a sample's results come from the routines that it calls" with scenarios {
   with_tool(() => expect_case("two_calls"))
 }
+
+test "outside addresses that differ only in their high bits are different bytes" with scenarios {
+  with_tool(() => expect_case("far_apart"))
+}
