@@ -31,16 +31,7 @@ pub proof fn only_adds(start: State, body: [Instruction], steps: Int, more: Int)
     start.after_steps(body, steps) is some((_, state)) and state.comes_before(later)
   }
 
-  if steps < more {
-    only_adds(start, body, steps, more - 1)
-    if start.after_steps(body, more - 1) is some((position, state)) {
-      step_only_adds(state, body, position)
-    }
-  }
-}
-
-proof fn step_only_adds(state: State, body: [Instruction], position: Int) {
-  claim if state.advance(body, position) is some((_, next)) { state.comes_before(next) }
+  if steps < more { only_adds(start, body, steps, more - 1) }
 }
 
 // A model in which nothing ever returned would call any two routines the same. These show that this
@@ -93,7 +84,6 @@ pub proof fn an_endless_writer_is_noticed(writer: Routine, idler: Routine, order
   (writing, idling) = (blank(writer, order), blank(idler, order))
   prove writing.is_start_of(writer, order) and idling.is_start_of(idler, order)
   prove writing.after_steps(writer.body, steps.count) is some((_, ran)) and ran.written.size == 1
-  prove idling.after_steps(writer.body, steps.count) is some((_, ran)) and ran.written.size == 1
   prove every others: Steps {
     writing.after_steps(idler.body, others.count) is some((_, one))
       and one == writing
@@ -101,7 +91,6 @@ pub proof fn an_endless_writer_is_noticed(writer: Routine, idler: Routine, order
       and other == idling
   } by {
     idles(writing, idler.body, others.count)
-    idles(idling, idler.body, others.count)
   }
 
   prove not writing.catches_up(writer.body, idler.body, steps.count)

@@ -323,12 +323,6 @@ proof fn same_writes(homes: Homes, code: [Instruction], starts: [Int], start: St
   claim start.catches_up(body, code, steps)
 
   keeps_up(homes, code, starts, start, steps)
-  others = Steps { count: steps_for(body, starts, start, steps) }
-  prove if start.after_steps(body, steps) is some((_, before)) {
-    start.after_steps(code, others.count) is some((_, after))
-      and after.written == before.written
-      and after.calls == before.calls
-  }
 }
 
 // Some instructions turn into nothing, but a jump never does. So the rewrite takes a step at least
@@ -344,10 +338,7 @@ proof fn never_stalls(homes: Homes, code: [Instruction], starts: [Int], start: S
       and steps <= position + body.size * steps_for(body, starts, start, steps)
   }
 
-  if steps > 0 {
-    never_stalls(homes, code, starts, start, steps - 1)
-    same_landmarks(homes, code, starts)
-  }
+  if steps > 0 { never_stalls(homes, code, starts, start, steps - 1) }
 }
 
 proof fn no_other_writes(
@@ -364,11 +355,11 @@ proof fn no_other_writes(
   claim start.adds_nothing(body, code, steps)
 
   if start.runs_forever(body) {
-    // By this step of the original, the rewrite has taken at least `steps`.
     far = Steps { count: body.size * (max(steps, 0) + 1) + 1 }
-    prove start.after_steps(body, far.count) is not none
     never_stalls(homes, code, starts, start, far.count)
     keeps_up(homes, code, starts, start, far.count)
+
+    // By that step of the original, the rewrite has got at least as far as the one in question.
     prove steps <= steps_for(body, starts, start, far.count)
     meaning.only_adds(start, code, steps, steps_for(body, starts, start, far.count))
   }
