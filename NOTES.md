@@ -1,7 +1,12 @@
 # Notes
 
 ## Open questions
-None.
+1. Should the rewrite be able to say that an `addr` escapes? The use that made it one may vanish, as when
+   the address is stored in a record that nobody reads. The comparison still treats it as an escape. But
+   if the output is given back as input, it's followed, and a run in which another pointer reaches its
+   bytes is then skipped.
+2. Should `addr v[i of 4 by 4], 4` be accepted where `i` is known? It's still refused, so that whether
+   input is valid doesn't depend on its paths. With a number for the index, it's accepted.
 
 ## Rules that must always hold
 1. My rewritten routine returns the same values as the original.
@@ -17,14 +22,23 @@ None.
    once under each order that was tried.
 9. A sample's printed results are true. Each call runs the routine that it names, each result goes to
    its own variable, and outside addresses that differ in any of their 64 bits are different bytes.
+10. An address is followed, or an index taken as known, only if each such access touches those same
+    bytes on every run, and nothing else that the routine does depends on that address.
+11. Rules 1, 2, 4 and 6 hold against the routine as I wrote it, and that's what the comparison runs.
 
 ## Other rules
 - Nothing is promised of a run in which the original faults, as at an index that's out of range, or a
   pointer that strays from the part it was given. This lets a copy skip bytes that nobody reads.
-- Every `addr` is an escape, wherever in the routine it is, even if its pointer never leaves the routine.
+- An operator's result is known only if both operands are known at that statement. So `x * 0` isn't, nor
+  is `x + y` where the paths give 1 and 2, or 2 and 1. A number that's stored and loaded again isn't known.
+- A statement that no path reaches reads nothing, so it makes no `addr` an escape. An `addr` there is left
+  out. Any other statement there keeps its pointers and its variable indexes.
+- A variable that's still read, but whose assignments were all left out, is set to 0 at the routine's top.
+- An index that's written as a number needs room in the record for all of its elements, as a variable does.
+- An index that's known and out of range keeps its elements in memory, as an unknown one does.
 - A piece is unused if no load reads it, and no chain of copies takes it to a load or to memory.
   Writes to it are dropped. The order of the statements isn't considered.
-- An index keeps everything from its first element to its last in memory, gaps included.
+- An unknown index keeps everything from its first element to its last in memory, gaps included.
 - A block (a fill, or one side of a copy) never has more than `--limit` pieces. If its cuts alone would
   give it more, all of it stays in memory, and so do the blocks around it, with all of their fields.
 - A small record is split even if that takes more accesses. A 64-byte record that's copied onto itself
@@ -32,7 +46,8 @@ None.
 - A stretch with no cut becomes 8-byte words. One of more than 8 bytes stays in memory if it's longer
   than `--limit` bytes, or if words would give a block that it's in too many pieces.
 - A copy's known side stays in memory if the other side is a pointer or an index that could overlap it.
-- A piece is named for its record and offset, as in `a.8`, with `_` added if that name is taken.
+- A piece is named for its record and offset, as in `a.8`, with `_` added if that name is taken,
+  even by a variable that was left out.
 - The rewrite is for one byte order, which its first line names. It's little unless the file or
   `--order` says otherwise. A file with an `order` is only rewritten and compared under that order.
 - A record is declared before it's used. Records come in order of their offsets, with a gap between
@@ -40,7 +55,8 @@ None.
 - A variable that's read, but assigned nowhere in its routine, is a mistake in the input.
 - A shift by 64 or more gives 0.
 - Frames have the addresses from 0x700000000000 up to 0x800000000000, and calls nest up to 4,096 deep.
-  A pointer into that range faults unless it reaches only escaped bytes of a call in progress.
+  A pointer into that range faults unless it's followed, or reaches only escaped bytes of a call in
+  progress.
 - Every other address is outside memory, which starts as noise that `--seed` chooses. To try a routine
   on particular bytes, sample another that stores them and then calls it.
 - An instruction takes one step, and so does every 8 bytes of a block or a frame, and every 8
@@ -48,6 +64,7 @@ None.
 - A block counts as one access for every 8 bytes. Splitting it can raise the number of accesses.
 - A routine was never compared if, under either order that was tried, its own row of the table has at
   least one run, and all of them were skipped. Being called by another routine doesn't count as a run.
+- A routine that never returns is never compared, so running it gives exit code 4.
 - Each routine that was never compared gets one line on standard error, in the file's order, and the
   exit code is 4. Codes 1, 2, 3 and 141 outrank that, and then those lines aren't printed.
 - Of a routine's random runs under one order, only the first that's skipped and the first that differs
