@@ -182,3 +182,11 @@ test "a sample's results come from the routines that it calls" with scenarios {
 test "outside addresses that differ only in their high bits are different bytes" with scenarios {
   with_tool(() => expect_case("far_apart"))
 }
+
+test "an index that's written as a number and is out of range is bad input" with scenarios {
+  input = "routine past_end() \{\n  local v 32\n  x = load4 v[4 of 4 by 4]\n  return x\n}\n"
+  with_tool(() => {
+    expect run_command("--samples 0", input: input)
+      == refusal("line 3: an index must be from 0 to 3")
+  })
+}

@@ -415,20 +415,24 @@ fn Draft.place(edit self, edit line: Line) -> UnsizedPlace {
     return UnsizedPlace { place: :local(start), room: end - start }
   }
 
-  index = @index(edit line)
-  if index.count - 1 > (end - start) / index.stride { fail line.mistake(past_the_end) }
-  last_start = start + (index.count - 1) * index.stride
-  UnsizedPlace { place: :indexed(start, index), room: end - last_start }
+  (element, count, stride) = @index(edit line)
+  if count - 1 > (end - start) / stride { fail line.mistake(past_the_end) }
+  place: Place = match element {
+    :variable(variable) => :indexed(start, Index { variable, count, stride })
+    :constant(known) if known < u64(count) => :local(start + Int(known) * stride)
+    :constant(_) => fail line.mistake("an index must be from 0 to {count - 1}")
+  }
+
+  UnsizedPlace { place, room: end - (start + (count - 1) * stride) }
 }
 
-// Reads the rest of `[i of 4 by 8]`.
-fn Draft.index(edit self, edit line: Line) -> Index {
-  name = line.name()
-  variable = @variable(name, line)
+// Reads the rest of `[i of 4 by 8]` or `[2 of 4 by 8]`, and returns its three parts.
+fn Draft.index(edit self, edit line: Line) -> (Operand, Offset, Offset) {
+  element = @operand(edit line)
   line.skip_keyword("of")
   count = line.number_between(1, ir.max_frame_size, "a count")
   line.skip_keyword("by")
   stride = read_size(edit line)
   line.skip("]")
-  Index { variable, count, stride }
+  (element, count, stride)
 }

@@ -18,6 +18,18 @@ test "places become offsets in the frame" {
   expect routine.body[0] == :copy_block(:indexed(36, index), :pointer(0, u64.max_value()), 4)
 }
 
+test "an index that's a number is its element's place" {
+  text = "routine f() \{\nlocal a 16\ncopy a[0 of 4 by 4], a+1[0x2 of 3 by 5], 4\n"
+    + "p = addr a[3 of 4 by 4], 4\nreturn\n}"
+  expect parse(text).routines["f"].body[..2]
+    == [:copy_block(:local(0), :local(11), 4), :address(0, 12, 4)]
+}
+
+test "an index that's a number has to be in range, even if the record has room" {
+  index = each("2", "-1", "0x100000000", "0x8000000000000000")
+  expect mistake_in_body("x = load4 a[{index} of 2 by 4]") == "3: an index must be from 0 to 1"
+}
+
 test "an access may end where its record does" {
   expect mistake_in_body(each("x = load8 a+8", "fill a, 1, 16", "store1 a+3[p of 4 by 4], 0"))
     == "none"
@@ -32,6 +44,8 @@ test "an access may not go further" {
     "fill a+4294967296, 0, 1",
     "store2 a+3[p of 4 by 4], 0",
     "store1 a[p of 4294967296 by 4294967296], 0",
+    "store2 a+3[0 of 4 by 4], 0",
+    "store1 a[0 of 5 by 4], 0",
   )
 
   expect mistake_in_body(statement) == "3: this reaches past the end of its record"
@@ -82,4 +96,5 @@ test "mistakes in form" {
   expect mistake_in_body("store4 a") == "3: expected `,` at the end of the line"
   expect mistake_in_body("x = load1 [p 8]") == "3: expected `]` at `8]`"
   expect mistake_in_body("x = addr [p], 4") == "3: `addr` needs a known offset"
+  expect mistake_in_body("x = addr a[p of 2 by 4], 4") == "3: `addr` needs a known offset"
 }
