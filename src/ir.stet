@@ -92,6 +92,18 @@ pub fn Routine.record_at(self, offset: Int) -> read Record {
   @records[@records.partition_point(record => record.end() <= offset)]
 }
 
+pub fn Instruction.assigned_variables(self) -> List<Variable> {
+  match self {
+    :move(to, _) | :compute(to, _, _, _) | :load(to, _, _) | :address(to, _, _) => [to]
+    :call(results, _, _) => results
+    :store(_, _, _) | :copy_block(_, _, _) | :fill(_, _, _) => []
+    :label(_) | :jump(_) | :jump_if(_, _) | :leave(_) => []
+  }
+}
+
+// Whether the instruction after this one may be the next to run.
+pub fn Instruction.falls_through(self) -> Bool { self is not :jump(_) | :leave(_) }
+
 // What the parser guarantees, and the proofs about the rewrite rely on.
 pub spec fn Program.is_well_formed(self) -> Bool {
   every _, routine in @routines { routine.is_well_formed() }
