@@ -101,6 +101,38 @@ pub fn Instruction.assigned_variables(self) -> List<Variable> {
   }
 }
 
+pub fn Instruction.read_variables(self) -> List<Variable> {
+  match self {
+    :move(_, operand) | :jump_if(operand, _) => variables_in([operand])
+    :compute(_, left, _, right) => variables_in([left, right])
+    :load(_, place, _) | :fill(place, _, _) => place.read_variables()
+    :store(to, from, _) => to.read_variables() + variables_in([from])
+    :copy_block(to, from, _) => to.read_variables() + from.read_variables()
+    :call(_, _, operands) | :leave(operands) => variables_in(operands)
+    :address(_, _, _) | :label(_) | :jump(_) => []
+  }
+}
+
+fn variables_in(operands: [Operand]) -> List<Variable> {
+  operands.filter_map(operand => if operand is :variable(variable) { some(variable) } else { none })
+}
+
+fn Place.read_variables(self) -> List<Variable> {
+  match self {
+    :local(_) => []
+    :indexed(_, index) => [index.variable]
+    :pointer(base, _) => [base]
+  }
+}
+
+pub fn Instruction.places(self) -> List<Place> {
+  match self {
+    :load(_, place, _) | :store(place, _, _) | :fill(place, _, _) => [place]
+    :copy_block(to, from, _) => [to, from]
+    else => []
+  }
+}
+
 // Whether the instruction after this one may be the next to run.
 pub fn Instruction.falls_through(self) -> Bool { self is not :jump(_) | :leave(_) }
 

@@ -1,0 +1,140 @@
+// Works out which values are known at each statement.
+//
+// Values flow through a graph. It has a node for each statement's result, and one for each variable
+// that's read after a label, where its definitions merge. A node's value changes at most twice, so
+// no loop is gone through again and again.
+import bitset { BitSet }
+import graph { Graph }
+import ./ir { Routine, Variable }
+import ./reaching { Reaching }
+import ./values { Known, Value }
+
+// A statement's node is its position. The others come after those.
+type NodeId = u32
+
+// It has no value until one arrives, so a loop that doesn't change a variable leaves it known.
+data Node { value: Value? = none, users: List<NodeId> = [] }
+
+pub type Flow {
+  pub readonly reaching: Reaching,
+  nodes: List<Node>,
+  sources: List<List<(Variable, NodeId)>>,  // For each statement, where its variables come from.
+  changed: List<NodeId> = [],               // The users of these have yet to be told.
+}
+
+pub fn Flow.of(routine: Routine) -> Flow {
+  var flow = Flow {
+    reaching: Reaching.of(routine, tracked_variables(routine)),
+    nodes: List.filled(routine.body.size, Node {}),
+    sources: List.filled(routine.body.size, []),
+  }
+
+  flow.connect(routine)
+  while flow.changed.pop() is some(node) {
+    for user in copy flow.nodes[node].users {
+      if user < routine.body.size {
+        flow.evaluate(routine, user)
+      } else if flow.nodes[node].value is some(value) {
+        flow.receive(user, value)
+      }
+    }
+  }
+
+  flow
+}
+
+// Flags the variables whose values matter across a label. Those are the ones that are read across
+// one, and may be an address or an index, or go into one. After a label, the rest count as unknown.
+fn tracked_variables(routine: Routine) -> List<Bool> {
+  var edges = List<(Int, Int)>(), addresses = List<Int>(), indexes = List<Int>()
+  var is_carried = List.filled(routine.variables.size, false), assigned: Set<Variable>? = none
+  for instruction in routine.body {
+    for variable in instruction.read_variables() {
+      if assigned is some(since_label) and not since_label.has(variable) {
+        is_carried[variable] = true
+      }
+
+      if instruction is :move(to, _) | :compute(to, _, _, _) { edges.push((variable, to)) }
+    }
+
+    if instruction is :label(_) { assigned = Set() }
+    if edit assigned is some(since_label) { since_label.extend(instruction.assigned_variables()) }
+    if instruction is :address(to, _, _) { addresses.push(to) }
+    for place in instruction.places() {
+      if place is :indexed(_, index) { indexes.push(index.variable) }
+    }
+  }
+
+  feeds = Graph.from_edges(is_carried.size, edges) else panic("each edge joins two variables")
+  var is_wanted = feeds.reached(addresses)
+  for variable in indexes { is_wanted[variable] = true }
+  is_needed = feeds.ancestors(is_wanted)
+  List.filled_by(is_carried.size, variable => is_carried[variable] and is_needed[variable])
+}
+
+fn Flow.connect(edit self, routine: Routine) {
+  var latest = Map<Variable, NodeId>(), label: ir.Label? = none
+  for position, instruction in routine.body {
+    if not @reaching.is_reached[position] { continue }
+    if instruction is :label(next) { (latest, label) = (Map(), next) }
+
+    for variable in instruction.read_variables() {
+      source = latest.get_or_insert_by(variable, () => @add_merge(routine, label, variable))
+      @sources[position].push((variable, source))
+      if instruction is :move(_, _) | :compute(_, _, _, _) {
+        @nodes[source].users.push(NodeId(position))
+      }
+    }
+
+    @evaluate(routine, position)
+    for variable in instruction.assigned_variables() { latest[variable] = NodeId(position) }
+  }
+}
+
+// Adds a node for the value that a variable has at a label, or else at the routine's start.
+fn Flow.add_merge(edit self, routine: Routine, label: ir.Label?, variable: Variable) -> NodeId {
+  merge = NodeId(@nodes.size)
+  @nodes.push(Node {})
+  if label is some(at) {
+    arriving: BitSet = @reaching.at_label[at] else panic("a path comes to the label")
+    numbers = @reaching.among(arriving, variable)
+    if numbers.is_empty() { @receive(merge, :unknown) }
+    for number in numbers {
+      match @reaching.definitions[number].position {
+        some(position) => @nodes[position].users.push(merge)
+        none => @receive(merge, values.start_value(routine, variable))
+      }
+    }
+  } else {
+    @receive(merge, values.start_value(routine, variable))
+  }
+
+  merge
+}
+
+// Arithmetic waits until each of its operands has a value.
+fn Flow.evaluate(edit self, routine: Routine, position: Size) {
+  instruction = routine.body[position]
+  known = if instruction is :move(_, _) | :compute(_, _, _, _) {
+    @known_at(position) else return
+  } else {
+    Known()
+  }
+
+  @receive(NodeId(position), values.result_of(instruction, position, known))
+}
+
+fn Flow.receive(edit self, node: NodeId, value: Value) {
+  merged = @nodes[node].value?.merged(value) else value
+  if @nodes[node].value == merged { return }
+  @nodes[node].value = merged
+  @changed.push(node)
+}
+
+// It's none if no path comes to the statement.
+pub fn Flow.known_at(self, position: Size) -> Known? {
+  if not @reaching.is_reached[position] { return none }
+  var known = Known()
+  for (variable, source) in @sources[position] { known[variable] = try @nodes[source].value }
+  known
+}

@@ -1,0 +1,47 @@
+// What can be known of a variable without running its routine.
+import ./ir { Instruction, Operand, Operator, Routine, Variable }
+import ./machine
+
+// An address has the position of the `addr` that it came from. Its offset is in the frame, and
+// wraps.
+pub type Value = number(u64) | address(origin: Size, offset: u64) | unknown
+
+// The values of the variables that a statement reads.
+pub type Known = Map<Variable, Value>
+
+pub fn start_value(routine: Routine, variable: Variable) -> Value {
+  if variable < routine.parameter_count { :unknown } else { :number(0) }
+}
+
+// What's known where paths with these two values meet.
+pub fn Value.merged(self, other: Value) -> Value {
+  if self == other { self } else { :unknown }
+}
+
+// The value that the statement at this position assigns.
+pub fn result_of(instruction: Instruction, position: Size, known: Known) -> Value {
+  match instruction {
+    :move(_, from) => value_of(from, known)
+    :compute(_, left, operator, right) =>
+      applied(value_of(left, known), operator, value_of(right, known))
+    :address(_, offset, _) => :address(position, u64(offset))
+    else => :unknown
+  }
+}
+
+fn value_of(operand: Operand, known: Known) -> Value {
+  match operand {
+    :variable(variable) => known[variable]
+    :constant(number) => :number(number)
+  }
+}
+
+fn applied(left: Value, operator: Operator, right: Value) -> Value {
+  match (left, operator, right) {
+    (:number(first), _, :number(second)) => :number(machine.apply(operator, first, second))
+    (:address(origin, offset), :add, :number(distance))
+      | (:number(distance), :add, :address(origin, offset)) => :address(origin, offset +% distance)
+    (:address(origin, offset), :subtract, :number(distance)) => :address(origin, offset -% distance)
+    else => :unknown
+  }
+}
