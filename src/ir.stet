@@ -57,6 +57,7 @@ pub type Instruction =
   | jump_if(condition: Operand, to: Label)
   | call(results: List<Variable>, callee: Text, arguments: List<Operand>)
   | leave(results: List<Operand>)
+  | left_out  // This does nothing. It holds a statement's position until the records are split.
 
 pub data Record { name: Text, start: Offset, size: Offset }
 
@@ -97,7 +98,7 @@ pub fn Instruction.assigned_variables(self) -> List<Variable> {
     :move(to, _) | :compute(to, _, _, _) | :load(to, _, _) | :address(to, _, _) => [to]
     :call(results, _, _) => results
     :store(_, _, _) | :copy_block(_, _, _) | :fill(_, _, _) => []
-    :label(_) | :jump(_) | :jump_if(_, _) | :leave(_) => []
+    :label(_) | :jump(_) | :jump_if(_, _) | :leave(_) | :left_out => []
   }
 }
 
@@ -109,7 +110,7 @@ pub fn Instruction.read_variables(self) -> List<Variable> {
     :store(to, from, _) => to.read_variables() + variables_in([from])
     :copy_block(to, from, _) => to.read_variables() + from.read_variables()
     :call(_, _, operands) | :leave(operands) => variables_in(operands)
-    :address(_, _, _) | :label(_) | :jump(_) => []
+    :address(_, _, _) | :label(_) | :jump(_) | :left_out => []
   }
 }
 
@@ -171,7 +172,7 @@ pub spec fn Instruction.fits(self, variable_count: Int, records: [Record]) -> Bo
     :fill(to, _, size) => to.fits(size, variable_count, records)
     :address(to, offset, size) =>
       to < variable_count and size > 0 and lie_in(records, offset, offset + size)
-    :label(_) | :jump(_) => true
+    :label(_) | :jump(_) | :left_out => true
     :jump_if(condition, _) => condition.fits(variable_count)
     :call(results, _, arguments) => (every to in results { to < variable_count })
       and every argument in arguments { argument.fits(variable_count) }

@@ -173,7 +173,7 @@ inline fn Run.execute(
     :jump(to) => return to
     :jump_if(condition, to) => if @value(frame, condition) != 0 { return to }
     :leave(results) => @spend(results.size / 8)
-    :label(_) => {}
+    :label(_) | :left_out => {}
   }
 
   none

@@ -220,9 +220,10 @@ pub spec fn Homes.translates_all(
     }
 }
 
-// Whether the code does nothing but set scalars to 0.
+// Whether the code does nothing but set variables to the 0 that they start with.
 pub spec fn Homes.only_clears(self, code: [Instruction]) -> Bool {
   every instruction in code {
-    instruction is :move(to, :constant(0)) and to >= @original.variables.size
+    instruction is :move(to, :constant(0))
+      and to >= min(@original.parameter_count, @original.variables.size)
   }
 }

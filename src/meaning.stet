@@ -113,7 +113,7 @@ pub spec fn State.comes_before(self, later: State) -> Bool {
 pub spec fn State.is_start_of(self, routine: Routine, order: Order) -> Bool {
   @routine == routine
     and @order == order
-    and @values.size <= routine.variables.size
+    and @values.size <= min(routine.parameter_count, routine.variables.size)
     and @memory.size >= ir.max_frame_size
     and every at in 0..ir.max_frame_size { @memory[at] == 0 }
 }
@@ -231,6 +231,7 @@ pub spec fn is_plain(instruction: Instruction) -> Bool {
     | :store(_, _, _)
     | :fill(_, _, _)
     | :copy_block(_, _, _)
+    | :left_out
 }
 
 pub spec fn is_straight(code: [Instruction]) -> Bool {
@@ -247,6 +248,7 @@ pub spec fn State.step(self, instruction: Instruction) -> State? {
     :load(to, from, width) => @set(to, @order.value_of(@read(@address(from), width), width))
     :store(to, _, _) | :fill(to, _, _) | :copy_block(to, _, _) =>
       @write(@address(to), @bytes_for(instruction), to is :pointer(_, _))
+    :left_out => self
     else => none
   }
 }

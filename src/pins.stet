@@ -113,7 +113,7 @@ fn reachable(routine: Routine) -> List<Pin> {
         pin_if_indexed(from, size, edit pins)
       }
       :move(_, _) | :compute(_, _, _, _) | :label(_) | :jump(_) | :jump_if(_, _) => {}
-      :call(_, _, _) | :leave(_) => {}
+      :call(_, _, _) | :leave(_) | :left_out => {}
     }
   }
 

@@ -113,6 +113,7 @@ pub fn add_instruction(edit out: Text, routine: Routine, instruction: Instructio
       out.add(if results.is_empty() { "return" } else { "return " })
       add_operands(edit out, routine, results)
     }
+    :left_out => {}
   }
 }
 

@@ -177,6 +177,7 @@ fn Rewriter.translate(edit self, instruction: Instruction) {
     :store(:local(offset), from, width) => @store(offset, from, width)
     :copy_block(to, from, size) => @copy_block(to, from, size)
     :fill(to, byte, size) => @fill(to, byte, size)
+    :left_out => {}
     // What stays in memory keeps its offset in the frame, so nothing else has to change.
     else => {
       @emit(instruction)
@@ -437,21 +438,29 @@ fn move_between(to: Holder, from: Holder, size: Offset) -> Instruction? {
   }
 }
 
-// Sets each scalar that's never written. Variables start at 0 just as records do, but the parser
-// takes one that's never assigned for a typo.
+// Sets each scalar that's never written, and each variable that's still read though its assignments
+// were all left out. They start at 0 anyway, but the parser takes one that's never assigned for a
+// typo.
 fn Rewriter.clearing(self) -> List<Instruction> {
+  proved require @out.parameter_count == @homes.original.parameter_count
   claim @homes.only_clears(result)
 
-  var is_written = List.filled(@out.variables.size, false)
+  var is_written = List.filled(@out.variables.size, false), is_read = copy is_written
   for instruction in @out.body {
-    if instruction is :move(to, _) | :compute(to, _, _, _) | :load(to, _, _) {
-      is_written[to] = true
-    }
+    for variable in instruction.assigned_variables() { is_written[variable] = true }
+    for variable in instruction.read_variables() { is_read[variable] = true }
   }
 
   var clearing = List<Instruction>()
   for scalar in @homes.scalars {
-    if scalar is some(to) and not is_written[to] { clearing.push(:move(to, :constant(0))) }
+    if scalar is some(to) and not is_written[to] {
+      clearing.push(:move(to, :constant(0)))
+      is_written[to] = true
+    }
+  }
+
+  for to in @out.parameter_count..@out.variables.size {
+    if is_read[to] and not is_written[to] { clearing.push(:move(Variable(to), :constant(0))) }
   }
 
   clearing

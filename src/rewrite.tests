@@ -67,6 +67,16 @@ test "a piece that's never written is 0, and its name is its own" {
     == "a.0_ = 0; a.0 = 1; x = a.0_; return x, a.0"
 }
 
+test "a variable is set to 0 if it's still read, and its assignments were all left out" {
+  var program = parser.parse(
+    "routine f(p) \{\nlocal a 1\nx = q + p\nq = 1\nr = 2\np = 3\ny = load1 a\nreturn x\n}"
+  )
+
+  for position in 1..4 { program.routines["f"].body[position] = :left_out }
+  expect printer.program_text(split_records(program, :little, 64))
+    .ends_with("  a.0 = 0\n  q = 0\n  x = q + p\n  y = a.0\n  return x\n}\n")
+}
+
 // Rewrites a program, and reads back what that prints.
 fn printed_rewrite(program: Program, order: Order, limit: Limit) -> Program {
   parser.parse(printer.program_text(split_records(program, order, limit)))

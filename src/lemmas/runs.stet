@@ -120,7 +120,7 @@ proof fn starts_matching(homes: Homes, start: State, clearing: [Instruction]) {
   decreases clearing.size
   claim start.run(clearing) is some(end)
     and homes.matches(start, end)
-    and every variable in homes.original.variables.size..1 << 32 { end.variable(variable) == 0 }
+    and every variable in 0..1 << 32 { end.variable(variable) == start.variable(variable) }
 
   prove every piece in homes.layout.pieces {
     if piece.home is :scalar {
