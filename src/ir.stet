@@ -43,6 +43,7 @@ pub type Place =
   | local(offset: Offset)
   | indexed(offset: Offset, index: Index)
   | pointer(base: Variable, offset: u64)
+  | followed(base: Variable, offset: u64)  // A pointer that's known to hold a followed address.
 
 pub type Instruction =
   | move(to: Variable, from: Operand)
@@ -52,6 +53,7 @@ pub type Instruction =
   | copy_block(to: Place, from: Place, size: Offset)
   | fill(to: Place, byte: u8, size: Offset)
   | address(to: Variable, offset: Offset, size: Offset)
+  | followed_address(to: Variable, offset: Offset, size: Offset)  // Its bytes don't escape.
   | label(Label)
   | jump(to: Label)
   | jump_if(condition: Operand, to: Label)
@@ -95,7 +97,8 @@ pub fn Routine.record_at(self, offset: Int) -> read Record {
 
 pub fn Instruction.assigned_variables(self) -> List<Variable> {
   match self {
-    :move(to, _) | :compute(to, _, _, _) | :load(to, _, _) | :address(to, _, _) => [to]
+    :move(to, _) | :compute(to, _, _, _) | :load(to, _, _) => [to]
+    :address(to, _, _) | :followed_address(to, _, _) => [to]
     :call(results, _, _) => results
     :store(_, _, _) | :copy_block(_, _, _) | :fill(_, _, _) => []
     :label(_) | :jump(_) | :jump_if(_, _) | :leave(_) | :left_out => []
@@ -110,7 +113,7 @@ pub fn Instruction.read_variables(self) -> List<Variable> {
     :store(to, from, _) => to.read_variables() + variables_in([from])
     :copy_block(to, from, _) => to.read_variables() + from.read_variables()
     :call(_, _, operands) | :leave(operands) => variables_in(operands)
-    :address(_, _, _) | :label(_) | :jump(_) | :left_out => []
+    :address(_, _, _) | :followed_address(_, _, _) | :label(_) | :jump(_) | :left_out => []
   }
 }
 
@@ -122,7 +125,7 @@ fn Place.read_variables(self) -> List<Variable> {
   match self {
     :local(_) => []
     :indexed(_, index) => [index.variable]
-    :pointer(base, _) => [base]
+    :pointer(base, _) | :followed(base, _) => [base]
   }
 }
 
@@ -159,7 +162,8 @@ pub spec fn lie_in(records: [Record], start: Int, end: Int) -> Bool {
   any record in records { record.start <= start and end <= record.start + record.size }
 }
 
-// Whether it names only the routine's own variables, and stays inside its records.
+// Whether it names only the routine's own variables, and stays inside its records. What's marked as
+// followed is only ever run, and doesn't fit a routine that's to be split.
 pub spec fn Instruction.fits(self, variable_count: Int, records: [Record]) -> Bool {
   match self {
     :move(to, from) => to < variable_count and from.fits(variable_count)
@@ -172,6 +176,7 @@ pub spec fn Instruction.fits(self, variable_count: Int, records: [Record]) -> Bo
     :fill(to, _, size) => to.fits(size, variable_count, records)
     :address(to, offset, size) =>
       to < variable_count and size > 0 and lie_in(records, offset, offset + size)
+    :followed_address(_, _, _) => false
     :label(_) | :jump(_) | :left_out => true
     :jump_if(condition, _) => condition.fits(variable_count)
     :call(results, _, arguments) => (every to in results { to < variable_count })
@@ -191,5 +196,6 @@ pub spec fn Place.fits(self, size: Int, variable_count: Int, records: [Record]) 
       and index.count > 0
       and lie_in(records, offset, offset + (index.count - 1) * index.stride + size)
     :pointer(base, _) => base < variable_count
+    :followed(_, _) => false
   }
 }

@@ -13,7 +13,7 @@ const stack_end: u64 = stack_base + max_depth * ir.max_frame_size
 
 pub table Reason | text: Str {
   bad_index      | "an index is out of range"
-  stray_pointer  | "a pointer reaches local bytes whose address wasn't taken"
+  stray_pointer  | "a pointer reaches local bytes that haven't escaped"
   too_deep       | "calls nest more than 4096 deep"
   out_of_steps   | "it ran out of steps"
 }
@@ -162,8 +162,8 @@ inline fn Run.execute(
       @spend(size / 8)
       @write(@locate(machine, frame, to, size), List.filled(size, byte))
     }
-    :address(to, offset, _) => {
-      @set(frame, to, stack_base + u64((@frames.size - 1) * ir.max_frame_size + offset))
+    :address(to, offset, _) | :followed_address(to, offset, _) => {
+      @set(frame, to, @frame_address() + u64(offset))
     }
     :call(results, _, arguments) => {
       callee = machine.layouts[frame.routine].callees[position]
@@ -207,6 +207,9 @@ fn Run.set(edit self, frame: Frame, variable: ir.Variable, value: u64) {
   @variables[frame.first_variable + variable] = value
 }
 
+// The address of the frame of the call that's running.
+fn Run.frame_address(self) -> u64 { stack_base + u64((@frames.size - 1) * ir.max_frame_size) }
+
 fn Run.locate(self, machine: Machine, frame: Frame, place: Place, size: Offset) -> Location {
   match place {
     :local(offset) => :in_stack(frame.first_byte + offset)
@@ -216,10 +219,16 @@ fn Run.locate(self, machine: Machine, frame: Frame, place: Place, size: Offset) 
       :in_stack(frame.first_byte + offset + Int(element) * index.stride)
     }
     :pointer(base, offset) => @follow(machine, @value(frame, :variable(base)) +% offset, size)
+    // This goes by what the pointer really holds, so a wrong guess at that would show in the
+    // comparison.
+    :followed(base, offset) => {
+      at = Offset.of(@value(frame, :variable(base)) +% offset -% @frame_address())
+      :in_stack(frame.first_byte + (at else panic("a followed pointer stays in its own frame")))
+    }
   }
 }
 
-// A pointer reaches outside memory, or escaped bytes of a call that's still in progress.
+// Any other pointer reaches outside memory, or escaped bytes of a call that's still in progress.
 fn Run.follow(self, machine: Machine, address: u64, size: Offset) -> Location {
   // Every bit of an outside address counts.
   claim if succeeds {

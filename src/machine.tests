@@ -127,6 +127,32 @@ test "a pointer can't stray from the bytes that escaped" {
   expect outcome("p = addr a+4, 4; {access}; return") fails Stop { reason: :stray_pointer, .. }
 }
 
+// Runs a routine whose first `addr` and first store are marked as followed, from another's frame.
+fn outcome_with_marks(statements: Str) -> Outcome {
+  inner = "local a 16; p = addr a, 16; p = p + 9; store2 [p-1], 0x0102; {statements}; return x"
+  var program = parser.parse(
+    "routine f() \{\nlocal b 8\nx = call g()\nreturn x\n}\nroutine g() \{\n{inner.replace(";", "\n")}\n}"
+  )
+
+  program.routines["g"].body[0] = :followed_address(0, 0, 16)
+  program.routines["g"].body[2] = :store(:followed(0, u64.max_value()), :constant(0x0102), 2)
+  Machine(program).run(Sample { routine: "f", arguments: [] }, :little, 0, 1000)
+}
+
+test "an access through a followed address is local traffic" {
+  ran = outcome_with_marks("x = load2 a+8")
+  expect ran.results == [0x0102] and ran.writes.bytes.is_empty()
+  expect ran.traffic == Traffic { local_bytes: 4, outside_bytes: 0, accesses: 2 }
+}
+
+test "no other pointer may reach bytes that only a followed address covers" {
+  expect outcome_with_marks("q = addr a+9, 1; x = load1 [q]").results == [1]
+  expect outcome_with_marks("q = addr a+9, 1; x = load1 [q-1]") fails Stop {
+    reason: :stray_pointer,
+    ..,
+  }
+}
+
 test "a run stops at a bad index, an endless loop or endless calls" {
   expect outcome("i = 4; x = load4 a[i of 4 by 4]; return") fails Stop {
     reason: :bad_index,

@@ -9,14 +9,15 @@ import ./pins
 
 // One call of a routine, partway through.
 pub spec data State {
-  routine: Routine,  // Its `addr` instructions say which local bytes a pointer may reach.
+  routine: Routine,  // Its `addr`s that aren't followed say which local bytes a pointer may reach.
   order: Order,
-  frame: u64,              // The address of the frame.
-  values: List<u64>,       // The variables. Any that are past the end are 0.
-  memory: List<u8>,        // All of memory, starting at the frame and wrapping around.
-  written: List<Written>,  // Every byte that was written through a pointer, in order.
-  calls: List<Call>,       // The calls that it has made.
-  replies: List<Reply>,    // What each of its calls will do.
+  frame: u64,         // The address of the frame.
+  values: List<u64>,  // The variables. Any that are past the end are 0.
+  memory: List<u8>,   // All of memory, starting at the frame and wrapping around.
+  // Every byte that was written through a pointer that isn't followed, in order.
+  written: List<Written>,
+  calls: List<Call>,     // The calls that it has made.
+  replies: List<Reply>,  // What each of its calls will do.
 }
 
 pub spec data Written { address: Int, byte: u8 }
@@ -180,7 +181,7 @@ pub spec fn State.jump_by(self, instruction: Instruction) -> ir.Label? {
 pub spec fn State.perform(self, instruction: Instruction) -> State? {
   match instruction {
     :label(_) | :jump(_) | :jump_if(_, _) => self
-    :address(to, offset, _) => @set(to, @frame +% u64(offset))
+    :address(to, offset, _) | :followed_address(to, offset, _) => @set(to, @frame +% u64(offset))
     :call(results, callee, arguments) => {
       reply = @replies.get(@calls.size) else return none
       call = Call {
@@ -279,10 +280,11 @@ pub spec fn State.allows(self, instruction: Instruction) -> Bool {
 }
 
 // An index has to be in range, and a pointer may only reach bytes of this frame that have escaped.
+// A followed pointer may reach anything, so marking one wrongly wouldn't excuse a run by a fault.
 pub spec fn State.can_access(self, place: Place, size: Int) -> Bool {
   start = @address(place)
   start + size <= @memory.size <= 1 << 64 and match place {
-    :local(_) => true
+    :local(_) | :followed(_, _) => true
     :indexed(_, index) => @variable(index.variable) < index.count
     :pointer(_, _) => start >= ir.max_frame_size or pins.all_escape(@routine, start, start + size)
   }
@@ -293,7 +295,7 @@ pub spec fn State.address(self, place: Place) -> Int {
   match place {
     :local(offset) => offset
     :indexed(offset, index) => offset + Int(@variable(index.variable)) * index.stride
-    :pointer(base, offset) => Int(@variable(base) +% offset -% @frame)
+    :pointer(base, offset) | :followed(base, offset) => Int(@variable(base) +% offset -% @frame)
   }
 }
 

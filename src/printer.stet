@@ -91,7 +91,7 @@ pub fn add_instruction(edit out: Text, routine: Routine, instruction: Instructio
       add_place(edit out, routine, to)
       out.add(", {byte}, {size}")
     }
-    :address(to, offset, size) => {
+    :address(to, offset, size) | :followed_address(to, offset, size) => {
       out.add("{names[to]} = addr ")
       add_local(edit out, routine, offset)
       out.add(", {size}")
@@ -144,7 +144,7 @@ fn add_place(edit out: Text, routine: Routine, place: Place) {
       add_local(edit out, routine, offset)
       out.add("[{routine.variables[index.variable]} of {index.count} by {index.stride}]")
     }
-    :pointer(base, offset) => {
+    :pointer(base, offset) | :followed(base, offset) => {
       out.add("[{routine.variables[base]}")
       if offset != 0 {
         out.add("{if Int.wrap(offset) < 0 { "" } else { "+" }}{Int.wrap(offset)}")
