@@ -131,6 +131,21 @@ fn Flow.receive(edit self, node: NodeId, value: Value) {
   @changed.push(node)
 }
 
+// Returns each `addr` whose address may be in a variable that's read where it isn't known, or that
+// goes into arithmetic whose result isn't.
+pub fn Flow.lost_addresses(self) -> Set<Size> {
+  var origins = Set<Size>()
+  for node in @nodes {
+    some(:address(origin, _)) = node.value else continue
+    if node.users.any(user => @nodes[user].value is some(:unknown)) { origins.add(origin) }
+  }
+
+  origins
+}
+
+// What the statement assigns. It's unknown if no path comes to it.
+pub fn Flow.result_at(self, position: Size) -> Value { @nodes[position].value else :unknown }
+
 // It's none if no path comes to the statement.
 pub fn Flow.known_at(self, position: Size) -> Known? {
   if not @reaching.is_reached[position] { return none }

@@ -6,8 +6,10 @@ import ./machine
 // wraps.
 pub type Value = number(u64) | address(origin: Size, offset: u64) | unknown
 
-// The values of the variables that a statement reads.
+// The values of the variables that a statement reads. One that isn't listed is unknown.
 pub type Known = Map<Variable, Value>
+
+pub fn value_in(known: Known, variable: Variable) -> Value { known.get(variable) else :unknown }
 
 pub fn start_value(routine: Routine, variable: Variable) -> Value {
   if variable < routine.parameter_count { :unknown } else { :number(0) }
@@ -31,7 +33,7 @@ pub fn result_of(instruction: Instruction, position: Size, known: Known) -> Valu
 
 fn value_of(operand: Operand, known: Known) -> Value {
   match operand {
-    :variable(variable) => known[variable]
+    :variable(variable) => value_in(known, variable)
     :constant(number) => :number(number)
   }
 }

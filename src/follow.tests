@@ -1,0 +1,83 @@
+import ./parser
+import ./printer
+
+// Takes statements that are separated by semicolons, and returns their plain form in the same way.
+fn plain(statements: Str) -> Text {
+  body = "{statements}; return 0".replace(";", "\n")
+  program = parser.parse("routine f(c) \{\nlocal a 16\nlocal b 16\n{body}\n}")
+  lines = printer.program_text(Followed.of(program).plain).lines().map(line => Text(line.trim()))
+  lines[3..lines.size - 2].filter(line => not line.is_empty()).join("; ")
+}
+
+test "a followed address is left out, with its copies, and known numbers stay" {
+  expect plain(
+    "p = addr a+4, 8; n = 2 * 3; q = n + p; r = q; r = r - 2; x = load4 [r]; store1 [q-6], x"
+  ) == "n = 2 * 3; x = load4 a+8; store1 a+4, x"
+  expect plain(
+    "p = addr a, 16; q = addr b, 8; copy [q], [p+8], 8; fill [p], 1, 16; copy [c], [q], 8"
+  ) == "copy b, a+8, 8; fill a, 1, 16; copy [c], b, 8"
+}
+
+test "an address may go anywhere, and wrap, so long as its accesses don't" {
+  far = "p = addr a, 8; p = p - 0x8000000000000000"
+  expect plain("{far}; x = load1 [p+0x8000000000000007]") == "x = load1 a+7"
+  expect plain("{far}; p = p + 0x8000000100000000; x = load1 [p]").starts_with("p = addr")
+}
+
+test "an address that's never read is followed" {
+  expect plain("p = addr a, 8") == ""
+  expect plain("p = addr a, 8; p = c; call f(p)") == "p = c; call f(p)"
+  expect plain("p = addr a, 8; p = call f(0); x = load1 [p]") == "p = call f(0); x = load1 [p]"
+  expect plain("if c goto join; p = addr a, 8; join:") == "if c goto join; join:"
+}
+
+test "any other use is an escape, and then all of that address's pointers stay" {
+  use = each(
+    "call f(q)",
+    "return q",
+    "x = q == 0",
+    "x = q - p",
+    "x = 8 - q",
+    "x = q + c",
+    "x = q * 1",
+    "store8 b, q",
+    "store8 [q], q",
+    "if q goto end; end:",
+    "x = load1 b[q of 2 by 1]",
+    "x = load1 [q-1]",
+    "x = load8 [q+1]",
+    "fill [q], 0, 9",
+    "copy [q], [q+1], 8",
+    "top:; q = q + 1; if c goto top",
+    "if c goto join; q = q + 1; join:; r = q",
+    "if c goto join; q = c; join:; x = load1 [q]",
+    "if c goto join; q = addr a+4, 8; join:; x = load1 [q]",
+  )
+
+  statements = "p = addr a+4, 8; store8 [p], 1; q = p; {use}"
+  expect plain(statements) == statements
+}
+
+test "each `addr` is judged alone" {
+  expect plain("p = addr a, 8; q = addr a+8, 4; copy [p], [q], 8")
+    == "q = addr a+8, 4; copy a, [q], 8"
+  expect plain("p = addr a, 8; call f(p); p = addr a, 8; x = load8 [p]")
+    == "p = addr a, 8; call f(p); x = load8 a"
+}
+
+test "a variable's reads before its `addr` are of the 0 that it starts with" {
+  expect plain("x = load1 [p]; y = load1 a[p of 2 by 1]; p = addr a, 8")
+    == "x = load1 [p]; y = load1 a"
+}
+
+test "an index is its element's place only if it's known and in range" {
+  expect plain("i = 2; copy a+1[i of 3 by 5], b[j of 2 by 4], 4; j = 1")
+    == "i = 2; copy a+11, b, 4; j = 1"
+  statements = "i = {each("3", "-1", "0x100000000", "c")}; x = load4 a[i of 3 by 4]"
+  expect plain(statements) == statements
+}
+
+test "a statement that no path reaches reads nothing" {
+  expect plain("p = addr a, 8; store1 [p], 1; return 0; call f(p); q = addr b, 8; r = q")
+    == "store1 a, 1; return 0; call f(p); r = q"
+}
