@@ -3,6 +3,7 @@ import io
 import system
 import ./byte_order { Order }
 import ./compare
+import ./follow { Followed }
 import ./ir { Program }
 import ./parser
 import ./plan
@@ -34,13 +35,12 @@ fn report_error(exit_code: u8, message: Str) -> u8 {
 
 // Returns the rewrite as text. That text is what's compared, so a slip in printing would show too.
 fn rewrite_and_compare(
-  program: Program,
+  program: Followed,
   order: Order,
   options: Options,
-  split: fn(Program, Order, plan.Limit) -> Program,
+  split: fn(Followed, Order, plan.Limit) -> Program,
   edit findings: Report,
 ) -> Text {
-  proved require program.is_well_formed()
   claim findings.total.differing >= old findings.total.differing
   claim findings.total.differing > old findings.total.differing
     or compare.Pair.run never returned :differs(_)
@@ -49,9 +49,12 @@ fn rewrite_and_compare(
   }
 
   text = printer.program_text(split(program, order, options.limit))
+
+  // Nothing in the rewrite is marked as followed. Each `addr` there escaped in the original, and
+  // has to here too, even if the use that let it out has gone.
   rewritten = parser.parse(text) catch e { panic("the rewrite can't be read back: {e.message}") }
   trials = Trials { random_samples: options.samples, seed: options.seed, max_steps: options.steps }
-  findings.compare(program, rewritten, order, trials)
+  findings.compare(program.marked, rewritten, order, trials)
   text
 }
 
@@ -62,29 +65,30 @@ fn main() -> u8 {
   // Nor does it if a routine was run under an order, and never compared under it.
   claim if result == 0 { report.has_compared_each_routine() }
 
-  run(rewrite.split_records)
+  run(rewrite.split_followed)
 }
 
 // The rewrite is a parameter so that tests can see what the command does with a wrong one.
-fn run(split: fn(Program, Order, plan.Limit) -> Program) -> u8 {
+fn run(split: fn(Followed, Order, plan.Limit) -> Program) -> u8 {
   options = cli.read<Options>("scalars") catch e { return cli.report(e) }
   input = io.reader_or_stdin(options.file?.path()).read_all() catch e {
     return report_error(exit_bad_input, "{e}")
   }
 
   text = input.utf8() else return report_error(exit_bad_input, "the input isn't UTF-8")
-  program = parser.parse(text) catch e {
+  parsed = parser.parse(text) catch e {
     return report_error(exit_bad_input, "line {e.line}: {e.message}")
   }
 
-  order = options.order else program.order else Order.little
-  if program.order is some(required) and required != order {
+  order = options.order else parsed.order else Order.little
+  if parsed.order is some(required) and required != order {
     return report_error(exit_bad_input, "the input is only for {required.name}-endian machines")
   }
 
+  program = Followed.of(parsed)
   var findings = Report()
   rewritten = rewrite_and_compare(program, order, options, split, edit findings)
-  if program.order is none {
+  if program.marked.order is none {
     _ = rewrite_and_compare(program, order.opposite(), options, split, edit findings)
   }
 
@@ -98,7 +102,7 @@ fn run(split: fn(Program, Order, plan.Limit) -> Program) -> u8 {
   if findings.total.differing > 0 {
     report_error(exit_differs, "a rewrite differs from its original")
   } else if not findings.never_compared.is_empty() {
-    for name, _ in program.routines {
+    for name, _ in program.marked.routines {
       if findings.never_compared.has(name) {
         reason = "every run under one byte order or both was skipped"
         _ = report_error(exit_never_compared, "{name} was never compared, since {reason}")

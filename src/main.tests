@@ -60,8 +60,8 @@ test "input that can't be used is refused" with scenarios {
 }
 
 // This is right for little-endian machines, and wrong for a union on a big-endian one.
-fn split_as_little(program: Program, order: Order, limit: plan.Limit) -> Program {
-  Program { ..rewrite.split_records(program, :little, limit), order }
+fn split_as_little(program: Followed, order: Order, limit: plan.Limit) -> Program {
+  Program { ..rewrite.split_followed(program, :little, limit), order }
 }
 
 test "one run that differs is an error, whichever order is printed" with scenarios {
@@ -88,8 +88,8 @@ fn case_file(name: Str) -> Text {
 }
 
 // Runs NAME.ir in test/cases/ on its written samples, and expects it to print NAME.out.
-fn expect_case(name: Str, exit_code: Int = 0, stderr: Str = "") {
-  expect run_command("--samples 0 --steps 1000", input: case_file("{name}.ir"))
+fn expect_case(name: Str, exit_code: Int = 0, stderr: Str = "", options: Str = "") {
+  expect run_command("--samples 0 --steps 1000 {options}", input: case_file("{name}.ir"))
     == CommandResult { exit_code, stdout: case_file("{name}.out"), stderr }
 }
 
@@ -188,5 +188,71 @@ test "an index that's written as a number and is out of range is bad input" with
   with_tool(() => {
     expect run_command("--samples 0", input: input)
       == refusal("line 3: an index must be from 0 to 3")
+  })
+}
+
+test "a record that's only reached by followed addresses leaves memory" with scenarios {
+  with_tool(() => {
+    expect_case("followed_loop")
+    expect_case("followed_overlap", options: "--order big")
+  })
+}
+
+test "an address that escapes keeps just its own bytes in memory" with scenarios {
+  with_tool(() => {
+    expect_case("one_field_escapes")
+    expect_case("merged_addresses")
+    expect_case("escaping_uses")
+  })
+}
+
+test "a record whose indexes are known leaves memory" with scenarios {
+  with_tool(() => expect_case("known_indexes"))
+}
+
+test "a run is skipped if a pointer strays to bytes that only a followed address covers"
+    with scenarios {
+  with_tool(() => expect_case("stray_pointer", 4, never_compared(["stray"])))
+}
+
+// Runs a routine `f()` once under each order. Its statements are separated by semicolons.
+fn run_routine(statements: Str) -> CommandResult {
+  input = "routine f() \{\n{statements.replace(";", "\n")}\n}\nsample f()"
+  run_command("--samples 0", input: input)
+}
+
+test "an index that's known and out of range stays, and faults" with scenarios {
+  with_tool(() => {
+    ran = run_routine("local v 32; i = 4; x = load4 v[i of 4 by 4]; return x")
+    expect ran.exit_code == 4 and ran.stdout.contains("  i = 4\n  x = load4 v.0[i of 4 by 4]\n")
+    expect ran.stdout.contains("is skipped: an index is out of range")
+  })
+}
+
+test "a fault is shown at the statement as it was written" with scenarios {
+  with_tool(() => {
+    ran = run_routine("local a 16; p = addr a, 16; q = addr a+8, 8; copy [p+1], [q-1], 8; return")
+    expect ran.stdout.contains("haven't escaped at `copy [p+1], [q-1], 8` in f\n")
+  })
+}
+
+test "an address still escapes in the rewrite if the store that let it out has gone"
+    with scenarios {
+  with_tool(() => {
+    ran = run_routine(
+      "local a 16; local b 8; p = addr a, 8; store8 b, p; q = addr a+8, 8; x = load8 [q-8]; return x"
+    )
+    expect ran.stdout.contains("  p = addr a, 8\n  q = addr a+8, 8\n")
+    expect ran.stdout.ends_with("# Runs: 2 the same, 0 different, 0 skipped.\n")
+  })
+}
+
+test "the output is valid if a variable that's read only ever had a followed address"
+    with scenarios {
+  statements = each("x = p + 1; p = addr a, 8; return x", "p = addr a, 8; return 1; return p")
+  with_tool(() => {
+    ran = run_routine("local a 8; {statements}")
+    expect ran.exit_code == 0 and ran.stdout.contains("unused\n  p = 0\n")
+    expect run_command("", input: ran.stdout).exit_code == 0
   })
 }

@@ -2,6 +2,7 @@
 part lemmas/rewrite
 
 import ./byte_order { Order, Part }
+import ./follow { Followed }
 import ./homes { Holder, Homes, Segment }
 import ./ir { Instruction, Offset, Operand, Place, Program, Record, Routine, Variable, Width }
 import ./meaning { State }
@@ -22,6 +23,11 @@ type Rewriter { homes: Homes, out: Routine, taken_names: Set<Text>, scratch: Var
       and @out == Routine { ..old @out, variables: @out.variables, body: @out.body }
   }
 
+pub fn split_followed(program: Followed, order: Order, limit: Limit) -> Program {
+  split_records(program.plain, order, limit)
+}
+
+// To this, every `addr` is an escape, and every index is unknown.
 pub fn split_records(program: Program, order: Order, limit: Limit) -> Program {
   proved require program.is_well_formed()
   claim result.order == order
