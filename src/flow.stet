@@ -46,7 +46,8 @@ pub fn Flow.of(routine: Routine) -> Flow {
 // Flags the variables whose values matter across a label. Those are the ones that are read across
 // one, and may be an address or an index, or go into one. After a label, the rest count as unknown.
 fn tracked_variables(routine: Routine) -> List<Bool> {
-  var edges = List<(Int, Int)>(), addresses = List<Int>(), indexes = List<Int>()
+  var edges = List<(Int, Int)>(), indexes = List<Variable>()
+  var is_address = List.filled(routine.variables.size, false)
   var is_carried = List.filled(routine.variables.size, false), assigned: Set<Variable>? = none
   for instruction in routine.body {
     for variable in instruction.read_variables() {
@@ -59,14 +60,14 @@ fn tracked_variables(routine: Routine) -> List<Bool> {
 
     if instruction is :label(_) { assigned = Set() }
     if edit assigned is some(since_label) { since_label.extend(instruction.assigned_variables()) }
-    if instruction is :address(to, _, _) { addresses.push(to) }
+    if instruction is :address(to, _, _) { is_address[to] = true }
     for place in instruction.places() {
       if place is :indexed(_, index) { indexes.push(index.variable) }
     }
   }
 
   feeds = Graph.from_edges(is_carried.size, edges) else panic("each edge joins two variables")
-  var is_wanted = feeds.reached(addresses)
+  var is_wanted = feeds.descendants(is_address)
   for variable in indexes { is_wanted[variable] = true }
   is_needed = feeds.ancestors(is_wanted)
   List.filled_by(is_carried.size, variable => is_carried[variable] and is_needed[variable])

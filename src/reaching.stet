@@ -128,21 +128,21 @@ fn bit_of(offset: Int) -> u64 {
 // Returns the bits that arrive at each block.
 fn Blocks.spread(self, effects: [Effect]) -> List<u64> {
   var arriving = List.filled(effects.size, u64(0))
-  var is_pending = List.filled(effects.size, false), pending = List<Size>()
-  for block, effect in reverse effects {
+  var is_pending = List.filled(effects.size, false), pending = Deque<Size>()
+  for block, effect in effects {
     if effect.made != 0 and @is_reached[block] {
       is_pending[block] = true
-      pending.push(block)
+      pending.push_back(block)
     }
   }
 
-  while pending.pop() is some(block) {
+  while pending.pop_front() is some(block) {
     is_pending[block] = false
     leaving = (arriving[block] & ~effects[block].replaced) | effects[block].made
     for next in @flow.successors(block) {
       if (leaving & ~arriving[next]) == 0 { continue }
       arriving[next] |= leaving
-      if not replace(edit is_pending[next], true) { pending.push(next) }
+      if not replace(edit is_pending[next], true) { pending.push_back(next) }
     }
   }
 
