@@ -1,5 +1,7 @@
 import ./parser
+import ./plain_model
 import ./printer
+import ./tangled
 
 // Takes statements that are separated by semicolons, and returns their plain form in the same way.
 fn plain(statements: Str) -> Text {
@@ -80,4 +82,24 @@ test "an index is its element's place only if it's known and in range" {
 test "a statement that no path reaches reads nothing" {
   expect plain("p = addr a, 8; store1 [p], 1; return 0; call f(p); q = addr b, 8; r = q")
     == "store1 a, 1; return 0; call f(p); r = q"
+}
+
+test "random routines follow just what a slow, plain model does" {
+  set_time_limit(120s)
+  var followed = 0, escaped = 0
+  for seed in 0..3000 {
+    program =
+      parser.parse(tangled.program_text(seed, if seed % 100 == 0 { 200 } else { seed % 25 }))
+    forms = Followed.of(program)
+    body = forms.plain.routines["f"].body.filter(instruction => instruction is not :left_out)
+    expect (seed, body) == (seed, plain_model.plain_body(program.routines["f"]))
+    expect printer.program_text(forms.marked) == printer.program_text(program)
+
+    places = forms.marked.routines["f"].body.flat_map(instruction => instruction.places())
+    followed += places.count(place => place is :followed(_, _))
+    escaped += body.count(instruction => instruction is :address(_, _, _))
+  }
+
+  // The routines have plenty of both.
+  expect followed > 2000 and escaped > 2000
 }

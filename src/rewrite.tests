@@ -4,6 +4,7 @@ import ./machine { Machine }
 import ./outside { WriteLog }
 import ./parser
 import ./printer
+import ./tangled
 
 // Rewrites statements that are separated by semicolons, and returns them in that form, less
 // comments.
@@ -82,6 +83,11 @@ fn printed_rewrite(program: Program, order: Order, limit: Limit) -> Program {
   parser.parse(printer.program_text(split_records(program, order, limit)))
 }
 
+// The same, as the command does it.
+fn followed_rewrite(program: Program, order: Order) -> Program {
+  parser.parse(printer.program_text(split_followed(Followed.of(program), order, 64)))
+}
+
 test "random routines return and write the same, and move no more bytes" {
   set_time_limit(120s)
   for seed in 0..1500 {
@@ -94,7 +100,8 @@ test "random routines return and write the same, and move no more bytes" {
       before = Machine(original).run(sample, order, noise, 1_000_000)
 
       // Rewriting the output tries records that have an `at`, and names that are already taken.
-      for program in [once, with_few_words, printed_rewrite(once, order, 64)] {
+      again = printed_rewrite(once, order, 64)
+      for program in [once, with_few_words, again, followed_rewrite(original, order)] {
         after = Machine(program).run(sample, order, noise, 1_000_000)
         expect (seed, after.results, after.writes) == (seed, before.results, before.writes)
         expect after.traffic.local_bytes <= before.traffic.local_bytes
@@ -102,6 +109,36 @@ test "random routines return and write the same, and move no more bytes" {
       }
     }
   }
+}
+
+// With no marks, the machine lets a pointer reach the bytes of any `addr`. So this run of the
+// original owes nothing to what was decided about it.
+test "following addresses changes no result, outside write or traffic of a tangled routine" {
+  set_time_limit(120s)
+  var compared = 0
+  for seed in 0..3000 {
+    original = parser.parse(tangled.program_text(seed, seed % 25))
+    order = Order.all[seed % 2]
+    (marked, split) = (Followed.of(original).marked, followed_rewrite(original, order))
+    for run in 0..4 {
+      noise = splitmix.mix(u64(4 * seed + run))
+      sample = ir.Sample { routine: "f", arguments: [1000, noise] }
+      unmarked = Machine(original).run(sample, order, noise, 2000) catch _ { continue }
+      before = Machine(marked).run(sample, order, noise, 2000) catch stop {
+        expect (seed, stop.reason) == (seed, machine.Reason.stray_pointer)
+        continue
+      }
+
+      after = Machine(split).run(sample, order, noise, 1_000_000)
+      expect (seed, before) == (seed, unmarked)
+      expect (seed, after.results, after.writes) == (seed, before.results, before.writes)
+      expect after.traffic.local_bytes <= before.traffic.local_bytes
+      expect after.traffic.outside_bytes <= before.traffic.outside_bytes
+      compared += 1
+    }
+  }
+
+  expect compared > 8000
 }
 
 // A random program whose `f` has no `return`, and goes back to its first statement instead.
@@ -124,10 +161,16 @@ test "random routines that never return are printed with the same writes" {
   for seed in 0..300 {
     original = endless_text(seed)
     for order in Order.all {
-      printed = printer.program_text(split_records(parser.parse(original), order, 64))
       expected = writes_in_laps(original, order, u64(seed))
       expect not expected.bytes.is_empty()
-      expect (seed, writes_in_laps(printed, order, u64(seed))) == (seed, expected)
+      program = parser.parse(original)
+      for split in [
+        split_records(program, order, 64),
+        split_followed(Followed.of(program), order, 64),
+      ] {
+        expect (seed, writes_in_laps(printer.program_text(split), order, u64(seed)))
+          == (seed, expected)
+      }
     }
   }
 }
