@@ -7,6 +7,8 @@ import ./ir { Routine, Variable }
 pub data Definition { variable: Variable, position: Size? }
 
 pub type Reaching {
+  // Whether each variable has any definitions here.
+  pub readonly is_tracked: List<Bool>,
   // These are in order of their variables, and then of their positions.
   pub readonly definitions: List<Definition>,
   // The numbers of the definitions that reach each label. It's none if no path comes to the label.
@@ -41,7 +43,7 @@ pub fn Reaching.of(routine: Routine, is_tracked: [Bool]) -> Reaching {
   }
 
   is_reached = blocks.of_position.map(block => blocks.is_reached[block])
-  Reaching { definitions, at_label, is_reached }
+  Reaching { is_tracked, definitions, at_label, is_reached }
 }
 
 fn definitions_of(routine: Routine, is_tracked: [Bool]) -> List<Definition> {
@@ -62,6 +64,14 @@ fn definitions_of(routine: Routine, is_tracked: [Bool]) -> List<Definition> {
 fn first_of(definitions: [Definition], variable: Int) -> Size {
   definitions.partition_point(definition => definition.variable < variable)
 }
+
+pub fn Reaching.number_of(self, wanted: Definition) -> Size {
+  number = @definitions.partition_point(definition => definition.rank() < wanted.rank())
+  if @definitions[number] != wanted { panic("each assignment of a tracked variable is listed") }
+  number
+}
+
+fn Definition.rank(self) -> (Variable, Int) { (@variable, @position else -1) }
 
 // Returns the numbers of a variable's definitions that are in the set.
 pub fn Reaching.among(self, set: BitSet, variable: Variable) -> List<Size> {

@@ -1,0 +1,46 @@
+import ./flow { Flow }
+import ./parser
+
+// Applies the right definitions, with these results, to statements that are separated by
+// semicolons.
+fn applied(statements: Str, results: [Value], has_pointers: Bool = true) -> List<Instruction> {
+  text = "routine f(c) \{\nlocal a 8\n{statements.replace(";", "\n")}\nreturn\n}"
+  routine = parser.parse(text).routines["f"]
+  Findings {
+    reaching: Flow.of(routine).reaching,
+    results: List.filled_by(routine.body.size, at => results.get(at) else :unknown),
+    pointers: if has_pointers { Set.of([u32(0), 1, 2]) } else { Set() },
+  }.apply(routine).1.body
+}
+
+test "findings that are right are applied, even if they say less than they could" {
+  statements = "p = addr a, 8; next:; store1 [p+1], 0"
+  expect applied(statements, [:address(0, 0)])[2] == :store(:local(1), :constant(0), 1)
+  expect applied(statements, [])[2] == :store(:pointer(1, 1), :constant(0), 1)
+}
+
+test "a wrong value is refused" {
+  expect applied("i = 1", [:number(2)]) fails :wrong_result
+  expect applied("i = c", [:number(0)]) fails :wrong_result
+  expect applied("p = addr a, 8", [:address(0, 1)]) fails :wrong_result
+  expect applied("top:; i = i + 1; if c goto top; store1 a[i of 8 by 1], 0", [
+    :unknown,
+    :number(1),
+  ]) fails :wrong_result
+}
+
+test "an address that escapes can't be followed" {
+  use = each("call f(p)", "q = p", "store8 [p+1], 0", "if c goto join; p = c; join:; store1 [p], 0")
+  expect applied("p = addr a, 8; {use}", [:address(0, 0)]) fails :missed_escape
+  expect applied("p = addr a, 8", [:address(0, 0)], has_pointers: false) fails :missed_pointer
+}
+
+test "definitions that miss a path are refused" {
+  text =
+    "routine f(c) \{\nlocal a 8\nif c goto one\ni = 1\none:\nstore1 a[i of 2 by 1], 0\nreturn\n}"
+  routine = parser.parse(text).routines["f"]
+  jumping = parser.parse(text.replace("if c goto", "goto")).routines["f"]
+  results = List<Value>.filled(routine.body.size, :unknown)
+  findings = Findings { reaching: Flow.of(jumping).reaching, results, pointers: Set() }
+  expect findings.apply(routine) fails :missed_definition
+}
