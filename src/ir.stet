@@ -199,3 +199,23 @@ pub spec fn Place.fits(self, size: Int, variable_count: Int, records: [Record]) 
     :followed(_, _) => false
   }
 }
+
+pub spec fn Instruction.reads(self, variable: Variable) -> Bool {
+  match self {
+    :move(_, operand) | :jump_if(operand, _) => operand == :variable(variable)
+    :compute(_, left, _, right) => left == :variable(variable) or right == :variable(variable)
+    :load(_, place, _) | :fill(place, _, _) => place.reads(variable)
+    :store(to, from, _) => to.reads(variable) or from == :variable(variable)
+    :copy_block(to, from, _) => to.reads(variable) or from.reads(variable)
+    :call(_, _, operands) | :leave(operands) => operands.has(:variable(variable))
+    else => false
+  }
+}
+
+pub spec fn Place.reads(self, variable: Variable) -> Bool {
+  match self {
+    :local(_) => false
+    :indexed(_, index) => index.variable == variable
+    :pointer(base, _) | :followed(base, _) => base == variable
+  }
+}

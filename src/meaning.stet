@@ -184,19 +184,16 @@ pub spec fn State.perform(self, instruction: Instruction) -> State? {
     :address(to, offset, _) | :followed_address(to, offset, _) => @set(to, @frame +% u64(offset))
     :call(results, callee, arguments) => {
       reply = @replies.get(@calls.size) else return none
-      call = Call {
-        callee,
-        arguments: @values_of(arguments),
-        memory: @visible(),
-        written: @written,
-      }
-
-      State { ..self, memory: @memory_after(reply), calls: @calls + [call] }.set_all(
-        results, reply.results,
-      )
+      @after_call(callee, arguments, reply).set_all(results, reply.results)
     }
     else => @step(instruction)
   }
+}
+
+// The state once a callee has returned, before its results are assigned.
+pub spec fn State.after_call(self, callee: Text, arguments: [Operand], reply: Reply) -> State {
+  call = Call { callee, arguments: @values_of(arguments), memory: @visible(), written: @written }
+  State { ..self, memory: @memory_after(reply), calls: @calls + [call] }
 }
 
 pub spec fn State.is_visible(self, at: Int) -> Bool {
