@@ -30,6 +30,8 @@ data Point {
 
 // Returns the marked routine, and the plain one.
 pub fn Findings.apply(self, routine: Routine) -> (Routine, Routine) fails Flaw {
+  proved require routine.is_well_formed()
+
   var point = Point.at_start(self, routine)
   var marked = List<Instruction>(), plain = List<Instruction>()
   for position in 0..routine.body.size {
@@ -62,6 +64,8 @@ fn Point.at_start(findings: Findings, routine: Routine) -> Point {
 }
 
 fn Point.advance(edit self, findings: Findings, routine: Routine, position: Size) -> Forms {
+  proved require routine.is_well_formed()
+
   instruction = routine.body[position]
   if instruction is :label(label) {
     @check_arrival(findings, label)
@@ -90,6 +94,8 @@ fn Point.check_arrival(self, findings: Findings, label: Label) {
 }
 
 fn Point.perform(edit self, findings: Findings, routine: Routine, position: Size) -> Forms {
+  proved require routine.is_well_formed()
+
   instruction = routine.body[position]
   for variable in instruction.read_variables() { @recall(findings, routine, variable) }
 

@@ -12,6 +12,8 @@ pub type Followed {
 }
 
 pub fn Followed.of(program: Program) -> Followed {
+  proved require program.is_well_formed()
+
   var marked = Program { order: program.order, samples: program.samples }, plain = copy marked
   for name, routine in program.routines {
     (marked.routines[name], plain.routines[name]) = both_forms(routine)
@@ -22,6 +24,8 @@ pub fn Followed.of(program: Program) -> Followed {
 
 // Returns the marked routine, and the plain one.
 fn both_forms(routine: Routine) -> (Routine, Routine) {
+  proved require routine.is_well_formed()
+
   if not routine.body.any(has_address_or_index) { return (routine, routine) }
   findings_of(routine).apply(routine) catch flaw { panic("the findings are wrong: {flaw.text}") }
 }
@@ -31,6 +35,8 @@ fn has_address_or_index(instruction: Instruction) -> Bool {
 }
 
 fn findings_of(routine: Routine) -> Findings {
+  proved require routine.is_well_formed()
+
   flow = Flow.of(routine)
   escaped = escaped_addresses(routine, flow)
   var results = List<Value>(), pointers = Set<Variable>()
@@ -50,6 +56,8 @@ fn findings_of(routine: Routine) -> Findings {
 // Returns the position of each `addr` that escapes. Those are the ones whose addresses would still
 // be read if every `addr` were followed.
 fn escaped_addresses(routine: Routine, flow: Flow) -> Set<Size> {
+  proved require routine.is_well_formed()
+
   var escaped = flow.lost_addresses()
   for position, instruction in routine.body {
     known = flow.known_at(position) else continue

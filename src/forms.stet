@@ -1,9 +1,20 @@
 // Rewrites one statement by what's known of its variables.
-import ./ir { Instruction, Offset, Place, Routine }
+import ./in_step
+import ./ir { Instruction, Offset, Place, Routine, Variable }
+import ./meaning { State }
 import ./values { Known, value_in }
 
 // A statement as it was written, with what's followed marked, and as it is with plain places.
 pub data Forms { marked: Instruction, plain: Instruction }
+
+// What's true of the forms whether or not a run ever comes to them.
+pub spec fn Forms.are_of(self, routine: Routine, instruction: Instruction) -> Bool {
+  in_step.unmarked(@marked) == instruction
+    and @plain.fits(routine.variables.size, routine.records)
+    and if @marked is :label(_) | :address(_, _, _) or @plain is :label(_) | :address(_, _, _) {
+      @marked == @plain
+    }
+}
 
 // Every address that's known counts as followed. `makes_address` says that the statement assigns
 // one.
@@ -13,6 +24,19 @@ pub fn Forms.of(
   known: Known,
   makes_address: Bool,
 ) -> Forms {
+  proved require routine.is_well_formed()
+    and instruction.fits(routine.variables.size, routine.records)
+  claim result.are_of(routine, instruction)
+  claim (result.plain is :left_out)
+    == (instruction is :left_out
+      or makes_address and instruction is :move(_, _) | :compute(_, _, _, _) | :address(_, _, _))
+  claim every before: State, after: State {
+    if values.is_right_for(known, instruction, before, after)
+        and values.reads_no_address(result.plain, known) {
+      in_step.does_alike(before, result.marked, after, result.plain)
+    }
+  }
+
   match instruction {
     :address(to, offset, size) if makes_address => Forms {
       marked: :followed_address(to, offset, size),
@@ -48,6 +72,20 @@ pub fn Forms.of(
 
 // Returns the marked place, and the plain one.
 fn place_forms(routine: Routine, place: Place, size: Offset, known: Known) -> (Place, Place) {
+  proved require routine.is_well_formed()
+    and place.fits(size, routine.variables.size, routine.records)
+  claim in_step.unmarked_place(result.0) == place
+  claim result.1.fits(size, routine.variables.size, routine.records)
+  claim every before: State, after: State {
+    if every variable: Variable {
+      (if place.reads(variable) {
+        value_in(known, variable).describes(values.cell_of(before, after, variable))
+      }) and if result.1.reads(variable) { value_in(known, variable) is not :address(_, _) }
+    } {
+      in_step.touches_alike(before, result.0, after, result.1)
+    }
+  }
+
   if place is :indexed(offset, index)
       and value_in(known, index.variable) is :number(element)
       and element < u64(index.count) {

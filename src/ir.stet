@@ -96,6 +96,8 @@ pub fn Routine.record_at(self, offset: Int) -> read Record {
 }
 
 pub fn Instruction.assigned_variables(self) -> List<Variable> {
+  claim every variable: Variable { result.has(variable) == @assigns(variable) }
+
   match self {
     :move(to, _) | :compute(to, _, _, _) | :load(to, _, _) => [to]
     :address(to, _, _) | :followed_address(to, _, _) => [to]
@@ -106,6 +108,10 @@ pub fn Instruction.assigned_variables(self) -> List<Variable> {
 }
 
 pub fn Instruction.read_variables(self) -> List<Variable> {
+  claim every variable: Variable {
+    if @reads(variable) { result.has(variable) }
+  }
+
   match self {
     :move(_, operand) | :jump_if(operand, _) => variables_in([operand])
     :compute(_, left, _, right) => variables_in([left, right])
@@ -118,6 +124,10 @@ pub fn Instruction.read_variables(self) -> List<Variable> {
 }
 
 fn variables_in(operands: [Operand]) -> List<Variable> {
+  claim every operand in operands {
+    if operand is :variable(variable) { result.has(variable) }
+  }
+
   operands.filter_map(operand => if operand is :variable(variable) { some(variable) } else { none })
 }
 
@@ -197,6 +207,15 @@ pub spec fn Place.fits(self, size: Int, variable_count: Int, records: [Record]) 
       and lie_in(records, offset, offset + (index.count - 1) * index.stride + size)
     :pointer(base, _) => base < variable_count
     :followed(_, _) => false
+  }
+}
+
+pub spec fn Instruction.assigns(self, variable: Variable) -> Bool {
+  match self {
+    :move(to, _) | :compute(to, _, _, _) | :load(to, _, _) => to == variable
+    :address(to, _, _) | :followed_address(to, _, _) => to == variable
+    :call(results, _, _) => results.has(variable)
+    else => false
   }
 }
 

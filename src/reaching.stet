@@ -16,6 +16,13 @@ pub type Reaching {
   // Whether any path comes to each statement.
   pub readonly is_reached: List<Bool>,
 }
+  claim are_in_order(@definitions)
+
+spec fn are_in_order(definitions: [Definition]) -> Bool {
+  every later, definition in definitions {
+    every earlier in 0..later { definitions[earlier].variable <= definition.variable }
+  }
+}
 
 // Runs of statements that are only entered at the top, and only left at the bottom.
 data Blocks { of_position: List<Size>, of_label: List<Size>, flow: Graph, is_reached: List<Bool> }
@@ -47,6 +54,8 @@ pub fn Reaching.of(routine: Routine, is_tracked: [Bool]) -> Reaching {
 }
 
 fn definitions_of(routine: Routine, is_tracked: [Bool]) -> List<Definition> {
+  claim are_in_order(result)
+
   var all = List.filled_by(routine.variables.size, variable => {
     Definition { variable: Variable(variable), position: none }
   })
@@ -66,6 +75,8 @@ fn first_of(definitions: [Definition], variable: Int) -> Size {
 }
 
 pub fn Reaching.number_of(self, wanted: Definition) -> Size {
+  claim result < @definitions.size and @definitions[result] == wanted
+
   number = @definitions.partition_point(definition => definition.rank() < wanted.rank())
   if @definitions[number] != wanted { panic("each assignment of a tracked variable is listed") }
   number
@@ -75,8 +86,26 @@ fn Definition.rank(self) -> (Variable, Int) { (@variable, @position else -1) }
 
 // Returns the numbers of a variable's definitions that are in the set.
 pub fn Reaching.among(self, set: BitSet, variable: Variable) -> List<Size> {
+  claim every number in result {
+    number < @definitions.size and @definitions[number].variable == variable
+  }
+
+  claim every number, definition in @definitions {
+    if definition.variable == variable and set.has(number) { result.has(number) }
+  }
+
   var numbers = List<Size>(), next = first_of(@definitions, variable)
   while set.first_from(next) is some(number) and @definitions[number].variable == variable {
+    invariant every earlier, definition in @definitions {
+      if definition.variable == variable and set.has(earlier) and earlier < next {
+        numbers.has(earlier)
+      }
+    }
+
+    invariant every later, definition in @definitions {
+      later < next or definition.variable >= variable
+    }
+
     numbers.push(number)
     next = number + 1
   }

@@ -1,6 +1,7 @@
 // What can be known of a variable without running its routine.
 import ./ir { Instruction, Operand, Operator, Routine, Variable }
 import ./machine
+import ./meaning { State }
 
 // An address has the position of the `addr` that it came from. Its offset is in the frame, and
 // wraps.
@@ -10,6 +11,42 @@ pub type Value = number(u64) | address(origin: Size, offset: u64) | unknown
 pub type Known = Map<Variable, Value>
 
 pub fn value_in(known: Known, variable: Variable) -> Value { known.get(variable) else :unknown }
+
+// What a variable holds at one point in a run of the marked routine, and in the plain one's.
+pub spec data Cell { frame: u64, marked: u64, plain: u64 }
+
+pub spec fn cell_of(before: State, after: State, variable: Variable) -> Cell {
+  Cell { frame: before.frame, marked: before.variable(variable), plain: after.variable(variable) }
+}
+
+// The plain routine never works out a followed address, but it has every other value.
+pub spec fn Value.describes(self, cell: Cell) -> Bool {
+  match self {
+    :number(number) => cell.marked == number and cell.plain == number
+    :address(_, offset) => cell.marked == cell.frame +% offset
+    :unknown => cell.marked == cell.plain
+  }
+}
+
+// Whether it's right about each variable that the statement reads.
+pub spec fn is_right_for(
+  known: Known,
+  instruction: Instruction,
+  before: State,
+  after: State,
+) -> Bool {
+  every variable: Variable {
+    if instruction.reads(variable) {
+      value_in(known, variable).describes(cell_of(before, after, variable))
+    }
+  }
+}
+
+pub spec fn reads_no_address(instruction: Instruction, known: Known) -> Bool {
+  every variable: Variable {
+    if instruction.reads(variable) { value_in(known, variable) is not :address(_, _) }
+  }
+}
 
 pub fn start_value(routine: Routine, variable: Variable) -> Value {
   if variable < routine.parameter_count { :unknown } else { :number(0) }

@@ -196,3 +196,57 @@ proof fn sets_all_under(state: State, routine: Routine, variables: [Variable], v
     sets_all_under(state, routine, variables[..variables.size - 1], values)
   }
 }
+
+// Two statements that do alike leave their states alike, and only change what they assign.
+pub proof fn performs_alike(before: State, marked: Instruction, after: State, plain: Instruction) {
+  require are_alike(before, after), does_alike(before, marked, after, plain)
+  claim after.jump_by(plain) == before.jump_by(marked)
+  claim meaning.bytes_moved(plain) == meaning.bytes_moved(marked)
+  claim if before.perform(marked) is some(next) {
+    after.perform(plain) is some(other)
+      and are_alike(next, other)
+      and next.frame == before.frame
+      and every variable: Variable {
+        if marked.assigns(variable) {
+          plain is :left_out or next.variable(variable) == other.variable(variable)
+        } else {
+          next.variable(variable) == before.variable(variable)
+            and other.variable(variable) == after.variable(variable)
+        }
+      }
+  }
+
+  if marked is :call(results, callee, arguments)
+      and before.replies.get(before.calls.size) is some(reply) {
+    prove before.values_of(arguments) == after.values_of(arguments)
+    prove before.visible() == after.visible()
+    prove before.memory_after(reply) == after.memory_after(reply)
+    sets_all_alike(
+      before.after_call(callee, arguments, reply),
+      after.after_call(callee, arguments, reply),
+      results,
+      reply.results,
+    )
+  }
+}
+
+proof fn sets_all_alike(before: State, after: State, variables: [Variable], values: [u64]) {
+  spec (next, other) = (before.set_all(variables, values), after.set_all(variables, values))
+
+  require are_alike(before, after)
+  decreases variables.size
+
+  claim are_alike(next, other) and next.frame == before.frame
+  claim every variable: Variable {
+    if variables.has(variable) {
+      next.variable(variable) == other.variable(variable)
+    } else {
+      next.variable(variable) == before.variable(variable)
+        and other.variable(variable) == after.variable(variable)
+    }
+  }
+
+  if variables.size > 0 {
+    sets_all_alike(before, after, variables[..variables.size - 1], values)
+  }
+}
