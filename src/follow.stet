@@ -1,6 +1,7 @@
 // Decides which addresses are followed, and turns the accesses that are known into plain places.
 import ./flow { Flow }
 import ./forms { Forms }
+import ./in_step
 import ./ir { Instruction, Program, Routine, Variable }
 import ./findings { Findings }
 import ./values { Value, value_in }
@@ -10,9 +11,20 @@ pub type Followed {
   pub readonly marked: Program,  // As it was written, with what's followed marked. This one is run.
   pub readonly plain: Program,   // With plain places, and no followed addresses. This one is split.
 }
+  claim @plain.is_well_formed()
+  claim every name, routine in @marked.routines {
+    @plain.routines.get(name) is some(plain) and in_step.stands_for(plain, routine)
+  }
 
 pub fn Followed.of(program: Program) -> Followed {
   proved require program.is_well_formed()
+
+  // What's run is the program as it was written.
+  claim result.marked.order == program.order and result.marked.samples == program.samples
+  claim result.marked.routines.size == program.routines.size
+  claim every name, routine in program.routines {
+    result.marked.routines.get(name) is some(marked) and in_step.is_marking_of(marked, routine)
+  }
 
   var marked = Program { order: program.order, samples: program.samples }, plain = copy marked
   for name, routine in program.routines {
@@ -25,8 +37,14 @@ pub fn Followed.of(program: Program) -> Followed {
 // Returns the marked routine, and the plain one.
 fn both_forms(routine: Routine) -> (Routine, Routine) {
   proved require routine.is_well_formed()
+  claim in_step.is_marking_of(result.0, routine)
+  claim in_step.stands_for(result.1, result.0) and result.1.is_well_formed()
 
-  if not routine.body.any(has_address_or_index) { return (routine, routine) }
+  if not routine.body.any(has_address_or_index) {
+    proof in_step.stands_for_itself(routine)
+    return (routine, routine)
+  }
+
   findings_of(routine).apply(routine) catch flaw { panic("the findings are wrong: {flaw.text}") }
 }
 

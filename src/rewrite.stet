@@ -4,6 +4,7 @@ part lemmas/rewrite
 import ./byte_order { Order, Part }
 import ./follow { Followed }
 import ./homes { Holder, Homes, Segment }
+import ./in_step
 import ./ir { Instruction, Offset, Operand, Place, Program, Record, Routine, Variable, Width }
 import ./meaning { State }
 import ./pins
@@ -24,7 +25,25 @@ type Rewriter { homes: Homes, out: Routine, taken_names: Set<Text>, scratch: Var
   }
 
 pub fn split_followed(program: Followed, order: Order, limit: Limit) -> Program {
-  split_records(program.plain, order, limit)
+  claim result.order == order
+
+  // The spec's promises hold against each routine as it was written.
+  claim every name, routine in program.marked.routines {
+    result.routines.get(name) is some(rewritten)
+      and meaning.does_the_same(routine, rewritten, order)
+      and program.plain.routines.get(name) is some(plain)
+      and in_step.stands_for(plain, routine)
+      and keeps_reachable(plain, rewritten)
+  }
+
+  split = split_records(program.plain, order, limit)
+  prove every name, routine in program.marked.routines {
+    split.routines.get(name) is some(rewritten) and meaning.does_the_same(routine, rewritten, order)
+  } by {
+    in_step.carries_over(routine, program.plain.routines[name], split.routines[name], order)
+  }
+
+  split
 }
 
 // To this, every `addr` is an escape, and every index is unknown.

@@ -250,3 +250,12 @@ proof fn sets_all_alike(before: State, after: State, variables: [Variable], valu
     sets_all_alike(before, after, variables[..variables.size - 1], values)
   }
 }
+
+pub proof fn stands_for_itself(routine: Routine) {
+  require routine.is_well_formed()
+  claim is_marking_of(routine, routine) and stands_for(routine, routine)
+
+  prove every instruction in routine.body {
+    every state: State { does_alike(state, instruction, state, instruction) }
+  }
+}
