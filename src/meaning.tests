@@ -1,9 +1,10 @@
 // The proofs are about meaning.stet, and the command runs machine.stet. These compare the two.
+import ./follow { Followed }
 import ./machine { Machine }
 import ./parser
 
 type Small = Int where 0 <= it < 8
-type Spot = known(Small) | indexed(Small) | by_pointer(Small)
+type Spot = known(Small) | indexed(Small) | by_pointer(Small) | followed(Small)
 
 type Action =
   | load(Spot, Width)
@@ -22,6 +23,7 @@ fn spelled(spot: Spot) -> Text {
     :known(at) => "a+{at}"
     :indexed(at) => "a+{at}[i of 4 by 3]"
     :by_pointer(at) => "[p+{at - 1}]"
+    :followed(at) => "[r+{at}]"
   }
 }
 
@@ -64,11 +66,12 @@ spec fn modeled(routine: Routine, order: Order, argument: u64) -> [u64]? {
 }
 
 fn program_of(actions: Actions) -> ir.Program {
-  var text = "routine f(v) \{\nlocal a 24\ni = 1\np = addr a+2, 12\n"
+  var text = "routine f(v) \{\nlocal a 24\ni = 1\np = addr a+2, 12\nr = addr a+8, 16\n"
   text.add("store8 a, 0x1122334455667788\nstore8 a+8, 0x99aabbccddeeff01\n")
   for number, action in actions { text.add("{statement(action, number)}\n") }
   text.add("x = load8 a\ny = load8 a+8\nz = load8 a+16\nreturn p, v, x, y, z\n}")
-  parser.parse(text) catch e { panic("{e.message}") }
+  program = parser.parse(text) catch e { panic("{e.message}") }
+  Followed.of(program).marked
 }
 
 // Returns none if the machine stops early.
