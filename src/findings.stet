@@ -48,6 +48,8 @@ pub fn Findings.apply(self, routine: Routine) -> (Routine, Routine) fails Flaw {
   for position in 0..routine.body.size {
     // `points` has what's sure before each statement so far, and after the last of them.
     invariant marked.size == position and identical(points[position], point)
+
+    // Each statement so far leads from its point to the next one, or to what was found of a label.
     invariant @leads_through(routine, points, marked, plain)
 
     forms = point.advance(self, routine, position)
@@ -72,12 +74,6 @@ fn Point.at_start(findings: Findings, routine: Routine) -> Point {
 
   var point = Point { is_reached: true }
   for number in 0..routine.variables.size {
-    invariant point.is_reached and every variable: Variable, cell: Cell {
-      if variable < number and values.start_value(routine, variable).describes(cell) {
-        findings.allows(routine, point, variable, cell)
-      }
-    }
-
     point.assign(findings, routine, Definition { variable: Variable(number), position: none })
   }
 

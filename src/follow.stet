@@ -40,10 +40,7 @@ fn both_forms(routine: Routine) -> (Routine, Routine) {
   claim in_step.is_marking_of(result.0, routine)
   claim in_step.stands_for(result.1, result.0) and result.1.is_well_formed()
 
-  if not routine.body.any(has_address_or_index) {
-    proof in_step.stands_for_itself(routine)
-    return (routine, routine)
-  }
+  if not routine.body.any(has_address_or_index) { return (routine, routine) }
 
   findings_of(routine).apply(routine) catch flaw { panic("the findings are wrong: {flaw.text}") }
 }

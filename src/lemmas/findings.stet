@@ -242,7 +242,6 @@ proof fn runs_in_step(
 
   claim in_step.stands_for(lowered, written)
 
-  prove every byte: Int { pins.escapes(lowered, byte) == pins.escapes(written, byte) }
   prove every start: State, steps: Steps {
     if start.is_start_of(written, start.order) {
       in_step.keeps_step(start, marked, plain, steps.count)
@@ -275,9 +274,7 @@ proof fn stays_described(
       }
   }
 
-  if steps <= 0 {
-    prove findings.describes(routine, points[0], start, start)
-  } else {
+  if steps > 0 {
     stays_described(findings, routine, points, marked, plain, start, steps - 1)
     if start.after_steps(marked, steps - 1) is some((position, before))
         and start.after_steps(plain, steps - 1) is some((_, after))
@@ -321,10 +318,6 @@ proof fn takes_one_step(
 
   in_step.performs_alike(before, marked[position], after, plain[position])
   if before.jump_by(marked[position]) is some(label) {
-    prove every at in 0..marked.size {
-      (marked[at] == :label(label)) == (plain[at] == :label(label))
-    }
-
     prove marked.find_where(each => each == :label(label))
       == plain.find_where(each => each == :label(label))
   }

@@ -50,7 +50,6 @@ proof fn still_catches_up(
   claim start.catches_up(marked.body, rewritten.body, steps.count)
 
   prove keeps_step(start, marked.body, plain.body, steps.count)
-  prove under(start, plain).is_start_of(plain, order)
   prove under(start, plain).catches_up(plain.body, rewritten.body, steps.count)
 
   runs_under(start, plain, plain.body)
@@ -70,8 +69,6 @@ proof fn still_adds_nothing(
     start.is_start_of(marked, order)
   claim start.adds_nothing(marked.body, rewritten.body, steps.count)
 
-  prove every others: Steps { keeps_step(start, marked.body, plain.body, others.count) }
-  prove under(start, plain).is_start_of(plain, order)
   prove under(start, plain).adds_nothing(plain.body, rewritten.body, steps.count)
 
   runs_under(start, plain, plain.body)
@@ -115,7 +112,6 @@ proof fn returns_alike(start: State, marked: [Instruction], plain: [Instruction]
       and start.after_steps(plain, steps) is some((_, after))
       and marked.get(position) is some(:leave(results)) {
     prove before.values_of(results) == after.values_of(results)
-    prove before.visible() == after.visible()
   }
 }
 
@@ -128,9 +124,6 @@ proof fn runs_under(start: State, routine: Routine, body: [Instruction]) {
 
   claim every steps: Steps {
     under(start, routine).outcome(body, steps.count) == start.outcome(body, steps.count)
-  } by {
-    steps_under(start, routine, body, steps.count)
-    if start.after_steps(body, steps.count) is some((_, state)) { looks_same_under(state, routine) }
   }
 }
 
@@ -181,7 +174,6 @@ proof fn performs_under(state: State, routine: Routine, instruction: Instruction
   if instruction is :call(results, callee, arguments)
       and state.replies.get(state.calls.size) is some(reply) {
     looks_same_under(state, routine)
-    prove under(state, routine).values_of(arguments) == state.values_of(arguments)
     sets_all_under(state.after_call(callee, arguments, reply), routine, results, reply.results)
   }
 }
@@ -248,14 +240,5 @@ proof fn sets_all_alike(before: State, after: State, variables: [Variable], valu
 
   if variables.size > 0 {
     sets_all_alike(before, after, variables[..variables.size - 1], values)
-  }
-}
-
-pub proof fn stands_for_itself(routine: Routine) {
-  require routine.is_well_formed()
-  claim is_marking_of(routine, routine) and stands_for(routine, routine)
-
-  prove every instruction in routine.body {
-    every state: State { does_alike(state, instruction, state, instruction) }
   }
 }
