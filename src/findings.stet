@@ -9,7 +9,6 @@ import ./forms { Forms }
 import ./in_step
 import ./ir { Instruction, Label, Routine, Variable }
 import ./meaning { State, Steps }
-import ./pins
 import ./reaching { Definition, Reaching }
 import ./values { Cell, Known, Value, value_in }
 

@@ -1,9 +1,9 @@
 // Decides which addresses are followed, and turns the accesses that are known into plain places.
+import ./findings { Findings }
 import ./flow { Flow }
 import ./forms { Forms }
 import ./in_step
 import ./ir { Instruction, Program, Routine, Variable }
-import ./findings { Findings }
 import ./values { Value, value_in }
 
 // Two forms of a program. Each statement has the same position in both.

@@ -1,6 +1,8 @@
+import ./byte_order { Order }
 import ./parser
 import ./plain_model
 import ./printer
+import ./rewrite
 import ./tangled
 
 // Takes statements that are separated by semicolons, and returns their plain form in the same way.
@@ -102,4 +104,18 @@ test "random routines follow just what a slow, plain model does" {
 
   // The routines have plenty of both.
   expect followed > 2000 and escaped > 2000
+}
+
+test "a routine is rewritten exactly as if it had been written with plain places" (
+  seed: u32,
+  order: Order,
+) {
+  program = parser.parse(tangled.program_text(seed, 12))
+  var by_hand = copy program
+  for name, routine in program.routines {
+    by_hand.routines[name].body = plain_model.plain_body(routine)
+  }
+
+  expect rewrite.split_followed(Followed.of(program), order, 64)
+    == rewrite.split_records(by_hand, order, 64)
 }
