@@ -4,6 +4,7 @@ import server/scenarios { CommandResult, run_command, write_file }
 const union: [u8] = embed "../examples/union.ir"
 const union_output: [u8] = embed "../examples/union.out"
 const tour: [u8] = embed "../examples/tour.ir"
+const fields: [u8] = embed "../examples/fields.ir"
 const cases = embed "../test/cases/"
 
 fn with_tool(scene: fn()) { scenarios.run(main, autostart: false, scene) }
@@ -254,5 +255,24 @@ test "the output is valid if a variable that's read only ever had a followed add
     ran = run_routine("local a 8; {statements}")
     expect ran.exit_code == 0 and ran.stdout.contains("unused\n  p = 0\n")
     expect run_command("", input: ran.stdout).exit_code == 0
+  })
+}
+
+test "README's example of followed addresses" with scenarios {
+  expected = """
+    routine fields(x) \{
+      # a: 0..8 unused | 8..16 | 16..24 in memory (its address escapes)
+      local a.16 8 at 16
+      a.8 = x
+      i = 1
+      y = a.8
+      p = addr a.16, 8
+      call show(p)
+      return y
+    }
+    """
+
+  with_tool(() => {
+    expect run_command("", input: fields).stdout.contains(expected)
   })
 }
