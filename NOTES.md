@@ -1,12 +1,10 @@
 # Notes
 
 ## Open questions
-1. Should the rewrite be able to say that an `addr` escapes? The use that made it one may vanish, as when
-   the address is stored in a record that nobody reads. The comparison still treats it as an escape. But
-   if the output is given back as input, it's followed, and a run in which another pointer reaches its
-   bytes is then skipped.
-2. Should `addr v[i of 4 by 4], 4` be accepted where `i` is known? It's still refused, so that whether
-   input is valid doesn't depend on its paths. With a number for the index, it's accepted.
+1. Is it right that a known address that could be 0 isn't settled against 0, or as a branch? Addresses
+   wrap, so `p - 0x700000000000` is 0 if `p` is the first byte of the outermost call's frame, and isn't in
+   a deeper call. No one answer would keep rule 1, so that test stays, and its `addr` escapes. That's only
+   so for the 4,096 offsets that come to 0 at some depth of calls, whoever really calls the routine.
 
 ## Rules that must always hold
 1. My rewritten routine returns the same values as the original.
@@ -25,6 +23,9 @@
 10. An address is followed, or an index taken as known, only if each such access touches those same
     bytes on every run, and nothing else that the routine does depends on that address.
 11. Rules 1, 2, 4 and 6 hold against the routine as I wrote it, and that's what the comparison runs.
+12. A test is settled only if it has that answer on every run, at any depth of calls.
+13. A settled test, by itself, keeps nothing in memory.
+14. The whole output is valid input.
 
 ## Other rules
 - Nothing is promised of a run in which the original faults, as at an index that's out of range, or a
@@ -32,7 +33,15 @@
 - An operator's result is known only if both operands are known at that statement. So `x * 0` isn't, nor
   is `x + y` where the paths give 1 and 2, or 2 and 1. A number that's stored and loaded again isn't known.
 - A statement that no path reaches reads nothing, so it makes no `addr` an escape. An `addr` there is left
-  out. Any other statement there keeps its pointers and its variable indexes.
+  out. Any other statement there keeps its pointers and its variable indexes, and no test there is settled.
+- `==` and `!=` are settled between two known addresses, or a known address and a known 0. So is a branch
+  on a known address. That holds even if the address escapes by another use.
+- Two known addresses are equal if they're at the same offset in the frame, whichever `addr` or record
+  each came from. So one that's moved past its record's end may equal one in the next record.
+- A settled comparison's answer is a known number. Both ways out of a settled branch still count as paths.
+- The output doesn't say which `addr` statements escaped, so it's judged afresh if it's given back as
+  input. One whose escaping use has gone, or is now skipped by a `goto`, is then followed.
+- `addr v[i of 4 by 4], 4` is refused, even where `i` is known. With a number for the index, it's accepted.
 - A variable that's still read, but whose assignments were all left out, is set to 0 at the routine's top.
 - An index that's written as a number needs room in the record for all of its elements, as a variable does.
 - An index that's known and out of range keeps its elements in memory, as an unknown one does.
@@ -55,8 +64,8 @@
 - A variable that's read, but assigned nowhere in its routine, is a mistake in the input.
 - A shift by 64 or more gives 0.
 - Frames have the addresses from 0x700000000000 up to 0x800000000000, and calls nest up to 4,096 deep.
-  A pointer into that range faults unless it's followed, or reaches only escaped bytes of a call in
-  progress.
+  Each frame starts 4 GiB after its caller's. A pointer into that range faults unless it's followed, or
+  reaches only escaped bytes of a call in progress.
 - Every other address is outside memory, which starts as noise that `--seed` chooses. To try a routine
   on particular bytes, sample another that stores them and then calls it.
 - An instruction takes one step, and so does every 8 bytes of a block or a frame, and every 8
