@@ -14,7 +14,7 @@ import ./values { Cell, Known, Value, value_in }
 
 pub data Findings {
   reaching: Reaching,
-  results: List<Value>,     // What each statement assigns. An address that escapes is unknown.
+  results: List<Value>,     // What each statement assigns.
   pointers: Set<Variable>,  // No other variable is ever given a followed address.
 }
 
@@ -135,13 +135,14 @@ fn Point.perform(edit self, findings: Findings, routine: Routine, position: Size
   spec recalled = self
 
   value = findings.results[position]
-  if value is not :unknown and value != values.result_of(instruction, position, @known) {
+  expected = values.result_of(instruction, position, @known)
+  if value is not :unknown and value != expected and value != expected.as_escaped() {
     fail Flaw.wrong_result
   }
 
-  forms = Forms.of(routine, instruction, @known, value is :address(_, _))
+  forms = Forms.of(routine, instruction, @known, value.is_followed())
   for variable in forms.plain.read_variables() {
-    if value_in(@known, variable) is :address(_, _) { fail Flaw.missed_escape }
+    if value_in(@known, variable).is_followed() { fail Flaw.missed_escape }
   }
 
   assigned = instruction.assigned_variables()
@@ -196,7 +197,7 @@ fn Point.recall(edit self, findings: Findings, routine: Routine, variable: Varia
   if choices.first() is some(first) and choices.all(choice => choice == first) {
     @known[variable] = first
   } else {
-    if choices.any(choice => choice is :address(_, _)) { fail Flaw.missed_escape }
+    if choices.any(choice => choice.is_followed()) { fail Flaw.missed_escape }
     @known[variable] = :unknown
   }
 }
@@ -214,7 +215,7 @@ fn Point.assign(edit self, findings: Findings, routine: Routine, definition: Def
   }
 
   (variable, value) = (definition.variable, findings.value_of(routine, definition))
-  if value is :address(_, _) and not findings.pointers.has(variable) { fail Flaw.missed_pointer }
+  if value.is_followed() and not findings.pointers.has(variable) { fail Flaw.missed_pointer }
   @known[variable] = value
   if findings.reaching.is_tracked[variable] {
     for number in findings.reaching.among(@possible, variable) { @possible.remove(number) }

@@ -15,14 +15,14 @@ fn applied(statements: Str, results: [Value], has_pointers: Bool = true) -> List
 
 test "findings that are right are applied, even if they say less than they could" {
   statements = "p = addr a, 8; next:; store1 [p+1], 0"
-  expect applied(statements, [:address(0, 0)])[2] == :store(:local(1), :constant(0), 1)
+  expect applied(statements, [:address(0, 0, :followed)])[2] == :store(:local(1), :constant(0), 1)
   expect applied(statements, [])[2] == :store(:pointer(1, 1), :constant(0), 1)
 }
 
 test "a wrong value is refused" {
   expect applied("i = 1", [:number(2)]) fails :wrong_result
   expect applied("i = c", [:number(0)]) fails :wrong_result
-  expect applied("p = addr a, 8", [:address(0, 1)]) fails :wrong_result
+  expect applied("p = addr a, 8", [:address(0, 1, :followed)]) fails :wrong_result
   expect applied("top:; i = i + 1; if c goto top; store1 a[i of 8 by 1], 0", [
     :unknown,
     :number(1),
@@ -31,8 +31,21 @@ test "a wrong value is refused" {
 
 test "an address that escapes can't be followed" {
   use = each("call f(p)", "q = p", "store8 [p+1], 0", "if c goto join; p = c; join:; store1 [p], 0")
-  expect applied("p = addr a, 8; {use}", [:address(0, 0)]) fails :missed_escape
-  expect applied("p = addr a, 8", [:address(0, 0)], has_pointers: false) fails :missed_pointer
+  expect applied("p = addr a, 8; {use}", [:address(0, 0, :followed)]) fails :missed_escape
+  expect applied(
+    "p = addr a, 8",
+    [:address(0, 0, :followed)],
+    has_pointers: false,
+  ) fails :missed_pointer
+}
+
+test "an address that escapes is still known, and its statements stay" {
+  statements = "p = addr a, 8; q = p + 1; next:; store1 [q], 0; call f(q)"
+  (first, second) = (Value.address(0, 0, :escaped), Value.address(0, 1, :escaped))
+  expect applied(statements, [first, second]) == applied(statements, [])
+  expect applied(statements, [first, first]) fails :wrong_result
+  expect applied(statements, [first, :address(0, 1, :followed)]) fails :wrong_result
+  expect applied(statements, [:address(0, 0, :followed), second]) fails :missed_escape
 }
 
 test "definitions that miss a path are refused" {

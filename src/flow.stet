@@ -137,7 +137,7 @@ fn Flow.receive(edit self, node: NodeId, value: Value) {
 pub fn Flow.lost_addresses(self) -> Set<Size> {
   var origins = Set<Size>()
   for node in @nodes {
-    some(:address(origin, _)) = node.value else continue
+    some(:address(origin, _, _)) = node.value else continue
     if node.users.any(user => @nodes[user].value is some(:unknown)) { origins.add(origin) }
   }
 

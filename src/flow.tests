@@ -8,7 +8,7 @@ fn index_after(statements: Str) -> Text {
   known = Flow.of(routine).known_at(routine.body.size - 2) else return "not reached"
   match known.value_at(0) {
     :number(number) => "{Int.wrap(number)}"
-    :address(_, offset) => "a + {Int.wrap(offset)}"
+    :address(_, offset, _) => "a + {Int.wrap(offset)}"
     :unknown => "unknown"
   }
 }

@@ -56,13 +56,10 @@ fn findings_of(routine: Routine) -> Findings {
   escaped = escaped_addresses(routine, flow)
   var results = List<Value>(), pointers = Set<Variable>()
   for position, instruction in routine.body {
-    result = flow.result_at(position)
-    is_escaped = result is :address(origin, _) and escaped.has(origin)
-    if result is :address(_, _) and not is_escaped {
-      pointers.extend(instruction.assigned_variables())
-    }
-
-    results.push(if is_escaped { :unknown } else { result })
+    var result = flow.result_at(position)
+    if result is :address(origin, _, _) and escaped.has(origin) { result = result.as_escaped() }
+    if result.is_followed() { pointers.extend(instruction.assigned_variables()) }
+    results.push(result)
   }
 
   Findings { reaching: flow.reaching, results, pointers }
@@ -76,9 +73,9 @@ fn escaped_addresses(routine: Routine, flow: Flow) -> Set<Size> {
   var escaped = flow.lost_addresses()
   for position, instruction in routine.body {
     known = flow.known_at(position) else continue
-    forms = Forms.of(routine, instruction, known, flow.result_at(position) is :address(_, _))
+    forms = Forms.of(routine, instruction, known, flow.result_at(position).is_followed())
     for variable in forms.plain.read_variables() {
-      if value_in(known, variable) is :address(origin, _) { escaped.add(origin) }
+      if value_in(known, variable) is :address(origin, _, _) { escaped.add(origin) }
     }
   }
 

@@ -16,8 +16,7 @@ pub spec fn Forms.are_of(self, routine: Routine, instruction: Instruction) -> Bo
     }
 }
 
-// Every address that's known counts as followed. `makes_address` says that the statement assigns
-// one.
+// `makes_address` says that the statement assigns a followed address.
 pub fn Forms.of(
   routine: Routine,
   instruction: Instruction,
@@ -32,7 +31,7 @@ pub fn Forms.of(
       or makes_address and instruction is :move(_, _) | :compute(_, _, _, _) | :address(_, _, _))
   claim every before: State, after: State {
     if values.is_right_for(known, instruction, before, after)
-        and values.reads_no_address(result.plain, known) {
+        and values.reads_nothing_followed(result.plain, known) {
       in_step.does_alike(before, result.marked, after, result.plain)
     }
   }
@@ -80,7 +79,7 @@ fn place_forms(routine: Routine, place: Place, size: Offset, known: Known) -> (P
     if every variable: Variable {
       (if place.reads(variable) {
         value_in(known, variable).describes(values.cell_of(before, after, variable))
-      }) and if result.1.reads(variable) { value_in(known, variable) is not :address(_, _) }
+      }) and if result.1.reads(variable) { not value_in(known, variable).is_followed() }
     } {
       in_step.touches_alike(before, result.0, after, result.1)
     }
@@ -93,7 +92,7 @@ fn place_forms(routine: Routine, place: Place, size: Offset, known: Known) -> (P
   }
 
   if place is :pointer(base, distance)
-      and value_in(known, base) is :address(origin, offset)
+      and value_in(known, base) is :address(origin, offset, :followed)
       and routine.body.get(origin) is some(:address(_, first, taken))
       and Offset.of(offset +% distance) is some(start)
       and first <= start <= first + taken - size {

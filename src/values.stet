@@ -5,7 +5,17 @@ import ./meaning { State }
 
 // An address has the position of the `addr` that it came from. Its offset is in the frame, and
 // wraps.
-pub type Value = number(u64) | address(origin: Size, offset: u64) | unknown
+pub type Value = number(u64) | address(origin: Size, offset: u64, fate: Fate) | unknown
+
+// An address counts as followed until the search is over, and its `addr` is judged.
+pub type Fate = followed | escaped
+
+pub fn Value.is_followed(self) -> Bool { self is :address(_, _, :followed) }
+
+// The same value, once its `addr` is found to escape.
+pub fn Value.as_escaped(self) -> Value {
+  if self is :address(origin, offset, _) { :address(origin, offset, :escaped) } else { self }
+}
 
 // The values of the variables that a statement reads. One that isn't listed is unknown.
 pub type Known = Map<Variable, Value>
@@ -23,7 +33,8 @@ pub spec fn cell_of(before: State, after: State, variable: Variable) -> Cell {
 pub spec fn Value.describes(self, cell: Cell) -> Bool {
   match self {
     :number(number) => cell.marked == number and cell.plain == number
-    :address(_, offset) => cell.marked == cell.frame +% offset
+    :address(_, offset, fate) =>
+      cell.marked == cell.frame +% offset and (fate is :followed or cell.plain == cell.marked)
     :unknown => cell.marked == cell.plain
   }
 }
@@ -42,9 +53,9 @@ pub spec fn is_right_for(
   }
 }
 
-pub spec fn reads_no_address(instruction: Instruction, known: Known) -> Bool {
+pub spec fn reads_nothing_followed(instruction: Instruction, known: Known) -> Bool {
   every variable: Variable {
-    if instruction.reads(variable) { value_in(known, variable) is not :address(_, _) }
+    if instruction.reads(variable) { not value_in(known, variable).is_followed() }
   }
 }
 
@@ -63,7 +74,7 @@ pub fn result_of(instruction: Instruction, position: Size, known: Known) -> Valu
     :move(_, from) => value_of(from, known)
     :compute(_, left, operator, right) =>
       applied(value_of(left, known), operator, value_of(right, known))
-    :address(_, offset, _) => :address(position, u64(offset))
+    :address(_, offset, _) => :address(position, u64(offset), :followed)
     else => :unknown
   }
 }
@@ -78,9 +89,11 @@ fn value_of(operand: Operand, known: Known) -> Value {
 fn applied(left: Value, operator: Operator, right: Value) -> Value {
   match (left, operator, right) {
     (:number(first), _, :number(second)) => :number(machine.apply(operator, first, second))
-    (:address(origin, offset), :add, :number(distance))
-      | (:number(distance), :add, :address(origin, offset)) => :address(origin, offset +% distance)
-    (:address(origin, offset), :subtract, :number(distance)) => :address(origin, offset -% distance)
+    (:address(origin, offset, fate), :add, :number(distance))
+      | (:number(distance), :add, :address(origin, offset, fate)) =>
+        :address(origin, offset +% distance, fate)
+    (:address(origin, offset, fate), :subtract, :number(distance)) =>
+      :address(origin, offset -% distance, fate)
     else => :unknown
   }
 }

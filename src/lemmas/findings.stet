@@ -221,7 +221,7 @@ proof fn result_is_right(
     if marked.assigns(variable) and before.perform(marked) is some(next) {
       match values.result_of(instruction, position, known) {
         :number(number) => next.variable(variable) == number
-        :address(_, offset) => next.variable(variable) == before.frame +% offset
+        :address(_, offset, _) => next.variable(variable) == before.frame +% offset
         :unknown => true
       }
     }
