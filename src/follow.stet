@@ -1,4 +1,5 @@
-// Decides which addresses are followed, and turns the accesses that are known into plain places.
+// Decides which addresses are followed, turns the accesses that are known into plain places, and
+// settles the tests on known addresses.
 import ./findings { Findings }
 import ./flow { Flow }
 import ./forms { Forms }

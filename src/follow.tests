@@ -39,7 +39,12 @@ test "any other use is an escape, and then all of that address's pointers stay" 
   use = each(
     "call f(q)",
     "return q",
-    "x = q == 0",
+    "x = q == 1",
+    "x = c != q",
+    "x = 0 < q",
+    "x = q <= p",
+    "if c goto join; q = 0; join:; x = q == 0",
+    "if c goto join; n = 1; join:; x = q == n",
     "x = q - p",
     "x = 8 - q",
     "x = q + c",
@@ -86,12 +91,55 @@ test "a statement that no path reaches reads nothing" {
     == "store1 a, 1; return 0; call f(p); r = q"
 }
 
-test "random routines follow just what a slow, plain model does" {
+test "a known address isn't 0, whichever way round that's asked" {
+  (comparison, answer) = each(("p == 0", 0), ("0 == p", 0), ("p != n", 1), ("n != p", 1))
+  expect plain("p = addr a, 8; n = 2 - 2; next:; x = {comparison}")
+    == "n = 2 - 2; next:; x = {answer}"
+}
+
+test "known addresses are equal if they're at the same offset in the frame" {
+  expect plain("p = addr a, 16; p = p + 8; q = addr a+8, 1; x = p == q; y = p != q; z = p == p")
+    == "x = 1; y = 0; z = 1"
+  expect plain("p = addr a, 16; q = addr b, 16; x = p == q; p = p + 32; y = p == q")
+    == "x = 0; y = 1"
+  expect plain("p = addr a, 16; q = p + 0x100000000; x = p == q") == "x = 0"
+}
+
+test "an answer is a known number, and nothing else is simplified" {
+  expect plain(
+    "p = addr a, 16; i = p != 0; next:; q = p + i; x = load1 [q]; y = load1 b[i of 2 by 4]"
+  ) == "i = 1; next:; x = load1 a+1; y = load1 b+4"
+  expect plain("p = addr a, 8; n = p == 0; x = p == n; y = n == 0; if y goto end; z = 1; end:")
+    == "n = 0; x = 0; y = n == 0; if y goto end; z = 1; end:"
+}
+
+test "a comparison is settled though an address escapes, and the other one doesn't" {
+  expect plain("p = addr a, 8; q = addr b, 8; call f(p); r = p + 1; next:; x = r == q; y = r != 0")
+    == "p = addr a, 8; call f(p); r = p + 1; next:; x = 0; y = 1"
+  statements = "p = addr a, 8; if c goto join; p = addr a, 8; join:; x = p == 0"
+  expect plain(statements) == statements
+}
+
+test "a comparison isn't settled if a later lap of a loop could change it" {
+  statements = "p = addr a, 8; top:; x = p == n; n = p != 0; if c goto top"
+  expect plain(statements) == "p = addr a, 8; top:; x = p == n; n = 1; if c goto top"
+}
+
+test "an address that's 0 in some call's frame isn't settled against 0" {
+  null = "p = addr b, 8; p = p - {each("0x700000000020", "0x700100000020", "0x7fff00000020")}"
+  expect plain("{null}; x = p == 0") == "{null}; x = p == 0"
+  expect plain("{null}; x = p == p") == "x = 1"
+  distance = each("32", "0x700000000000", "0x700000000021", "0x6fff00000020", "0x800000000020")
+  expect plain("p = addr b, 8; p = p - {distance}; x = p == 0") == "x = 0"
+}
+
+test "random routines follow and settle just what a slow, plain model does" {
   set_time_limit(120s)
-  var followed = 0, escaped = 0
+  var followed = 0, escaped = 0, settled = 0
+  checks = each(0, 3)
   for seed in 0..3000 {
-    program =
-      parser.parse(tangled.program_text(seed, if seed % 100 == 0 { 200 } else { seed % 25 }))
+    size = if seed % 100 == 0 { 200 } else { seed % 25 }
+    program = parser.parse(tangled.program_text(seed, size, checks))
     forms = Followed.of(program)
     body = forms.plain.routines["f"].body.filter(instruction => instruction is not :left_out)
     expect (seed, body) == (seed, plain_model.plain_body(program.routines["f"]))
@@ -99,18 +147,30 @@ test "random routines follow just what a slow, plain model does" {
 
     places = forms.marked.routines["f"].body.flat_map(instruction => instruction.places())
     followed += places.count(place => place is :followed(_, _))
+    for position, written in program.routines["f"].body {
+      if (written, forms.plain.routines["f"].body[position])
+          is (:compute(_, _, _, _), :move(_, _)) {
+        settled += 1
+      }
+    }
+
     escaped += body.count(instruction => instruction is :address(_, _, _))
   }
 
-  // The routines have plenty of both.
-  expect followed > 2000 and escaped > 2000
+  // The routines have plenty of each. Fewer are followed in those with checks, since one that isn't
+  // settled is an escape.
+  if checks == 0 {
+    expect followed > 2000 and escaped > 2000
+  } else {
+    expect followed > 1000 and escaped > 2000 and settled > 2000
+  }
 }
 
 test "a routine is rewritten exactly as if it had been written with plain places" (
   seed: u32,
   order: Order,
 ) {
-  program = parser.parse(tangled.program_text(seed, 12))
+  program = parser.parse(tangled.program_text(seed, 12, checks: seed % 3))
   var by_hand = copy program
   for name, routine in program.routines {
     by_hand.routines[name].body = plain_model.plain_body(routine)

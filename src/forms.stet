@@ -2,9 +2,10 @@
 import ./in_step
 import ./ir { Instruction, Offset, Place, Routine, Variable }
 import ./meaning { State }
-import ./values { Known, value_in }
+import ./values { Known, value_in, value_of }
 
-// A statement as it was written, with what's followed marked, and as it is with plain places.
+// A statement as it was written, with what's followed marked, and as it is with plain places and
+// settled tests.
 pub data Forms { marked: Instruction, plain: Instruction }
 
 // What's true of the forms whether or not a run ever comes to them.
@@ -45,6 +46,9 @@ pub fn Forms.of(
       marked: instruction,
       plain: :left_out,
     }
+    :compute(to, left, operator, right)
+      if values.settled(value_of(left, known), operator, value_of(right, known))
+        is some(answer) => Forms { marked: instruction, plain: :move(to, :constant(answer)) }
     :load(to, from, width) => {
       (marked, plain) = place_forms(routine, from, width, known)
       Forms { marked: :load(to, marked, width), plain: :load(to, plain, width) }

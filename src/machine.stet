@@ -207,6 +207,12 @@ fn Run.set(edit self, frame: Frame, variable: ir.Variable, value: u64) {
   @variables[frame.first_variable + variable] = value
 }
 
+// Whether some call's frame, at some depth, would put address 0 at this offset. Offsets wrap.
+pub fn can_be_null(offset: u64) -> Bool {
+  frame = 0 -% offset
+  stack_base <= frame < stack_end and frame % ir.max_frame_size == 0
+}
+
 // The address of the frame of the call that's running.
 fn Run.frame_address(self) -> u64 { stack_base + u64((@frames.size - 1) * ir.max_frame_size) }
 

@@ -276,3 +276,45 @@ test "README's example of followed addresses" with scenarios {
     expect run_command("", input: fields).stdout.contains(expected)
   })
 }
+
+test "a null check or a self-copy check keeps no record in memory" with scenarios {
+  with_tool(() => {
+    expect_case("null_check")
+    expect_case("self_copy_check")
+    expect_case("settled_answers", options: "--order big")
+  })
+}
+
+test "a test that isn't settled stays, and its addresses escape" with scenarios {
+  with_tool(() => expect_case("unsettled_tests"))
+}
+
+// `f(n)` makes `n` nested calls, and says whether `q` is 0 in the innermost.
+fn null_at(depth: Int) -> Text {
+  """
+    routine f(n) \{
+    local a 8
+    p = addr a, 8
+    q = p - {0x7000_0000_0000 + (depth << 32)}
+    is_null = q == 0
+    if n goto deeper
+    return is_null
+    deeper:
+    n = n - 1
+    is_null = call f(n)
+    return is_null
+    }
+    sample f({depth})
+    sample f({depth ^ 1})
+    """
+}
+
+test "a null check still finds an address that wraps to 0, at any depth of calls" with scenarios {
+  depth = each(0, 1, 4095)
+  with_tool(() => {
+    ran = run_command("--samples 0", input: null_at(depth))
+    expect ran.stdout.contains("f({depth}) returns 1 and")
+      and ran.stdout.contains("f({depth ^ 1}) returns 0 and")
+    expect ran.stdout.ends_with("# Runs: 4 the same, 0 different, 0 skipped.\n")
+  })
+}

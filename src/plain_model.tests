@@ -1,5 +1,5 @@
-// The ticket's rules for following addresses, as plainly as they can be said. It keeps every
-// variable at every statement, and goes over the whole routine until nothing changes.
+// The rules for following addresses and settling tests, as plainly as they can be said. It keeps
+// every variable at every statement, and goes over the whole routine until nothing changes.
 import ./ir { Instruction, Operand, Place, Routine }
 import ./machine
 
@@ -15,7 +15,38 @@ fn cell_of(operand: Operand, cells: [Cell]) -> Cell {
   }
 }
 
-fn computed(left: Cell, operator: ir.Operator, right: Cell) -> Cell {
+// What a known address or number really is, in a call at this depth.
+fn at_depth(routine: Routine, exact: Exact, depth: Int) -> u64 {
+  match exact {
+    :number(number) => number
+    :past_address(origin, distance) => {
+      :address(_, first, _) = routine.body[origin] else panic("it came from an `addr`")
+      u64(0x7000_0000_0000 + (depth << 32) + first) +% distance
+    }
+  }
+}
+
+// A comparison is settled if it's of a kind that may be, and has one answer at every depth.
+fn answer_of(routine: Routine, left: Cell, operator: ir.Operator, right: Cell) -> u64? {
+  (one, other) = (try left.exact, try right.exact)
+  is_kind = (one, other) is (:past_address(_, _), :past_address(_, _) | :number(0))
+    | (:number(0), :past_address(_, _))
+  if not is_kind or operator is not :equal | :not_equal { return none }
+
+  answer = machine.apply(operator, at_depth(routine, one, 0), at_depth(routine, other, 0))
+  for depth in 1..4096 {
+    (first, second) = (at_depth(routine, one, depth), at_depth(routine, other, depth))
+    if machine.apply(operator, first, second) != answer { return none }
+  }
+
+  answer
+}
+
+fn computed(routine: Routine, left: Cell, operator: ir.Operator, right: Cell) -> Cell {
+  if answer_of(routine, left, operator, right) is some(answer) {
+    return Cell { exact: :number(answer) }
+  }
+
   exact: Exact? = match (left.exact, right.exact) {
     (some(:number(a)), some(:number(b))) => :number(machine.apply(operator, a, b))
     (some(:past_address(at, a)), some(:number(b))) if operator is :add | :subtract =>
@@ -27,12 +58,17 @@ fn computed(left: Cell, operator: ir.Operator, right: Cell) -> Cell {
   Cell { exact, origins: left.origins.union(right.origins) }
 }
 
-fn cells_after(instruction: Instruction, position: Int, take before: List<Cell>) -> List<Cell> {
+fn cells_after(
+  routine: Routine,
+  instruction: Instruction,
+  position: Int,
+  take before: List<Cell>,
+) -> List<Cell> {
   var cells = before
   match instruction {
     :move(to, from) => cells[to] = cell_of(from, cells)
     :compute(to, left, operator, right) =>
-      cells[to] = computed(cell_of(left, cells), operator, cell_of(right, cells))
+      cells[to] = computed(routine, cell_of(left, cells), operator, cell_of(right, cells))
     :address(to, _, _) => cells[to] = Cell {
       exact: :past_address(position, 0),
       origins: Set.of([position]),
@@ -62,7 +98,7 @@ fn all_cells(routine: Routine) -> List<List<Cell>?> {
   while replace(edit has_changed, false) {
     for position, instruction in routine.body {
       before = all[position] else continue
-      after = cells_after(instruction, position, before)
+      after = cells_after(routine, instruction, position, before)
       for next, other in routine.body {
         is_next = next == position + 1 and instruction is not :jump(_) | :leave(_)
         is_target = instruction is :jump(to) | :jump_if(_, to) and other == :label(to)
@@ -99,7 +135,7 @@ fn escapes_by_place(routine: Routine, place: Place, size: Int, cells: [Cell]) ->
 fn escapes_by(routine: Routine, instruction: Instruction, cells: [Cell]) -> List<Cell> {
   match instruction {
     :move(to, _) | :compute(to, _, _, _) => {
-      result = cells_after(instruction, 0, cells)[to]
+      result = cells_after(routine, instruction, 0, cells)[to]
       if result.exact is some(:past_address(_, _)) { [] } else { [result] }
     }
     :load(_, place, width) => escapes_by_place(routine, place, width, cells)
@@ -127,7 +163,7 @@ fn resolved(routine: Routine, place: Place, size: Int, cells: [Cell], escaped: S
   place
 }
 
-// The routine's body, as it would be if it had been written with plain places.
+// The routine's body, as it would be if it had been written with plain places and no settled tests.
 pub fn plain_body(routine: Routine) -> List<Instruction> {
   all = all_cells(routine)
   var escaped = Set<Int>()
@@ -140,12 +176,16 @@ pub fn plain_body(routine: Routine) -> List<Instruction> {
   for position, instruction in routine.body {
     cells = all[position] else List.filled(routine.variables.size, Cell {})
     if instruction is :move(to, _) | :compute(to, _, _, _) | :address(to, _, _)
-        and cells_after(instruction, position, cells)[to].exact is some(:past_address(origin, _))
+        and cells_after(routine, instruction, position, cells)[to].exact
+          is some(:past_address(origin, _))
         and not escaped.has(origin) {
       continue
     }
 
     body.push(match instruction {
+      :compute(to, left, operator, right)
+        if answer_of(routine, cell_of(left, cells), operator, cell_of(right, cells))
+          is some(answer) => :move(to, :constant(answer))
       :load(to, from, width) => :load(to, resolved(routine, from, width, cells, escaped), width)
       :store(to, from, width) => :store(resolved(routine, to, width, cells, escaped), from, width)
       :fill(to, byte, size) => :fill(resolved(routine, to, size, cells, escaped), byte, size)

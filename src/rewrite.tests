@@ -116,8 +116,9 @@ test "random routines return and write the same, and move no more bytes" {
 test "following addresses changes no result, outside write or traffic of a tangled routine" {
   set_time_limit(120s)
   var compared = 0
+  checks = each(0, 3)
   for seed in 0..3000 {
-    original = parser.parse(tangled.program_text(seed, seed % 25))
+    original = parser.parse(tangled.program_text(seed, seed % 25, checks))
     order = Order.all[seed % 2]
     (marked, split) = (Followed.of(original).marked, followed_rewrite(original, order))
     for run in 0..4 {

@@ -7,13 +7,16 @@ const variables = ["p", "q", "r", "i", "j"]
 type Writer { rng: random.Rng, label_count: Int, text: Text = "" }
 
 // The first routine is `f(out, c)`, which branches on the bits of `c`. It has about this many
-// parts.
-pub fn program_text(seed: Int, size: Size) -> Text {
+// parts, and `checks` adds some that test a pointer.
+pub fn program_text(seed: Int, size: Size, checks: Size = 0) -> Text {
   var rng = random.new(seed)
   label_count = 1 + rng.below(1 + size / 4)
   var writer = Writer { rng, label_count }
   var parts = List.filled_by(size, _ => writer.part())
   for label in 0..label_count { parts.insert(writer.rng.below(parts.size + 1), "l{label}:") }
+  for _ in 0..checks {
+    parts.insert(writer.rng.below(parts.size + 1), writer.check())
+  }
 
   // The last lines are never run, and just give each variable an assignment.
   """
@@ -80,6 +83,19 @@ fn Writer.part(edit self) -> Text {
     36 => @pick(["goto {label}", "return h", "if 0 goto {label}"])
     else => @rare_part(label)
   }
+}
+
+// Most of these are settled, if their pointers are known. An answer goes on to be used as a number.
+fn Writer.check(edit self) -> Text {
+  // This makes `r` 0 if `p` is the frame's first byte.
+  if @rng.chance(0.05) { return "r = p - 0x700000000000\nx = r == 0\nh = h + x" }
+
+  var left = @pointer()
+  var right = if @rng.chance(0.5) { @pointer() } else { @pick(["0", "0", "0", "i", "1"]) }
+  if @rng.chance(0.3) { swap(edit left, edit right) }
+  operator = if @rng.chance(0.9) { @pick(["==", "!="]) } else { @pick(["<", "<="]) }
+  answer = @counter()
+  "{answer} = {left} {operator} {right}\nh = h * 3\nh = h + {answer}"
 }
 
 // Most of these make an address escape.

@@ -12,6 +12,11 @@ pub type Fate = followed | escaped
 
 pub fn Value.is_followed(self) -> Bool { self is :address(_, _, :followed) }
 
+// Whether it's a known address that isn't 0 on any run.
+fn Value.is_never_null(self) -> Bool {
+  self is :address(_, offset, _) and not machine.can_be_null(offset)
+}
+
 // The same value, once its `addr` is found to escape.
 pub fn Value.as_escaped(self) -> Value {
   if self is :address(origin, offset, _) { :address(origin, offset, :escaped) } else { self }
@@ -79,7 +84,7 @@ pub fn result_of(instruction: Instruction, position: Size, known: Known) -> Valu
   }
 }
 
-fn value_of(operand: Operand, known: Known) -> Value {
+pub fn value_of(operand: Operand, known: Known) -> Value {
   match operand {
     :variable(variable) => value_in(known, variable)
     :constant(number) => :number(number)
@@ -94,6 +99,19 @@ fn applied(left: Value, operator: Operator, right: Value) -> Value {
         :address(origin, offset +% distance, fate)
     (:address(origin, offset, fate), :subtract, :number(distance)) =>
       :address(origin, offset -% distance, fate)
-    else => :unknown
+    else => if settled(left, operator, right) is some(answer) { :number(answer) } else { :unknown }
   }
+}
+
+// The answer of a comparison that's settled. It's none for any other arithmetic.
+pub fn settled(left: Value, operator: Operator, right: Value) -> u64? {
+  if operator is not :equal | :not_equal { return none }
+  are_equal = match (left, right) {
+    (:address(_, first, _), :address(_, second, _)) => first == second
+    (_, :number(0)) if left.is_never_null() => false
+    (:number(0), _) if right.is_never_null() => false
+    else => return none
+  }
+
+  u64(if operator is :equal { are_equal } else { not are_equal })
 }
