@@ -51,7 +51,7 @@ test "any other use is an escape, and then all of that address's pointers stay" 
     "x = q * 1",
     "store8 b, q",
     "store8 [q], q",
-    "if q goto end; end:",
+    "if c goto join; q = 0; join:; if q goto end; end:",
     "x = load1 b[q of 2 by 1]",
     "x = load1 [q-1]",
     "x = load8 [q+1]",
@@ -125,17 +125,39 @@ test "a comparison isn't settled if a later lap of a loop could change it" {
   expect plain(statements) == "p = addr a, 8; top:; x = p == n; n = 1; if c goto top"
 }
 
-test "an address that's 0 in some call's frame isn't settled against 0" {
+test "a branch on a known address is a `goto`, even if that address escapes" {
+  expect plain("p = addr a, 8; q = p + 99; next:; if q goto end; end:") == "next:; goto end; end:"
+  expect plain("p = addr a, 8; if p goto end; end:; call f(p)")
+    == "p = addr a, 8; goto end; end:; call f(p)"
+}
+
+test "what a settled branch skips still stays, and counts" {
+  expect plain("p = addr a, 8; if p goto end; i = 1; end:; x = load1 b[i of 2 by 1]")
+    == "goto end; i = 1; end:; x = load1 b[i of 2 by 1]"
+  expect plain("p = addr a, 8; if p goto end; call f(p); end:")
+    == "p = addr a, 8; goto end; call f(p); end:"
+  expect plain("p = addr a, 8; if p goto end; store1 [p], 1; x = p == 0; end:")
+    == "goto end; store1 a, 1; x = 0; end:"
+}
+
+test "a test that no path reaches isn't settled" {
+  expect plain("p = addr a, 8; return 0; x = p == 0; if p goto end; end:")
+    == "return 0; x = p == 0; if p goto end; end:"
+}
+
+test "an address that's 0 in some call's frame isn't settled against 0, or as a branch" {
   null = "p = addr b, 8; p = p - {each("0x700000000020", "0x700100000020", "0x7fff00000020")}"
   expect plain("{null}; x = p == 0") == "{null}; x = p == 0"
+  expect plain("{null}; if p goto end; end:") == "{null}; if p goto end; end:"
   expect plain("{null}; x = p == p") == "x = 1"
   distance = each("32", "0x700000000000", "0x700000000021", "0x6fff00000020", "0x800000000020")
-  expect plain("p = addr b, 8; p = p - {distance}; x = p == 0") == "x = 0"
+  expect plain("p = addr b, 8; p = p - {distance}; x = p == 0; if p goto end; end:")
+    == "x = 0; goto end; end:"
 }
 
 test "random routines follow and settle just what a slow, plain model does" {
   set_time_limit(120s)
-  var followed = 0, escaped = 0, settled = 0
+  var followed = 0, escaped = 0, answers = 0, branches = 0
   checks = each(0, 3)
   for seed in 0..3000 {
     size = if seed % 100 == 0 { 200 } else { seed % 25 }
@@ -148,9 +170,10 @@ test "random routines follow and settle just what a slow, plain model does" {
     places = forms.marked.routines["f"].body.flat_map(instruction => instruction.places())
     followed += places.count(place => place is :followed(_, _))
     for position, written in program.routines["f"].body {
-      if (written, forms.plain.routines["f"].body[position])
-          is (:compute(_, _, _, _), :move(_, _)) {
-        settled += 1
+      match (written, forms.plain.routines["f"].body[position]) {
+        (:compute(_, _, _, _), :move(_, _)) => answers += 1
+        (:jump_if(_, _), :jump(_)) => branches += 1
+        else => {}
       }
     }
 
@@ -162,7 +185,7 @@ test "random routines follow and settle just what a slow, plain model does" {
   if checks == 0 {
     expect followed > 2000 and escaped > 2000
   } else {
-    expect followed > 1000 and escaped > 2000 and settled > 2000
+    expect followed > 1000 and escaped > 2000 and answers > 2000 and branches > 500
   }
 }
 

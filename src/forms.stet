@@ -49,6 +49,10 @@ pub fn Forms.of(
     :compute(to, left, operator, right)
       if values.settled(value_of(left, known), operator, value_of(right, known))
         is some(answer) => Forms { marked: instruction, plain: :move(to, :constant(answer)) }
+    :jump_if(condition, to) if value_of(condition, known).is_never_null() => Forms {
+      marked: instruction,
+      plain: :jump(to),
+    }
     :load(to, from, width) => {
       (marked, plain) = place_forms(routine, from, width, known)
       Forms { marked: :load(to, marked, width), plain: :load(to, plain, width) }

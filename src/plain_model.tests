@@ -42,6 +42,11 @@ fn answer_of(routine: Routine, left: Cell, operator: ir.Operator, right: Cell) -
   answer
 }
 
+// A branch asks whether its condition isn't 0.
+fn is_settled_branch(routine: Routine, condition: Cell) -> Bool {
+  answer_of(routine, condition, :not_equal, Cell { exact: :number(0) }) == 1
+}
+
 fn computed(routine: Routine, left: Cell, operator: ir.Operator, right: Cell) -> Cell {
   if answer_of(routine, left, operator, right) is some(answer) {
     return Cell { exact: :number(answer) }
@@ -143,6 +148,7 @@ fn escapes_by(routine: Routine, instruction: Instruction, cells: [Cell]) -> List
     :fill(to, _, size) => escapes_by_place(routine, to, size, cells)
     :copy_block(to, from, size) =>
       escapes_by_place(routine, to, size, cells) + escapes_by_place(routine, from, size, cells)
+    :jump_if(condition, _) if is_settled_branch(routine, cell_of(condition, cells)) => []
     :jump_if(condition, _) => [cell_of(condition, cells)]
     :call(_, _, operands) | :leave(operands) => operands.map(operand => cell_of(operand, cells))
     else => []
@@ -186,6 +192,7 @@ pub fn plain_body(routine: Routine) -> List<Instruction> {
       :compute(to, left, operator, right)
         if answer_of(routine, cell_of(left, cells), operator, cell_of(right, cells))
           is some(answer) => :move(to, :constant(answer))
+      :jump_if(condition, to) if is_settled_branch(routine, cell_of(condition, cells)) => :jump(to)
       :load(to, from, width) => :load(to, resolved(routine, from, width, cells, escaped), width)
       :store(to, from, width) => :store(resolved(routine, to, width, cells, escaped), from, width)
       :fill(to, byte, size) => :fill(resolved(routine, to, size, cells, escaped), byte, size)

@@ -14,8 +14,8 @@ pub fn program_text(seed: Int, size: Size, checks: Size = 0) -> Text {
   var writer = Writer { rng, label_count }
   var parts = List.filled_by(size, _ => writer.part())
   for label in 0..label_count { parts.insert(writer.rng.below(parts.size + 1), "l{label}:") }
-  for _ in 0..checks {
-    parts.insert(writer.rng.below(parts.size + 1), writer.check())
+  for number in 0..checks {
+    parts.insert(writer.rng.below(parts.size + 1), writer.check(number))
   }
 
   // The last lines are never run, and just give each variable an assignment.
@@ -86,16 +86,22 @@ fn Writer.part(edit self) -> Text {
 }
 
 // Most of these are settled, if their pointers are known. An answer goes on to be used as a number.
-fn Writer.check(edit self) -> Text {
+fn Writer.check(edit self, number: Int) -> Text {
   // This makes `r` 0 if `p` is the frame's first byte.
-  if @rng.chance(0.05) { return "r = p - 0x700000000000\nx = r == 0\nh = h + x" }
+  may_wrap = @rng.chance(0.05)
+  (setup, tested) = if may_wrap { ("r = p - 0x700000000000", "r") } else { ("", @pointer()) }
 
-  var left = @pointer()
+  // A branch that's always taken would never end if it went backward, so this one skips a part.
+  if @rng.chance(0.25) {
+    return "{setup}\nif {tested} goto k{number}\n{@part()}\nk{number}:"
+  }
+
+  var left = tested
   var right = if @rng.chance(0.5) { @pointer() } else { @pick(["0", "0", "0", "i", "1"]) }
   if @rng.chance(0.3) { swap(edit left, edit right) }
   operator = if @rng.chance(0.9) { @pick(["==", "!="]) } else { @pick(["<", "<="]) }
   answer = @counter()
-  "{answer} = {left} {operator} {right}\nh = h * 3\nh = h + {answer}"
+  "{setup}\n{answer} = {left} {operator} {right}\nh = h * 3\nh = h + {answer}"
 }
 
 // Most of these make an address escape.

@@ -13,7 +13,7 @@ pub type Fate = followed | escaped
 pub fn Value.is_followed(self) -> Bool { self is :address(_, _, :followed) }
 
 // Whether it's a known address that isn't 0 on any run.
-fn Value.is_never_null(self) -> Bool {
+pub fn Value.is_never_null(self) -> Bool {
   self is :address(_, offset, _) and not machine.can_be_null(offset)
 }
 
