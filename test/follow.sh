@@ -46,3 +46,18 @@ expect_kept 'every address reaches every label' 6000 'for (i = 0; i < n; i++) {
     for (k = 0; k < 7; k++) line("if 0 goto l" (37 * i + 101 * j + 499 * k) % n)
   }
 }'
+
+# Each block checks its three addresses against 0, and against those of the block before it. The
+# answers are its indexes.
+expect_kept 'every address is tested' 0 'for (i = 0; i < n; i++) {
+  line("l" i ":")
+  for (j = 0; j < 3; j++) line("p" i "_" j " = addr r" i "+" 8 * j ", 8")
+  for (j = 0; j < 3; j++) {
+    p = "p" i "_" j; before = "p" (i ? i - 1 : 0) "_" (j + 1) % 3
+    line("c = " p " == 0"); line("if c goto l" (i ? i - 1 : 0)); line("store4 [" p "], x")
+    line("c = " p " != " before); line("y = load4 r" i "[c of 2 by 8]"); line("x = x + y")
+  }
+  line("if p" i "_0 goto l" i + 1); line("x = 0")
+}
+line("l" n ":")'
+test "$(grep -c -e ' [=!]= ' -e ' of 2 by ' -e 'if p' out)" = 0
