@@ -8,6 +8,7 @@ import bitset { BitSet }
 import ./forms { Forms }
 import ./in_step
 import ./ir { Instruction, Label, Routine, Variable }
+import ./machine
 import ./meaning { State, Steps }
 import ./reaching { Definition, Reaching }
 import ./values { Cell, Known, Value, value_in }

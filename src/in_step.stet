@@ -4,6 +4,7 @@ part lemmas/in_step
 
 import ./byte_order { Order }
 import ./ir { Instruction, Place, Routine, Variable }
+import ./machine
 import ./meaning { State, Steps }
 import ./pins
 
@@ -71,7 +72,8 @@ pub spec fn are_alike(before: State, after: State) -> Bool {
 }
 
 // Whether two statements touch the same bytes, and are given the same values. A statement that does
-// nothing but set a variable may be left out, since this has to hold of the later ones too.
+// nothing but set a variable may be left out, since this has to hold of the later ones too. A
+// test may be replaced by the answer that it really has.
 pub spec fn does_alike(
   before: State,
   marked: Instruction,
@@ -80,6 +82,9 @@ pub spec fn does_alike(
 ) -> Bool {
   match (marked, plain) {
     (:move(_, _) | :compute(_, _, _, _) | :followed_address(_, _, _), :left_out) => true
+    (:compute(to, left, operator, right), :move(same, :constant(answer))) =>
+      same == to and machine.apply(operator, before.value(left), before.value(right)) == answer
+    (:jump_if(condition, to), :jump(same)) => same == to and before.value(condition) != 0
     (:load(to, from, width), :load(same, place, size)) =>
       same == to and size == width and touches_alike(before, from, after, place)
     (:store(to, from, width), :store(place, same, size)) => same == from

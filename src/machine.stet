@@ -50,6 +50,7 @@ type Run {
   variables: List<u64> = [],
   traffic: Traffic = Traffic {},
 }
+  claim @frames.size <= max_depth
 
 pub fn Machine.new(program: Program) -> Machine {
   Machine { program, layouts: program.routines.map((_, routine) => layout_of(routine, program)) }
@@ -207,14 +208,25 @@ fn Run.set(edit self, frame: Frame, variable: ir.Variable, value: u64) {
   @variables[frame.first_variable + variable] = value
 }
 
+// Whether a call's frame may start at this address.
+pub spec fn is_frame(address: u64) -> Bool {
+  any depth in 0..max_depth { address == stack_base + depth * ir.max_frame_size }
+}
+
 // Whether some call's frame, at some depth, would put address 0 at this offset. Offsets wrap.
 pub fn can_be_null(offset: u64) -> Bool {
+  claim result == is_frame(0 -% offset)
+
   frame = 0 -% offset
   stack_base <= frame < stack_end and frame % ir.max_frame_size == 0
 }
 
 // The address of the frame of the call that's running.
-fn Run.frame_address(self) -> u64 { stack_base + u64((@frames.size - 1) * ir.max_frame_size) }
+fn Run.frame_address(self) -> u64 {
+  claim is_frame(result)
+
+  stack_base + u64((@frames.size - 1) * ir.max_frame_size)
+}
 
 fn Run.locate(self, machine: Machine, frame: Frame, place: Place, size: Offset) -> Location {
   match place {

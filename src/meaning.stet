@@ -110,10 +110,12 @@ pub spec fn State.comes_before(self, later: State) -> Bool {
   @written.is_prefix_of(later.written) and @calls.is_prefix_of(later.calls)
 }
 
-// Records start as 0, and so do variables, but for the arguments. The rest may be anything.
+// Records start as 0, and so do variables, but for the arguments. The call may be at any depth,
+// and the rest may be anything.
 pub spec fn State.is_start_of(self, routine: Routine, order: Order) -> Bool {
   @routine == routine
     and @order == order
+    and machine.is_frame(@frame)
     and @values.size <= min(routine.parameter_count, routine.variables.size)
     and @memory.size >= ir.max_frame_size
     and every at in 0..ir.max_frame_size { @memory[at] == 0 }

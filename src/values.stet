@@ -44,14 +44,14 @@ pub spec fn Value.describes(self, cell: Cell) -> Bool {
   }
 }
 
-// Whether it's right about each variable that the statement reads.
+// Whether it's right about each variable that the statement reads, in a frame that a call may have.
 pub spec fn is_right_for(
   known: Known,
   instruction: Instruction,
   before: State,
   after: State,
 ) -> Bool {
-  every variable: Variable {
+  machine.is_frame(before.frame) and every variable: Variable {
     if instruction.reads(variable) {
       value_in(known, variable).describes(cell_of(before, after, variable))
     }

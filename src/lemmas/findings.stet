@@ -100,7 +100,7 @@ spec fn Findings.describes(
   before: State,
   after: State,
 ) -> Bool {
-  point.is_reached and every variable: Variable {
+  point.is_reached and machine.is_frame(before.frame) and every variable: Variable {
     if variable < routine.variables.size {
       @allows(routine, point, variable, values.cell_of(before, after, variable))
     }
@@ -115,11 +115,13 @@ spec fn Findings.describes_label(
   before: State,
   after: State,
 ) -> Bool {
-  @reaching.at_label.get(label) is some(some(possible)) and every variable: Variable {
-    if variable < routine.variables.size {
-      @permits(routine, possible, variable, values.cell_of(before, after, variable))
+  machine.is_frame(before.frame)
+    and @reaching.at_label.get(label) is some(some(possible))
+    and every variable: Variable {
+      if variable < routine.variables.size {
+        @permits(routine, possible, variable, values.cell_of(before, after, variable))
+      }
     }
-  }
 }
 
 spec fn Findings.describes_next(
@@ -261,7 +263,8 @@ proof fn stays_described(
   steps: Int,
 ) {
   require findings.leads_through(routine, points, marked, plain),
-    start.values.size <= routine.parameter_count
+    start.values.size <= routine.parameter_count,
+    machine.is_frame(start.frame)
   decreases steps
   claim if start.after_steps(marked, steps) is some((position, before)) {
     start.after_steps(plain, steps) is some((at, after))

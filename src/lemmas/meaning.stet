@@ -101,7 +101,7 @@ spec fn blank(routine: Routine, order: Order) -> State {
   State {
     routine,
     order,
-    frame: 0,
+    frame: 0x7000_0000_0000,
     values: [],
     memory: repeated_byte(0, 1 << 64),
     written: [],
