@@ -5,6 +5,7 @@ const union: [u8] = embed "../examples/union.ir"
 const union_output: [u8] = embed "../examples/union.out"
 const tour: [u8] = embed "../examples/tour.ir"
 const fields: [u8] = embed "../examples/fields.ir"
+const checked: [u8] = embed "../examples/checked.ir"
 const cases = embed "../test/cases/"
 
 fn with_tool(scene: fn()) { scenarios.run(main, autostart: false, scene) }
@@ -337,5 +338,28 @@ test "a null check still finds an address that wraps to 0, at any depth of calls
     expect ran.stdout.contains("f({depth}) returns 1 and")
       and ran.stdout.contains("f({depth ^ 1}) returns 0 and")
     expect ran.stdout.ends_with("# Runs: 4 the same, 0 different, 0 skipped.\n")
+  })
+}
+
+test "README's example of settled tests" with scenarios {
+  expected = """
+    routine checked(x) \{
+      # a: 0..8
+      # b: 0..8
+      goto ok
+      return -1
+    ok:
+      a.0 = x
+      same = 0
+      if same goto done
+      b.0 = a.0
+    done:
+      y = b.0
+      return y
+    }
+    """
+
+  with_tool(() => {
+    expect run_command("", input: checked).stdout.contains(expected)
   })
 }
