@@ -56,3 +56,54 @@ README.md or NOTES.md names each of these gaps, so none is counted as a bug.
 
 NOTES.md's open question was tried too. `p - 0x700000000000` really is 0 in an outermost call and not
 in a deeper one, so leaving that test unsettled is what keeps the results the same.
+
+## 2027-01-09, at 92bfe60: one bug found
+
+### Bug: a call that names a result variable twice can make the command panic
+    routine three() {
+      return 0, 1, 2
+    }
+    routine f() {
+      local a 32
+      store8 a+16, 7
+      i, j, i = call three()
+    next:
+      x = load8 a[i of 4 by 8]
+      y = load8 a[j of 4 by 8]
+      return x, y
+    }
+    sample f()
+
+**The right answer** is a rewrite that keeps `a` in memory, the line `f() returns 7, 0`, and exit code 0.
+Nothing in README.md or NOTES.md forbids naming a variable twice, as one might to throw a result away,
+and the later result wins elsewhere. The command gives just that answer if the label `next:` is taken
+out, or if the results are `j, i, i`. Even if such a call were bad input, the exit code would be 2.
+
+**What it did:** it printed no rewrite of any routine in the file, and exited with code 101:
+
+    stopped: Panic at src/follow.stet:46 "the findings are wrong: {flaw.text}" (only a test or --dev prints the values)
+
+It also panics on `t, p, t = call three()`, where `t` and `p` are later given addresses that are used
+after a label, though none of the call's results is ever read.
+
+### What was tried
+This looked where the review above didn't. Results were judged by the command's own comparison, and not
+by a separate interpreter.
+- 25,000 random routines whose calls have four results, which may repeat. 2,831 panicked as above.
+- 39,000 more with no repeats, of up to 300 statements, 40 labels and 80 pointers and indexes. None
+  panicked or differed, though in two fifths a routine was never compared. Adding up to 70 unrelated
+  indexes to each changed nothing else in its rewrite.
+- 92,000 random layouts with records of up to 1,500 bytes, overlapping blocks, and limits from 8 to 500.
+  None differed, no block had too many pieces, and small records that didn't escape left memory.
+- Recursion to 4,096 calls and one more, with pointers into callers' frames, and on a 256 KiB stack.
+  Odd spellings of numbers, options just out of range, an empty file, and a folder as the file.
+- Fourteen large shapes, such as 50,000 samples, a call with 50,000 results, and labels in reverse order.
+  Twelve took 6 s at most. The other two are below.
+
+### For the owner to decide
+The four gaps above still stand. One more is like the second, and isn't counted as a bug.
+
+5. **The comparison is slow where routines make very many calls.** `--steps` limits each run, but nothing
+   limits the whole file. A chain of 3,125 routines, each calling the next, took 48 s. A file of 101
+   routines, each calling the next twice, took 92 s and gave exit code 4. Should there be a limit on the
+   steps of all the runs together?
