@@ -181,6 +181,10 @@ test "a sample's results come from the routines that it calls" with scenarios {
   with_tool(() => expect_case("two_calls"))
 }
 
+test "a call may name a result variable twice, and the later result wins" with scenarios {
+  with_tool(() => expect_case(each("repeated_indexes", "repeated_pointers")))
+}
+
 test "outside addresses that differ only in their high bits are different bytes" with scenarios {
   with_tool(() => expect_case("far_apart"))
 }
