@@ -80,7 +80,7 @@ test "a callee changes an escaped byte" {
 
 // One of the variables v0 to v3, or of the routines g0 to g3.
 type Slot = Int where 0 <= it < 4
-data Call { callee: Slot, arguments: (Slot, Slot), first_result: Slot }
+data Call { callee: Slot, arguments: (Slot, Slot), results: [Slot; 4] }
 type Calls = List<Call> where it.size <= 12
 
 // Routine gN has N + 1 results, and no two results of any of them are worked out alike.
@@ -96,7 +96,7 @@ test "each call runs the routine that it names, and each result goes to its own 
   var text = "routine f(v0, v1, v2, v3) \{\n", expected: List<u64> = [1, 2, 3, 4]
   for call in calls {
     (x, y) = call.arguments
-    targets = List.filled_by(call.callee + 1, at => (call.first_result + at) % 4)
+    targets = call.results[..call.callee + 1]  // If one repeats, the later result wins.
     text.add("{targets.map(to => "v{to}").join(", ")} = call g{call.callee}(v{x}, v{y})\n")
     mixed = expected[x] *% 1000003 +% expected[y]
     for at, to in targets { expected[to] = mixed +% u64(10 * call.callee + at) }

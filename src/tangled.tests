@@ -39,6 +39,9 @@ pub fn program_text(seed: Int, size: Size, checks: Size = 0) -> Text {
     store1 [x], y
     return y, x
     }
+    routine four() \{
+    return 0, 1, 2, 1000
+    }
     """
 }
 
@@ -106,7 +109,7 @@ fn Writer.check(edit self, number: Int) -> Text {
 
 // Most of these make an address escape.
 fn Writer.rare_part(edit self, label: Str) -> Text {
-  match @rng.below(9) {
+  match @rng.below(10) {
     0 => "call g({@pointer()})"
     1 => "{@counter()}, {@pointer()} = call g(out)"
     2 => "store8 {@place()}, {@pointer()}"
@@ -115,6 +118,7 @@ fn Writer.rare_part(edit self, label: Str) -> Text {
     5 => "if {@pointer()} goto {label}"
     6 => "return {@pointer()}"
     7 => "i, i = call g(out)"
+    8 => "{List.filled_by(4, _ => @pick(variables)).join(", ")} = call four()"
     else => "{@pointer()} = out"
   }
 }
