@@ -26,6 +26,7 @@
 12. A test is settled only if it has that answer on every run, at any depth of calls.
 13. A settled test, by itself, keeps nothing in memory.
 14. The whole output is valid input.
+15. A call may name its result variables in any order, with any repeats, and the later result wins.
 
 ## Other rules
 - Nothing is promised of a run in which the original faults, as at an index that's out of range, or a

@@ -61,11 +61,13 @@ fn definitions_of(routine: Routine, is_tracked: [Bool]) -> List<Definition> {
   })
 
   for position, instruction in routine.body {
-    for variable in instruction.assigned_variables() { all.push(Definition { variable, position }) }
+    // A call may name a variable more than once, and that's still one definition.
+    for variable in Set.of(instruction.assigned_variables()) {
+      all.push(Definition { variable, position })
+    }
   }
 
   all.retain(definition => is_tracked[definition.variable])
-  all.dedup()
   all.sorted_by(definition => definition.variable)
 }
 
