@@ -197,6 +197,20 @@ test "an index that's written as a number and is out of range is bad input" with
   })
 }
 
+test "a load or a store with a wrong width is refused for that" with scenarios {
+  with_tool(() => {
+    store = "routine f(x) \{\n  local a 32\n  store9 a, x\n  return x\n}\n"
+    expect run_command("--samples 0", input: store)
+      == refusal("line 3: `store9` isn't an access, since a width is 1 to 8 bytes")
+    expect run_command("--samples 0", input: "routine f(p) \{\n  y = load16 [p]\n  return y\n}\n")
+      == refusal("line 2: `load16` isn't an access, since a width is 1 to 8 bytes")
+  })
+}
+
+test "a word such as `load16` is still a name" with scenarios {
+  with_tool(() => expect_case("names_like_accesses"))
+}
+
 test "a record that's only reached by followed addresses leaves memory" with scenarios {
   with_tool(() => {
     expect_case("followed_loop")
