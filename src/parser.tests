@@ -98,3 +98,42 @@ test "mistakes in form" {
   expect mistake_in_body("x = addr [p], 4") == "3: `addr` needs a known offset"
   expect mistake_in_body("x = addr a[p of 2 by 4], 4") == "3: `addr` needs a known offset"
 }
+
+test "an access is accepted if its digits are a width, and is otherwise refused for them" {
+  digits = each(List.filled_by(20, number => "{number}") + ["64", "08", "00", "9".repeat(30)])
+  place = each(" a", " a+8", " a[p of 2 by 8]", " [p]", "[p-8]")
+  for (word, statement) in [
+    ("load{digits}", "x = load{digits}{place}"),
+    ("store{digits}", "store{digits}{place}, p"),
+  ] {
+    expected = if digits.size > 1 or digits is "0" | "9" {
+      "3: `{word}` isn't an access, since a width is 1 to 8 bytes"
+    } else {
+      "none"
+    }
+
+    expect mistake_in_body(statement) == expected
+  }
+}
+
+test "a word with a wrong width is like any other name, unless a place follows it" {
+  word = each("load0", "load16", "store9", "store08", "load", "store", "load16x", "store1.5")
+  statements = each(
+    "NAME = 1\nx = NAME\nx = NAME - 1\nx = NAME -1\nstore1 [NAME], NAME",
+    "NAME, x = call f(p)",
+    "NAME:\ngoto NAME",
+    "local NAME 8\nx = load1 NAME",
+    "x = NAME",
+    "x = NAME % 2",
+    "NAME += 1",
+  )
+
+  expect mistake_in_body(statements.replace("NAME", word))
+    == mistake_in_body(statements.replace("NAME", "other")).replace("other", word)
+}
+
+test "a word that doesn't end in just digits isn't taken for an access" {
+  suffix = each("", "s", "9x", "_9", "1.5")
+  expect mistake_in_body("store{suffix} a, p") == "3: expected `=` at `a, p`"
+  expect mistake_in_body("x = load{suffix} [p]") == "3: expected an operator at `[p]`"
+}
