@@ -63,6 +63,8 @@
 - A record is declared before it's used. Records come in order of their offsets, with a gap between
   each two, and fit in 4 GiB. With no `at`, one starts at the next multiple of 16 after a gap.
 - A variable that's read, but assigned nowhere in its routine, is a mistake in the input.
+- A word such as `store9` or `load08` is refused for its width where a store or a load could stand, if
+  a name or `[` follows it. Anywhere else it's a name like any other.
 - A shift by 64 or more gives 0.
 - Frames have the addresses from 0x700000000000 up to 0x800000000000, and calls nest up to 4,096 deep.
   Each frame starts 4 GiB after its caller's. A pointer into that range faults unless it's followed, or

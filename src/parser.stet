@@ -177,6 +177,18 @@ fn width_after(prefix: Str, word: Str) -> Width? {
   Width.of(try digits.to_int())
 }
 
+// The same, for a word that was just read. One such as `load16` is a name, unless a place follows
+// it.
+fn access_width(prefix: Str, word: Str, edit line: Line) -> Width? {
+  if width_after(prefix, word) is some(width) { return width }
+  digits = try word.strip_prefix(prefix)
+  if not digits.is_empty() and digits.bytes.all(byte => byte.is_digit()) and line.is_at_place() {
+    fail line.mistake("`{word}` isn't an access, since a width is 1 to 8 bytes")
+  }
+
+  none
+}
+
 fn Draft.check_is_free(self, name: Str, line: Line) {
   is_access = width_after("load", name) is not none or width_after("store", name) is not none
   if is_access or keywords.has(name) { fail line.mistake("`{name}` is a keyword") }
@@ -266,7 +278,7 @@ fn read_offset(edit line: Line) -> Offset { line.number_between(0, ir.max_frame_
 fn Draft.instruction(edit self, word: Str, edit line: Line) -> Instruction {
   claim if succeeds { @fits(result) }
 
-  if width_after("store", word) is some(width) {
+  if access_width("store", word, edit line) is some(width) {
     to = @place(edit line).holding(width, line)
     line.skip(",")
     return :store(to, @operand(edit line), width)
@@ -354,7 +366,7 @@ fn Draft.value(edit self, to: Variable, edit line: Line) -> Instruction {
   }
 
   word = line.name()
-  if width_after("load", word) is some(width) {
+  if access_width("load", word, edit line) is some(width) {
     return :load(to, @place(edit line).holding(width, line), width)
   }
 

@@ -20,6 +20,10 @@ pub fn Line.is_at_number(edit self) -> Bool { @scanner.skip_to_token() is some('
 
 pub fn Line.is_at_minus(edit self) -> Bool { @scanner.skip_to_token() is some('-') }
 
+pub fn Line.is_at_place(edit self) -> Bool {
+  @scanner.skip_to_token() is some('a'..='z' | 'A'..='Z' | '_' | '[')
+}
+
 // Each `eat` consumes its argument if that comes next, and returns whether it did.
 pub fn Line.eat(edit self, symbol: Str) -> Bool { @scanner.eat_token(symbol) }
 
