@@ -84,15 +84,29 @@ fn never_compared(names: [Str]) -> Text {
   names.map(name => "scalars: {name} was never compared, {reason}\n").join("")
 }
 
+// What it says of a run, such as "big: f(1)", whose pointer strayed at this statement of a routine.
+fn warning(run: Str, statement: Str, routine: Str) -> Text {
+  reason = "a pointer reaches local bytes that haven't escaped"
+  "scalars: warning: {run} is skipped: {reason} at `{statement}` in {routine}\n"
+}
+
 fn case_file(name: Str) -> Text {
   found = cases.first_where(file => file.0 == name) else panic("there's no such case")
   found.1.utf8_lossy()
 }
 
 // Runs NAME.ir in test/cases/ on its written samples, and expects it to print NAME.out.
-fn expect_case(name: Str, exit_code: Int = 0, stderr: Str = "", options: Str = "") {
-  expect run_command("--samples 0 --steps 1000 {options}", input: case_file("{name}.ir"))
-    == CommandResult { exit_code, stdout: case_file("{name}.out"), stderr }
+fn expect_case(
+  name: Str,
+  exit_code: Int = 0,
+  stderr: Str = "",
+  options: Str = "",
+  random_samples: Int = 0,
+) {
+  expect run_command(
+    "--samples {random_samples} --steps 1000 {options}",
+    input: case_file("{name}.ir"),
+  ) == CommandResult { exit_code, stdout: case_file("{name}.out"), stderr }
 }
 
 test "a routine that was never compared is an error, and is still printed" with scenarios {
@@ -232,7 +246,16 @@ test "a record whose indexes are known leaves memory" with scenarios {
 
 test "a run is skipped if a pointer strays to bytes that only a followed address covers"
     with scenarios {
-  with_tool(() => expect_case("stray_pointer", 4, never_compared(["stray"])))
+  warned = warning("little: stray(7)", "v = load8 [r-8]", "back")
+  with_tool(() => expect_case("stray_pointer", 4, warned + never_compared(["stray"])))
+}
+
+test "a stray pointer gets a warning, even if no comment describes its run" with scenarios {
+  with_tool(() => {
+    expect_case("stray_callee", 0, warning("little: f(1)", "y = load8 [p-8]", "before"))
+    warned = warning("big: g(11)", "y = load8 [p-8]", "g")
+    expect_case("stray_random", 0, warned, "--order big", random_samples: 3)
+  })
 }
 
 // Runs a routine `f()` once under each order. Its statements are separated by semicolons.
