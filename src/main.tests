@@ -142,9 +142,10 @@ test "a call from another routine doesn't count as a run" with scenarios {
   })
 }
 
-test "a run that differs outranks a routine that was never compared" with scenarios {
+test "a run that differs outranks a warning, or a routine that was never compared" with scenarios {
+  other = each("all_skipped.ir", "stray_callee.ir")
   scenarios.run(() => run(split_as_little), autostart: false, () => {
-    ran = run_command("--samples 0", input: case_file("all_skipped.ir") + union.utf8_lossy())
+    ran = run_command("--samples 0", input: case_file(other) + union.utf8_lossy())
     expect ran.exit_code == 1 and ran.stderr == "scalars: a rewrite differs from its original\n"
   })
 }
@@ -152,42 +153,76 @@ test "a run that differs outranks a routine that was never compared" with scenar
 // The file has these routines in this order, which isn't that of their names.
 type Name = north | east | south
 
-// A written sample, which is skipped under the orders that it says.
-data Try { routine: Name, skips_little: Bool, skips_big: Bool }
+type Ending = good | bad_index | stray | endless
+
+// A written sample, and how it ends under each order.
+data Try { routine: Name, little: Ending, big: Ending }
 type Tries = List<Try> where it.size <= 8
 
-fn Try.is_skipped(self, order: Order) -> Bool {
-  if order is :little { @skips_little } else { @skips_big }
+fn Try.ending(self, order: Order) -> Ending {
+  if order is :little { @little } else { @big }
 }
 
-// The first byte of each routine's argument is an index that has to be 0.
+fn Try.call_text(self) -> Text { "{@routine.name}({Int(@little) + 256 * Int(@big)})" }
+
+// The first byte of each routine's argument chooses its ending. A pointer strays in `peek`, which
+// has no runs of its own.
 fn file_of(tries: Tries, only_order: Order?) -> Text {
   var text = if only_order is some(order) { "order {order.name}\n" } else { "" }
-  body = "local u 2\nlocal v 1\nstore2 u, x\ni = load1 u\ny = load1 v[i of 1 by 1]\nreturn y"
-  for routine in Name.all { text.add("routine {routine.name}(x) \{\n{body}\n}\n") }
-  for one in tries {
-    text.add("sample {one.routine.name}({Int(one.skips_little) + 256 * Int(one.skips_big)})\n")
-  }
+  body = """
+    local u 2
+    local v 1
+    store2 u, x
+    ending = load1 u
+    i = ending == {Int(Ending.bad_index)}
+    y = load1 v[i of 1 by 1]
+    i = ending == {Int(Ending.stray)}
+    p = addr v, 1
+    call peek(p, i)
+    i = ending == {Int(Ending.endless)}
+    top:
+    if i goto top
+    return y
+    """
 
+  text.add("routine peek(p, i) \{\np = p + i\ny = load1 [p]\nreturn\n}\n")
+  for routine in Name.all { text.add("routine {routine.name}(x) \{\n{body}\n}\n") }
+  for one in tries { text.add("sample {one.call_text()}\n") }
   text
 }
 
-test "just the routines that were never compared are named, once each and in the file's order" (
+test "just the routines that strayed or were never compared are named, in the file's order" (
   tries: Tries,
   printed: Order,
   is_only_order: Bool,
 ) with scenarios {
-  tried = Order.all.filter(order => order == printed or not is_only_order)
-  expected = Name.all.filter(routine => {
+  tried = [printed, printed.opposite()].filter(order => order == printed or not is_only_order)
+  var warnings = "", uncompared = List<Str>()
+  for routine in Name.all {
     own = tries.filter(one => one.routine == routine)
-    not own.is_empty() and tried.any(order => own.all(one => one.is_skipped(order)))
-  })
+    strays = tried.flat_map(order => {
+      own.filter(one => one.ending(order) is :stray).map(one => "{order.name}: {one.call_text()}")
+    })
+
+    if strays.first() is some(run) { warnings.add(warning(run, "y = load1 [p]", "peek")) }
+    if not own.is_empty() and tried.any(order => own.all(one => one.ending(order) is not :good)) {
+      uncompared.push(routine.name)
+    }
+  }
 
   with_tool(() => {
     input = file_of(tries, if is_only_order { printed } else { none })
-    ran = run_command("--samples 0 --order {printed.name}", input: input)
-    expect ran.exit_code == if expected.is_empty() { 0 } else { 4 }
-    expect ran.stderr == never_compared(expected.map(routine => routine.name))
+    ran = run_command("--samples 0 --steps 100 --order {printed.name}", input: input)
+    expect ran.exit_code == if uncompared.is_empty() { 0 } else { 4 }
+    expect ran.stderr == warnings + never_compared(uncompared)
+  })
+}
+
+test "a warning is whole, however long it is" with scenarios {
+  name = "back".repeat(1000)
+  with_tool(() => {
+    ran = run_command("--samples 0", input: case_file("stray_pointer.ir").replace("back", name))
+    expect ran.stderr.starts_with(warning("little: stray(7)", "v = load8 [r-8]", name))
   })
 }
 

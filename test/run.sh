@@ -17,13 +17,14 @@ if [ -w /dev/full ]; then
   grep -q 'the output is incomplete' err
 fi
 
-# Lost output outranks a routine that was never compared, which then isn't named.
-printf 'routine f() {\ntop:\ngoto top\n}\n' > endless
+# Lost output outranks a routine that was never compared, which then isn't named, and a warning.
+printf 'routine g() {\np = 0x700000000000\nx = load1 [p]\nreturn\n}\n' > endless
+printf 'routine f() {\ntop:\ngoto top\n}\n' >> endless
 if [ -w /dev/full ]; then
   code=0
   "$PROGRAM" endless --steps 10 > /dev/full 2> err || code=$?
   test "$code" = 3
-  test "$(grep -c 'never compared' err)" = 0
+  test "$(grep -c -e 'never compared' -e warning err)" = 0
 fi
 
 # So does a closed pipe. Descriptor 4 writes to one whose only reader, 3, has gone.
@@ -33,3 +34,14 @@ code=0
 "$PROGRAM" endless --steps 10 >&4 2> err || code=$?
 test "$code" = 141
 test ! -s err
+
+# A warning changes neither the output nor the exit code, even if it can't be written.
+printf 'routine f(p) {\nx = load1 [p]\nreturn\n}\nsample f(0x700000000000)\n' > stray
+"$PROGRAM" stray > out 2> err
+grep -q '^scalars: warning: little: f(0x700000000000) is skipped' err
+"$PROGRAM" stray > again 2>&4
+cmp out again
+if [ -w /dev/full ]; then
+  "$PROGRAM" stray > again 2> /dev/full
+  cmp out again
+fi
