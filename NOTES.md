@@ -27,6 +27,7 @@
 13. A settled test, by itself, keeps nothing in memory.
 14. The whole output is valid input.
 15. A call may name its result variables in any order, with any repeats, and the later result wins.
+16. With exit code 0 or 4, I'm warned of just those routines that had a run whose pointer strayed.
 
 ## Other rules
 - Nothing is promised of a run in which the original faults, as at an index that's out of range, or a
@@ -79,5 +80,7 @@
 - A routine that never returns is never compared, so running it gives exit code 4.
 - Each routine that was never compared gets one line on standard error, in the file's order, and the
   exit code is 4. Codes 1, 2, 3 and 141 outrank that, and then those lines aren't printed.
+- A routine gets one warning at most, for its own runs, even if the pointer strayed in a callee. Written
+  samples come before random runs under each order. Warnings are in the file's order.
 - Of a routine's random runs under one order, only the first that's skipped and the first that differs
   are described.

@@ -100,17 +100,21 @@ fn run(split: fn(Followed, Order, plan.Limit) -> Program) -> u8 {
   }
 
   if findings.total.differing > 0 {
-    report_error(exit_differs, "a rewrite differs from its original")
-  } else if not findings.never_compared.is_empty() {
-    for name, _ in program.marked.routines {
-      if findings.never_compared.has(name) {
-        reason = "every run under one byte order or both was skipped"
-        _ = report_error(exit_never_compared, "{name} was never compared, since {reason}")
-      }
-    }
-
-    exit_never_compared
-  } else {
-    0
+    return report_error(exit_differs, "a rewrite differs from its original")
   }
+
+  for name, _ in program.marked.routines {
+    if findings.first_strays.get(name) is some(stray) {
+      io.print_error("scalars: warning: {stray}")
+    }
+  }
+
+  for name, _ in program.marked.routines {
+    if findings.never_compared.has(name) {
+      reason = "every run under one byte order or both was skipped"
+      _ = report_error(exit_never_compared, "{name} was never compared, since {reason}")
+    }
+  }
+
+  if findings.never_compared.is_empty() { 0 } else { exit_never_compared }
 }

@@ -13,6 +13,8 @@ pub type Report {
   pub readonly total: Tally = Tally {},
   // The routines whose runs under some order were all skipped.
   pub readonly never_compared: Set<Text> = Set(),
+  // Describes the first run of each routine that was skipped for a stray pointer.
+  pub readonly first_strays: Map<Text, Text> = Map(),
   rows: List<List<Text>> = [],
   remarks: List<Text> = [],
 }
@@ -57,7 +59,7 @@ pub fn Report.compare(
         verdict = pair.run(sample, trials.seed)
         @remark(order, sample, describe(verdict, original, rewritten))
         tally.add(verdict)
-        @total.add(verdict)
+        @count(order, sample, verdict, original)
       }
     }
 
@@ -74,11 +76,20 @@ pub fn Report.compare(
       }
 
       tally.add(verdict)
-      @total.add(verdict)
+      @count(order, sample, verdict, original)
     }
 
     if tally.is_all_skipped() { @never_compared.add(name) }
     @rows.push(row(routine, rewritten.routines[name], order, tally))
+  }
+}
+
+fn Report.count(edit self, order: Order, sample: Sample, verdict: Verdict, original: Program) {
+  @total.add(verdict)
+  if verdict is :skipped(stop)
+      and stop.reason is :stray_pointer
+      and not @first_strays.has(sample.routine) {
+    @first_strays[sample.routine] = remark_text(order, sample, skip_text(stop, original))
   }
 }
 
@@ -120,7 +131,11 @@ fn is_first_problem(verdict: Verdict, earlier: Tally) -> Bool {
 }
 
 fn Report.remark(edit self, order: Order, sample: Sample, text: Str) {
-  @remarks.push("{order.name}: {printer.sample_text(sample)} {text}")
+  @remarks.push(remark_text(order, sample, text))
+}
+
+fn remark_text(order: Order, sample: Sample, text: Str) -> Text {
+  "{order.name}: {printer.sample_text(sample)} {text}"
 }
 
 fn describe(verdict: Verdict, original: Program, rewritten: Program) -> Text {
@@ -129,10 +144,12 @@ fn describe(verdict: Verdict, original: Program, rewritten: Program) -> Text {
       written = outcome.writes.bytes.size.with_noun("byte", "bytes")
       "returns {results_text(outcome.results)} and writes {written} outside, before and after"
     }
-    :skipped(stop) => "is skipped: {stop_text(stop, original)}"
+    :skipped(stop) => skip_text(stop, original)
     :differs(difference) => "DIFFERS: {difference_text(difference, rewritten)}"
   }
 }
+
+fn skip_text(stop: Stop, original: Program) -> Text { "is skipped: {stop_text(stop, original)}" }
 
 fn results_text(results: [u64]) -> Text {
   if results.is_empty() { "nothing" } else { printer.numbers_text(results) }
