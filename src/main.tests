@@ -134,6 +134,10 @@ test "random runs count, as written samples do" with scenarios {
   })
 }
 
+test "random runs get fewer steps once one of them has run out" with scenarios {
+  with_tool(() => expect_case("fewer_steps", random_samples: 4))
+}
+
 test "a call from another routine doesn't count as a run" with scenarios {
   caller = "routine caller() \{\nx = call pick(3)\nreturn x\n}\nsample caller()"
   with_tool(() => {
