@@ -78,3 +78,76 @@ test "skipped random runs are counted every time, and described once" {
   expect report.total == Tally { skipped: 5 }
   expect report.remarks == ["big: f() is skipped: it ran out of steps in f"]
 }
+
+// A run takes more steps the larger `n` is. It strays if `n` is 5, and has a bad index if it's 6.
+fn counter_text(name: Str) -> Text {
+  """
+    routine {name}(n) \{
+    local a 1
+    p = n == 5
+    p = p * 0x700000000000
+    x = load1 [p]
+    i = n == 6
+    x = load1 a[i of 1 by 1]
+    n = n + 1
+    top:
+    n = n - 1
+    if n goto top
+    return
+    }
+    """
+    + "\n"
+}
+
+type FewSteps = Int where 1 <= it <= 1000
+type WrittenArguments = List<u8> where it.size <= 3
+
+test "each run gets the steps that it should, and the first that strays is kept" (
+  seed: u64,
+  max_steps: FewSteps,
+  written: WrittenArguments,
+) {
+  samples = written.map(n => "sample f({n})\n").join("")
+  program = parser.parse(counter_text("f") + counter_text("g") + samples)
+  var report = Report(), rows = List<Text>(), first_strays = Map<Text, Text>()
+  for order in Order.all {
+    report.compare(program, program, order, Trials { random_samples: 24, seed, max_steps })
+    for name, routine in program.routines {
+      var runs = program.samples.filter(one => one.routine == name).map(one => (one, seed, false))
+      var rng = random.new(seed)
+      for _ in 0..24 {
+        runs.push((compare.random_sample(routine, edit rng), rng.next(), true))
+      }
+
+      var steps = max_steps, skipped = 0
+      for (sample, noise, is_random) in runs {
+        _ = Machine(program).run(sample, order, noise, steps) catch stop {
+          skipped += 1
+          if is_random and stop.reason is :out_of_steps { steps = (max_steps + 19) / 20 }
+          if stop.reason is :stray_pointer {
+            _ = first_strays.get_or_insert(name, "{order.name}: {printer.sample_text(sample)}")
+          }
+        }
+      }
+
+      rows.push("{name} {order.name} {runs.size - skipped} 0 {skipped}")
+    }
+  }
+
+  expect report.rows.map(row => row[..5].join(" ")) == rows
+  expect report.first_strays.map((name, text) => "{name} {text.cut_text(" is skipped").0}")
+    == first_strays.map((name, run) => "{name} {run}")
+}
+
+// Only an argument of 0 or 1 returns, and that takes 10 steps.
+test "a twentieth of the steps is rounded up" {
+  text = routine_text("{"x = 0;".repeat(6)} x = 1 < p; top:; if x goto top; return")
+  program = parser.parse(text)
+  same_with = [180, 181, 1000].map(max_steps => {
+    var report = Report()
+    report.compare(program, program, :big, Trials { random_samples: 64, seed: 1, max_steps })
+    report.total.same
+  })
+
+  expect same_with[0] < same_with[1] and same_with[1] == same_with[2]
+}
