@@ -74,6 +74,8 @@
   on particular bytes, sample another that stores them and then calls it.
 - An instruction takes one step, and so does every 8 bytes of a block or a frame, and every 8
   variables or results of a call.
+- Only an original that runs out of steps cuts the steps of later random runs, and they're cut just once.
+  A rewrite that runs out is a difference.
 - A block counts as one access for every 8 bytes. Splitting it can raise the number of accesses.
 - A routine was never compared if, under either order that was tried, its own row of the table has at
   least one run, and all of them were skipped. Being called by another routine doesn't count as a run.

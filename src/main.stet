@@ -15,10 +15,13 @@ import ./rewrite
 // them with the originals. With no FILE, it reads standard input.
 data Options {
   file: cli.File?,
-  order: Order?,  // the byte order to print for, if not the file's own or little
+  order: Order?,       // the byte order to print for, if not the file's own or little
   samples: Size = 32,  // how many random inputs to try on each routine
-  seed: u64 = 1,  // chooses the random inputs and the outside memory
-  steps: compare.Steps = 1_000_000,  // skip a run whose original takes more steps than this
+  seed: u64 = 1,       // chooses the random inputs and the outside memory
+  // skip a run whose original takes more steps than this. Once one of a routine's
+  // random runs under an order has run out, its later ones under that order get a
+  // twentieth of this, rounded up. Written samples always get all of it
+  steps: compare.Steps = 1_000_000,
   limit: plan.Limit = 64,  // keep blocks with more pieces, and longer uncut stretches, in memory
 }
 

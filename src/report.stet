@@ -42,6 +42,7 @@ pub fn Report.compare(
 
   (before, after) = (Machine(original), Machine(rewritten))
   pair = Pair { original: before, rewritten: after, order, max_steps: trials.max_steps }
+  hurried = Pair { ..pair, max_steps: trials.max_steps.ceil_div(20) }
   written_samples = original.samples.group_by(sample => copy sample.routine)
   for name, routine in original.routines {
     invariant has_counted_runs(old @total, @total)
@@ -63,14 +64,16 @@ pub fn Report.compare(
       }
     }
 
-    var rng = random.new(trials.seed)
+    // If one random run doesn't end, as in a walk along a list of noise, most of the rest won't.
+    var rng = random.new(trials.seed), has_run_out = false
     for _ in 0..trials.random_samples {
       invariant has_counted_runs(old @total, @total)
       invariant tally.same >= 0 and tally.differing >= 0 and tally.skipped >= 0
       invariant if @never_compared.is_empty() { is_tallying(routine.name, order, tally) }
 
       sample = compare.random_sample(routine, edit rng)
-      verdict = pair.run(sample, rng.next())
+      verdict = (if has_run_out { hurried } else { pair }).run(sample, rng.next())
+      if verdict is :skipped(stop) and stop.reason is :out_of_steps { has_run_out = true }
       if is_first_problem(verdict, tally) {
         @remark(order, sample, describe(verdict, original, rewritten))
       }

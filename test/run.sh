@@ -3,6 +3,7 @@
 set -eu
 
 "$PROGRAM" --help | grep -q usage
+"$PROGRAM" --help | grep -q twentieth
 
 code=0
 echo 'routine' | "$PROGRAM" 2> err || code=$?
