@@ -24,3 +24,28 @@ expect_stores 'an index that may be stepped' 50000 'print "i = 0"' '
 
 expect_stores 'a pointer that may be stepped' 50000 'print "p = addr st, " n' '
   print "if x goto s" k "\nstore1 [p], x\np = p + 1\ns" k ":"'
+
+expect_stores 'an index that may be given a new number' 50000 'print "i = x"' '
+  print "if x goto s" k "\ni = " k "\ns" k ":\nstore1 st[i of " n " by 1], x"'
+
+expect_stores 'a pointer that may be given a new address' 50000 'print "p = addr st, 1"' '
+  print "if x goto s" k "\np = addr st+" k ", 1\ns" k ":\nstore1 [p], x"'
+
+expect_stores 'a pointer that stays known' 0 'print "p = addr st, " n' '
+  print "if x goto s" k "\np = p + 0\nstore1 [p], x\ns" k ":"'
+
+expect_stores 'an index that is known at every label, and never the same' 0 '' '
+  print "if x goto s" k "\nstore1 st[i of " n " by 1], x\ns" k ":\ni = i + 1"'
+
+expect_stores 'a new index for each label' 0 '' '
+  print "i" k " = " k "\nif x goto s" k "\ns" k ":\nstore1 st[i" k " of " n " by 1], x"'
+
+expect_stores 'loops that nest 50,000 deep' 50000 '' '
+  print "s" k ":\nstore1 st[i of " n " by 1], x\ni = i + 1"' '
+  for (k = n - 1; k >= 0; k--) print "if x goto s" k'
+
+expect_stores 'jumps that go anywhere' 50000 '' '
+  print "if x goto s" 7919 * k % n "\nstore1 st[i of " n " by 1], x\ni = i + 1\ns" k ":"'
+
+expect_stores 'ten indexes that take turns' 50000 '' '
+  i = "i" k % 10; print "if x goto s" k "\nstore1 st[" i " of " n " by 1], x\n" i " = " i " + 1\ns" k ":"'
