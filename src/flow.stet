@@ -5,6 +5,7 @@
 // no loop is gone through again and again.
 import bitset { BitSet }
 import graph { Graph }
+import ./blocks { Blocks }
 import ./ir { Routine, Variable }
 import ./reaching { Reaching }
 import ./values { Known, Value }
@@ -24,7 +25,7 @@ pub type Flow {
 
 pub fn Flow.of(routine: Routine) -> Flow {
   var flow = Flow {
-    reaching: Reaching.of(routine, tracked_variables(routine)),
+    reaching: Reaching.of(routine, Blocks.of(routine), tracked_variables(routine)),
     nodes: List.filled(routine.body.size, Node {}),
     sources: List.filled(routine.body.size, []),
   }

@@ -1,6 +1,6 @@
 // Finds which assignments to a variable may be the latest when a run comes to each label.
 import bitset { BitSet }
-import graph { Graph }
+import ./blocks { Blocks, entry_block }
 import ./ir { Routine, Variable }
 
 // An assignment. With no position, it's the value that the variable starts with.
@@ -24,21 +24,14 @@ spec fn are_in_order(definitions: [Definition]) -> Bool {
   }
 }
 
-// Runs of statements that are only entered at the top, and only left at the bottom.
-data Blocks { of_position: List<Size>, of_label: List<Size>, flow: Graph, is_reached: List<Bool> }
-
-// This block has no statements, and gives each variable its first value.
-const entry_block = 0
-
 // Only the variables that are tracked get definitions, since each takes a bit at every label.
-pub fn Reaching.of(routine: Routine, is_tracked: [Bool]) -> Reaching {
-  blocks = blocks_of(routine)
+pub fn Reaching.of(routine: Routine, blocks: Blocks, is_tracked: [Bool]) -> Reaching {
   definitions = definitions_of(routine, is_tracked)
 
   // Taking 64 definitions at a time limits how often a block is visited, however the loops nest.
   var words = List.filled(routine.labels.size, List<u64>())
   for first in 0..definitions.size by 64 {
-    arriving = blocks.spread(blocks.effects(definitions, first))
+    arriving = spread(blocks, effects_of(blocks, definitions, first))
     for label, block in blocks.of_label { words[label].push(arriving[block]) }
   }
 
@@ -115,43 +108,20 @@ pub fn Reaching.among(self, set: BitSet, variable: Variable) -> List<Size> {
   numbers
 }
 
-fn blocks_of(routine: Routine) -> Blocks {
-  var of_position = List<Size>(), of_label = List<Size>.filled(routine.labels.size, 0)
-  var edges = List<(Int, Int)>(), block = entry_block
-  for position, instruction in routine.body {
-    previous = routine.body.get(position - 1)
-    if instruction is :label(_) or previous is none | some(:jump(_) | :jump_if(_, _) | :leave(_)) {
-      if previous?.falls_through() else true { edges.push((block, block + 1)) }
-      block += 1
-    }
-
-    if instruction is :label(label) { of_label[label] = block }
-    of_position.push(block)
-  }
-
-  for position, instruction in routine.body {
-    if instruction is :jump(to) | :jump_if(_, to) {
-      edges.push((of_position[position], of_label[to]))
-    }
-  }
-
-  flow = Graph.from_edges(block + 1, edges) else panic("each edge joins two blocks")
-  Blocks { of_position, of_label, flow, is_reached: flow.reached([entry_block]) }
-}
-
 // What a block does to 64 definitions, which have a bit each.
 data Effect { replaced: u64 = 0, made: u64 = 0 }
 
 // Returns each block's effect on the 64 definitions that start at `first`.
-fn Blocks.effects(self, definitions: [Definition], first: Size) -> List<Effect> {
-  var effects = List.filled(@flow.node_count, Effect {})
+fn effects_of(blocks: Blocks, definitions: [Definition], first: Size) -> List<Effect> {
+  var effects = List.filled(blocks.flow.node_count, Effect {})
   group = definitions[first..].first_items(64)
   for variable in Set.of(group.map(definition => definition.variable)) {
     (start, end) = (first_of(definitions, variable), first_of(definitions, Int(variable) + 1))
     var siblings: u64 = 0
     for number in start..end { siblings |= bit_of(number - first) }
     for number in start..end {
-      block = definitions[number].position.map(position => @of_position[position]) else entry_block
+      block =
+        definitions[number].position.map(position => blocks.of_position[position]) else entry_block
       edit effect = effects[block]
       effect.replaced |= siblings
       effect.made = (effect.made & ~siblings) | bit_of(number - first)
@@ -167,11 +137,11 @@ fn bit_of(offset: Int) -> u64 {
 }
 
 // Returns the bits that arrive at each block.
-fn Blocks.spread(self, effects: [Effect]) -> List<u64> {
+fn spread(blocks: Blocks, effects: [Effect]) -> List<u64> {
   var arriving = List.filled(effects.size, u64(0))
   var is_pending = List.filled(effects.size, false), pending = Deque<Size>()
   for block, effect in effects {
-    if effect.made != 0 and @is_reached[block] {
+    if effect.made != 0 and blocks.is_reached[block] {
       is_pending[block] = true
       pending.push_back(block)
     }
@@ -180,7 +150,7 @@ fn Blocks.spread(self, effects: [Effect]) -> List<u64> {
   while pending.pop_front() is some(block) {
     is_pending[block] = false
     leaving = (arriving[block] & ~effects[block].replaced) | effects[block].made
-    for next in @flow.successors(block) {
+    for next in blocks.flow.successors(block) {
       if (leaving & ~arriving[next]) == 0 { continue }
       arriving[next] |= leaving
       if not replace(edit is_pending[next], true) { pending.push_back(next) }
