@@ -15,12 +15,14 @@ import ./values { Cell, Known, Value, value_in }
 
 pub data Findings {
   reaching: Reaching,
+  relayed: List<Known>,     // What some variables hold at each label, with no definitions.
   results: List<Value>,     // What each statement assigns.
   pointers: Set<Variable>,  // No other variable is ever given a followed address.
 }
 
 pub table Flaw      | text: Str {
   missed_definition | "a definition reaches a label unnoticed"
+  wrong_relay       | "a variable may come to a label with another value"
   missed_pointer    | "a pointer isn't listed, or isn't tracked across a label"
   wrong_result      | "a result doesn't follow from its operands"
   missed_escape     | "something depends on a followed address"
@@ -29,7 +31,7 @@ pub table Flaw      | text: Str {
 // What's sure at one point in the pass.
 data Point {
   is_reached: Bool,
-  known: Known = Known(),  // The variables that were used or assigned since the last label.
+  known: Known = Known(),  // The variables that were relayed to the last label, or used since.
   possible: BitSet = BitSet.new(),  // The definitions that may be their variables' latest.
 }
 
@@ -91,7 +93,7 @@ fn Point.advance(edit self, findings: Findings, routine: Routine, position: Size
   if instruction is :label(label) {
     @check_arrival(findings, label)
     self = match findings.reaching.at_label[label] {
-      some(possible) => Point { is_reached: true, possible }
+      some(possible) => Point { is_reached: true, known: findings.relayed[label], possible }
       none => Point { is_reached: false }
     }
 
@@ -112,8 +114,14 @@ fn Point.advance(edit self, findings: Findings, routine: Routine, position: Size
 fn Point.check_arrival(self, findings: Findings, label: Label) {
   claim if succeeds { findings.expects(self, label) }
 
+  if not @is_reached { return }
   is_expected = findings.reaching.at_label[label] is some(expected) and expected.has_all(@possible)
-  if @is_reached and not is_expected { fail Flaw.missed_definition }
+  if not is_expected { fail Flaw.missed_definition }
+  for variable, relayed in findings.relayed[label] {
+    held = @known.get(variable) else fail Flaw.wrong_relay
+    if relayed != held and relayed is not :unknown { fail Flaw.wrong_relay }
+    if relayed != held and held.is_followed() { fail Flaw.missed_escape }
+  }
 }
 
 fn Point.perform(edit self, findings: Findings, routine: Routine, position: Size) -> Forms {

@@ -1,13 +1,22 @@
-import ./flow { Flow }
+import ./blocks { Blocks }
 import ./parser
+
+fn routine_of(statements: Str) -> Routine {
+  text = "routine f(c) \{\nlocal a 8\n{statements.replace(";", "\n")}\nreturn\n}"
+  parser.parse(text).routines["f"]
+}
+
+fn reaching_of(routine: Routine, is_tracked: Bool = true) -> Reaching {
+  Reaching.of(routine, Blocks.of(routine), List.filled(routine.variables.size, is_tracked))
+}
 
 // Applies the right definitions, with these results, to statements that are separated by
 // semicolons.
 fn applied(statements: Str, results: [Value], has_pointers: Bool = true) -> List<Instruction> {
-  text = "routine f(c) \{\nlocal a 8\n{statements.replace(";", "\n")}\nreturn\n}"
-  routine = parser.parse(text).routines["f"]
+  routine = routine_of(statements)
   Findings {
-    reaching: Flow.of(routine).reaching,
+    reaching: reaching_of(routine),
+    relayed: List.filled(routine.labels.size, Known()),
     results: List.filled_by(routine.body.size, at => results.get(at) else :unknown),
     pointers: if has_pointers { Set.of([u32(0), 1, 2]) } else { Set() },
   }.apply(routine).1.body
@@ -54,6 +63,45 @@ test "definitions that miss a path are refused" {
   routine = parser.parse(text).routines["f"]
   jumping = parser.parse(text.replace("if c goto", "goto")).routines["f"]
   results = List<Value>.filled(routine.body.size, :unknown)
-  findings = Findings { reaching: Flow.of(jumping).reaching, results, pointers: Set() }
+  findings = Findings {
+    reaching: reaching_of(jumping),
+    relayed: [Known()],
+    results,
+    pointers: Set(),
+  }
+
   expect findings.apply(routine) fails :missed_definition
+}
+
+// The same with no definitions. The first variable after `c` is relayed to each label, if that has
+// a value here.
+fn relaying(statements: Str, results: [Value], at_labels: [Value?]) -> List<Instruction> {
+  routine = routine_of(statements)
+  Findings {
+    reaching: reaching_of(routine, is_tracked: false),
+    relayed: at_labels.map(one => one.map(value => Map.of_pairs([(u32(1), value)])) else Known()),
+    results: List.filled_by(routine.body.size, at => results.get(at) else :unknown),
+    pointers: Set.of([u32(1)]),
+  }.apply(routine).1.body
+}
+
+test "a relayed value is taken only if every way to its label brings it" {
+  statements = "i = 1; if c goto join; i = 2; join:; store1 a[i of 8 by 1], 0"
+  results: List<Value> = [:number(1), :unknown, :number(2)]
+  expect relaying(statements, results, [Value.number(each(0, 1, 2))]) fails :wrong_relay
+  expect relaying(statements, results, [Value.unknown])[4] is :store(:indexed(_, _), _, _)
+
+  same = statements.replace("2", "1")
+  expect relaying(same, [:number(1), :unknown, :number(1)], [Value.number(1)])[4]
+    == :store(:local(1), :constant(0), 1)
+}
+
+test "a followed address has to be relayed to every label on its way" {
+  statements = "p = addr a, 8; one:; two:; store1 [p], 0"
+  address = Value.address(0, 0, :followed)
+  expect relaying(statements, [address], [address, address])[3]
+    == :store(:local(0), :constant(0), 1)
+  expect relaying(statements, [address], [none, address]) fails :wrong_relay
+  expect relaying(statements, [address], [address, none]) fails :missed_pointer
+  expect relaying(statements, [address], [address, Value.unknown]) fails :missed_escape
 }

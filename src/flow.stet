@@ -1,13 +1,15 @@
 // Works out which values are known at each statement.
 //
 // Values flow through a graph. It has a node for each statement's result, and one for each variable
-// that's read after a label, where its definitions merge. A node's value changes at most twice, so
-// no loop is gone through again and again.
+// that's read after a label, where its definitions merge. A relayed variable has one at each label
+// where it's live, which merges just what the jumps to that label bring. A node's value changes at
+// most twice, so no loop is gone through again and again.
 import bitset { BitSet }
 import graph { Graph }
 import ./blocks { Blocks }
 import ./ir { Routine, Variable }
 import ./reaching { Reaching }
+import ./relays { Relays }
 import ./values { Known, Value }
 
 // A statement's node is its position. The others come after those.
@@ -20,14 +22,22 @@ pub type Flow {
   pub readonly reaching: Reaching,
   nodes: List<Node>,
   sources: List<List<(Variable, NodeId)>>,  // For each statement, where its variables come from.
-  changed: List<NodeId> = [],               // The users of these have yet to be told.
+  relays: List<List<(Variable, NodeId)>> = [],  // For each label, its relayed variables' nodes.
+  changed: List<NodeId> = [],  // The users of these have yet to be told.
 }
 
 pub fn Flow.of(routine: Routine) -> Flow {
+  (blocks, is_wanted) = (Blocks.of(routine), wanted_variables(routine))
+  relays = Relays.of(routine, blocks, is_wanted)
+  is_tracked = List.filled_by(is_wanted.size, at => is_wanted[at] and not relays.is_relayed[at])
   var flow = Flow {
-    reaching: Reaching.of(routine, Blocks.of(routine), tracked_variables(routine)),
+    reaching: Reaching.of(routine, blocks, is_tracked),
     nodes: List.filled(routine.body.size, Node {}),
     sources: List.filled(routine.body.size, []),
+  }
+
+  for live in relays.at_label {
+    flow.relays.push(live.map(variable => (variable, flow.add_node())))
   }
 
   flow.connect(routine)
@@ -46,7 +56,7 @@ pub fn Flow.of(routine: Routine) -> Flow {
 
 // Flags the variables whose values matter across a label. Those are the ones that are read across
 // one, and may be an address or an index, or go into one. After a label, the rest count as unknown.
-fn tracked_variables(routine: Routine) -> List<Bool> {
+fn wanted_variables(routine: Routine) -> List<Bool> {
   var edges = List<(Int, Int)>(), indexes = List<Variable>()
   var is_address = List.filled(routine.variables.size, false)
   var is_carried = List.filled(routine.variables.size, false), assigned: Set<Variable>? = none
@@ -75,10 +85,13 @@ fn tracked_variables(routine: Routine) -> List<Bool> {
 }
 
 fn Flow.connect(edit self, routine: Routine) {
-  var latest = Map<Variable, NodeId>(), label: ir.Label? = none
+  var latest = Map<Variable, NodeId>(), label: ir.Label? = none, falls_through = true
   for position, instruction in routine.body {
     if not @reaching.is_reached[position] { continue }
-    if instruction is :label(next) { (latest, label) = (Map(), next) }
+    if instruction is :label(next) {
+      if falls_through { @relay(routine, edit latest, next) }
+      (latest, label) = (Map.of_pairs(@relays[next]), next)
+    }
 
     for variable in instruction.read_variables() {
       source = latest.get_or_insert_by(variable, () => @add_merge(routine, label, variable))
@@ -90,13 +103,28 @@ fn Flow.connect(edit self, routine: Routine) {
 
     @evaluate(routine, position)
     for variable in instruction.assigned_variables() { latest[variable] = NodeId(position) }
+    if instruction is :jump(to) | :jump_if(_, to) { @relay(routine, edit latest, to) }
+    falls_through = instruction.falls_through()
   }
+}
+
+// Connects the latest values to a label's relayed variables. One that's live there and isn't among
+// the latest has had no label or assignment yet.
+fn Flow.relay(edit self, routine: Routine, edit latest: Map<Variable, NodeId>, to: ir.Label) {
+  for (variable, node) in copy @relays[to] {
+    source = latest.get_or_insert_by(variable, () => @add_merge(routine, none, variable))
+    @nodes[source].users.push(node)
+  }
+}
+
+fn Flow.add_node(edit self) -> NodeId {
+  @nodes.push(Node {})
+  NodeId(@nodes.size - 1)
 }
 
 // Adds a node for the value that a variable has at a label, or else at the routine's start.
 fn Flow.add_merge(edit self, routine: Routine, label: ir.Label?, variable: Variable) -> NodeId {
-  merge = NodeId(@nodes.size)
-  @nodes.push(Node {})
+  merge = @add_node()
   if label is some(at) {
     arriving: BitSet = @reaching.at_label[at] else panic("a path comes to the label")
     numbers = @reaching.among(arriving, variable)
@@ -147,6 +175,13 @@ pub fn Flow.lost_addresses(self) -> Set<Size> {
 
 // What the statement assigns. It's unknown if no path comes to it.
 pub fn Flow.result_at(self, position: Size) -> Value { @nodes[position].value else :unknown }
+
+// What the relayed variables hold at a label.
+pub fn Flow.relayed_to(self, label: Size) -> Known {
+  Map.of(@relays[label], ((variable, node)) => {
+    (variable, @nodes[node].value else panic("a path comes to the label"))
+  })
+}
 
 // It's none if no path comes to the statement.
 pub fn Flow.known_at(self, position: Size) -> Known? {

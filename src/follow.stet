@@ -57,13 +57,21 @@ fn findings_of(routine: Routine) -> Findings {
   escaped = escaped_addresses(routine, flow)
   var results = List<Value>(), pointers = Set<Variable>()
   for position, instruction in routine.body {
-    var result = flow.result_at(position)
-    if result is :address(origin, _, _) and escaped.has(origin) { result = result.as_escaped() }
+    result = with_fate(flow.result_at(position), escaped)
     if result.is_followed() { pointers.extend(instruction.assigned_variables()) }
     results.push(result)
   }
 
-  Findings { reaching: flow.reaching, results, pointers }
+  var relayed = List.filled_by(routine.labels.size, label => flow.relayed_to(label))
+  for edit known in relayed {
+    for _, edit value in known { value = with_fate(value, escaped) }
+  }
+
+  Findings { reaching: flow.reaching, relayed, results, pointers }
+}
+
+fn with_fate(value: Value, escaped: Set<Size>) -> Value {
+  if value is :address(origin, _, _) and escaped.has(origin) { value.as_escaped() } else { value }
 }
 
 // Returns the position of each `addr` that escapes. Those are the ones whose addresses would still

@@ -86,9 +86,15 @@ spec fn Findings.is_start(self, routine: Routine, point: Point) -> Bool {
 // Whether the findings allow for a run that goes from this point to the label.
 spec fn Findings.expects(self, point: Point, label: Label) -> Bool {
   if point.is_reached {
-    @reaching.at_label.get(label) is some(some(expected)) and every number: Int {
-      if point.possible.has(number) { expected.has(number) }
-    }
+    @reaching.at_label.get(label) is some(some(expected))
+      and (every number: Int {
+        if point.possible.has(number) { expected.has(number) }
+      })
+      and @relayed.get(label) is some(known)
+      and every variable, relayed in known {
+        point.known.get(variable) is some(held)
+          and (relayed == held or relayed is :unknown and not held.is_followed())
+      }
   }
 }
 
@@ -117,9 +123,12 @@ spec fn Findings.describes_label(
 ) -> Bool {
   machine.is_frame(before.frame)
     and @reaching.at_label.get(label) is some(some(possible))
+    and @relayed.get(label) is some(known)
     and every variable: Variable {
       if variable < routine.variables.size {
-        @permits(routine, possible, variable, values.cell_of(before, after, variable))
+        cell = values.cell_of(before, after, variable)
+        @permits(routine, possible, variable, cell)
+          and if known.get(variable) is some(value) { value.describes(cell) }
       }
     }
 }
