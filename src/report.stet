@@ -40,12 +40,15 @@ pub fn Report.compare(
     (old @never_compared).is_empty() and has_compared_each_routine()
   }
 
+  claim has_noted_strays(old @first_strays, @first_strays)
+
   (before, after) = (Machine(original), Machine(rewritten))
   pair = Pair { original: before, rewritten: after, order, max_steps: trials.max_steps }
   hurried = Pair { ..pair, max_steps: trials.max_steps.ceil_div(20) }
   written_samples = original.samples.group_by(sample => copy sample.routine)
   for name, routine in original.routines {
     invariant has_counted_runs(old @total, @total)
+    invariant has_noted_strays(old @first_strays, @first_strays)
     invariant if @never_compared.is_empty() {
       (old @never_compared).is_empty() and has_compared_each_routine()
     }
@@ -54,6 +57,7 @@ pub fn Report.compare(
     if written_samples.get(routine.name) is some(samples) {
       for sample in samples {
         invariant has_counted_runs(old @total, @total)
+        invariant has_noted_strays(old @first_strays, @first_strays)
         invariant tally.same >= 0 and tally.differing >= 0 and tally.skipped >= 0
         invariant if @never_compared.is_empty() { is_tallying(routine.name, order, tally) }
 
@@ -68,6 +72,7 @@ pub fn Report.compare(
     var rng = random.new(trials.seed), has_run_out = false
     for _ in 0..trials.random_samples {
       invariant has_counted_runs(old @total, @total)
+      invariant has_noted_strays(old @first_strays, @first_strays)
       invariant tally.same >= 0 and tally.differing >= 0 and tally.skipped >= 0
       invariant if @never_compared.is_empty() { is_tallying(routine.name, order, tally) }
 
@@ -103,6 +108,17 @@ pub spec fn has_counted_runs(before: Tally, after: Tally) -> Bool {
       == before.differing + Pair.run.calls.count(call => call.result is some(:differs(_)))
     and after.skipped
       == before.skipped + Pair.run.calls.count(call => call.result is some(:skipped(_)))
+}
+
+// Whether the routines that are noted have gained just those that had a run whose pointer strayed.
+spec fn has_noted_strays(before: Map<Text, Text>, after: Map<Text, Text>) -> Bool {
+  every name: Text {
+    after.has(name)
+      == (before.has(name)
+        or any Pair.run(_, sample, _) returned verdict {
+          sample.routine == name and verdict is :skipped(Stop { reason: :stray_pointer, .. })
+        })
+  }
 }
 
 // Whether each routine that was run under an order had a run under it that wasn't skipped.
