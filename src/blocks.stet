@@ -8,6 +8,7 @@ pub data Blocks {
   of_label: List<Size>,
   flow: Graph,
   is_reached: List<Bool>,
+  in_order: List<u32>,  // The reached blocks. Loops aside, each is after those that lead to it.
 }
 
 // This block has no statements, and gives each variable its first value.
@@ -34,5 +35,6 @@ pub fn Blocks.of(routine: Routine) -> Blocks {
   }
 
   flow = Graph.from_edges(block + 1, edges) else panic("each edge joins two blocks")
-  Blocks { of_position, of_label, flow, is_reached: flow.reached([entry_block]) }
+  in_order = flow.postorder([entry_block]).reversed()
+  Blocks { of_position, of_label, flow, is_reached: flow.reached([entry_block]), in_order }
 }

@@ -136,16 +136,12 @@ fn bit_of(offset: Int) -> u64 {
   if 0 <= offset < 64 { u64(1) << offset } else { 0 }
 }
 
-// Returns the bits that arrive at each block.
+// Returns the bits that arrive at each block. It starts with one pass in order, so that the bits
+// travel together.
 fn spread(blocks: Blocks, effects: [Effect]) -> List<u64> {
   var arriving = List.filled(effects.size, u64(0))
-  var is_pending = List.filled(effects.size, false), pending = Deque<Size>()
-  for block, effect in effects {
-    if effect.made != 0 and blocks.is_reached[block] {
-      is_pending[block] = true
-      pending.push_back(block)
-    }
-  }
+  var is_pending = copy blocks.is_reached, pending = Deque<Size>()
+  for block in blocks.in_order { pending.push_back(block) }
 
   while pending.pop_front() is some(block) {
     is_pending[block] = false

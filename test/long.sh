@@ -49,3 +49,7 @@ expect_stores 'jumps that go anywhere' 50000 '' '
 
 expect_stores 'ten indexes that take turns' 50000 '' '
   i = "i" k % 10; print "if x goto s" k "\nstore1 st[" i " of " n " by 1], x\n" i " = " i " + 1\ns" k ":"'
+
+# This one does grow with the square, since so many indexes are live at every label. But that's in bits.
+expect_stores '200 indexes that take turns' 50000 '' '
+  i = "i" k % 200; print "if x goto s" k "\nstore1 st[" i " of " n " by 1], x\n" i " = " i " + 1\ns" k ":"'
