@@ -1,10 +1,7 @@
 # Notes
 
 ## Open questions
-1. Is it right that a known address that could be 0 isn't settled against 0, or as a branch? Addresses
-   wrap, so `p - 0x700000000000` is 0 if `p` is the first byte of the outermost call's frame, and isn't in
-   a deeper call. No one answer would keep rule 1, so that test stays, and its `addr` escapes. That's only
-   so for the 4,096 offsets that come to 0 at some depth of calls, whoever really calls the routine.
+None.
 
 ## Rules that must always hold
 1. My rewritten routine returns the same values as the original.
@@ -38,6 +35,8 @@
   out. Any other statement there keeps its pointers and its variable indexes, and no test there is settled.
 - `==` and `!=` are settled between two known addresses, or a known address and a known 0. So is a branch
   on a known address. That holds even if the address escapes by another use.
+- An address that's 0 at some depth of calls isn't settled against 0, or as a branch, and its `addr`
+  escapes. That's so for all 4,096 depths, whoever really calls the routine.
 - Two known addresses are equal if they're at the same offset in the frame, whichever `addr` or record
   each came from. So one that's moved past its record's end may equal one in the next record.
 - A settled comparison's answer is a known number. Both ways out of a settled branch still count as paths.
