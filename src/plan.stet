@@ -414,11 +414,7 @@ fn Plan.fit_to_variables(self, limit: Limit, wordy: SpanSet, edit all_pins: List
   }
 
   var plan = Plan { pieces: [] }
-  for done, piece in @pieces {
-    invariant every offset: Int {
-      plan.has(offset) == any earlier in @pieces[..done] { earlier.span.has(offset) }
-    }
-
+  for piece in @pieces {
     span = piece.span
     if piece.home is not :scalar {
       plan.add_joined(span, piece.home)

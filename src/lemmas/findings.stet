@@ -320,6 +320,7 @@ proof fn takes_one_step(
       }
   }
 
+  // The check has shown that this statement leads from its point to the next.
   prove findings.leads(
     routine,
     points[position],

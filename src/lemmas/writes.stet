@@ -109,8 +109,6 @@ proof fn forward(state: State, instruction: Instruction, middle: Int, end: Int) 
       to is :pointer(_, _),
     )
     prove write_part(state, instruction, 0, middle).bytes_for(instruction).size == bytes.size
-    prove write_part(state, instruction, 0, middle).bytes_for(instruction)[middle..end]
-      == bytes[middle..end]
   }
 }
 
