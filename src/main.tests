@@ -56,6 +56,8 @@ test "input that can't be used is refused" with scenarios {
       == refusal("line 2: expected a name at the end of the line")
     expect run_command("--order big", input: "order little")
       == refusal("the input is only for little-endian machines")
+    expect run_command("--order little", input: "order big\nroutine f() \{\n  return\n}\n")
+      == refusal("the input is only for big-endian machines")
     write_file("binary", [u8(0xff)])
     expect run_command("binary") == refusal("the input isn't UTF-8")
   })
@@ -102,11 +104,36 @@ fn expect_case(
   stderr: Str = "",
   options: Str = "",
   random_samples: Int = 0,
+  steps: Int = 1000,
 ) {
   expect run_command(
-    "--samples {random_samples} --steps 1000 {options}",
+    "--samples {random_samples} --steps {steps} {options}",
     input: case_file("{name}.ir"),
   ) == CommandResult { exit_code, stdout: case_file("{name}.out"), stderr }
+}
+
+test "a file with an order is rewritten and compared under that order alone" with scenarios {
+  with_tool(() => expect_case("union_big"))
+}
+
+test "a record's comment says why each part stays in memory" with scenarios {
+  with_tool(() => {
+    expect_case("bulk_stretch", options: "--limit 8")
+    expect_case("crowded_block", options: "--limit 8")
+    expect_case("indexed_overlap")
+  })
+}
+
+test "a piece gets another name if its own is taken" with scenarios {
+  with_tool(() => expect_case("taken_name"))
+}
+
+test "a read that no path reaches is no escape, and its variable is set to 0" with scenarios {
+  with_tool(() => expect_case("unreached_read"))
+}
+
+test "calls nest up to 4,096 deep, and a run that goes deeper is skipped" with scenarios {
+  with_tool(() => expect_case("deepest_call", steps: 1_000_000))
 }
 
 test "a routine that was never compared is an error, and is still printed" with scenarios {
