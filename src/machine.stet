@@ -34,7 +34,7 @@ data Layout {
   escaped: SpanSet,
 }
 
-pub type Machine { program: read Program, layouts: List<Layout> }
+pub type Machine { pub readonly program: read Program, layouts: List<Layout> }
 
 // A call in progress, and where its bytes and variables start in the run's lists.
 data Frame { routine: Size, first_byte: Size, first_variable: Size }

@@ -2,14 +2,14 @@ import cli
 import io
 import system
 import ./byte_order { Order }
-import ./compare
+import ./comparison { Comparison, Trials, has_compared_each_routine }
 import ./follow { Followed }
 import ./ir { Program }
 import ./parser
 import ./plan
 import ./printer
-import ./report { Report, Trials }
 import ./rewrite
+import ./verdicts
 
 // Breaks each routine's local records into variables, prints the rewritten routines, and compares
 // them with the originals. With no FILE, it reads standard input.
@@ -21,7 +21,7 @@ data Options {
   // skip a run whose original takes more steps than this. Once one of a routine's
   // random runs under an order has run out, its later ones under that order get a
   // twentieth of this, rounded up. Written samples always get all of it
-  steps: compare.Steps = 1_000_000,
+  steps: verdicts.Steps = 1_000_000,
   limit: plan.Limit = 64,  // keep blocks with more pieces, and longer uncut stretches, in memory
 }
 
@@ -42,13 +42,13 @@ fn rewrite_and_compare(
   order: Order,
   options: Options,
   split: fn(Followed, Order, plan.Limit) -> Program,
-  edit findings: Report,
+  edit comparison: Comparison,
 ) -> Text {
-  claim findings.total.differing >= old findings.total.differing
-  claim findings.total.differing > old findings.total.differing
-    or compare.Pair.run never returned :differs(_)
-  claim if findings.never_compared.is_empty() {
-    (old findings.never_compared).is_empty() and report.has_compared_each_routine()
+  claim comparison.total.differing >= old comparison.total.differing
+  claim comparison.total.differing > old comparison.total.differing
+    or verdicts.Pair.run never returned :differs(_)
+  claim if comparison.never_compared.is_empty() {
+    (old comparison.never_compared).is_empty() and has_compared_each_routine()
   }
 
   text = printer.program_text(split(program, order, options.limit))
@@ -57,16 +57,16 @@ fn rewrite_and_compare(
   // has to here too, even if the use that let it out has gone.
   rewritten = parser.parse(text) catch e { panic("the rewrite can't be read back: {e.message}") }
   trials = Trials { random_samples: options.samples, seed: options.seed, max_steps: options.steps }
-  findings.compare(program.marked, rewritten, order, trials)
+  comparison.try_program(program.marked, rewritten, order, trials)
   text
 }
 
 fn main() -> u8 {
   // The command never succeeds after a run that differed.
-  claim if result == 0 { compare.Pair.run never returned :differs(_) }
+  claim if result == 0 { verdicts.Pair.run never returned :differs(_) }
 
   // Nor does it if a routine was run under an order, and never compared under it.
-  claim if result == 0 { report.has_compared_each_routine() }
+  claim if result == 0 { has_compared_each_routine() }
 
   run(rewrite.split_followed)
 }
@@ -89,35 +89,35 @@ fn run(split: fn(Followed, Order, plan.Limit) -> Program) -> u8 {
   }
 
   program = Followed.of(parsed)
-  var findings = Report()
-  rewritten = rewrite_and_compare(program, order, options, split, edit findings)
+  var comparison = Comparison()
+  rewritten = rewrite_and_compare(program, order, options, split, edit comparison)
   if program.marked.order is none {
-    _ = rewrite_and_compare(program, order.opposite(), options, split, edit findings)
+    _ = rewrite_and_compare(program, order.opposite(), options, split, edit comparison)
   }
 
   io.with_stdout(add => {
     add(rewritten)
-    add("\n{findings.text()}")
+    add("\n{comparison.text()}")
   }) catch e {
     return report_error(exit_output_lost, "the output is incomplete: {e.text()}")
   }
 
-  if findings.total.differing > 0 {
+  if comparison.total.differing > 0 {
     return report_error(exit_differs, "a rewrite differs from its original")
   }
 
   for name, _ in program.marked.routines {
-    if findings.first_strays.get(name) is some(stray) {
+    if comparison.first_strays.get(name) is some(stray) {
       io.print_error("scalars: warning: {stray}")
     }
   }
 
   for name, _ in program.marked.routines {
-    if findings.never_compared.has(name) {
+    if comparison.never_compared.has(name) {
       reason = "every run under one byte order or both was skipped"
       _ = report_error(exit_never_compared, "{name} was never compared, since {reason}")
     }
   }
 
-  if findings.never_compared.is_empty() { 0 } else { exit_never_compared }
+  if comparison.never_compared.is_empty() { 0 } else { exit_never_compared }
 }

@@ -1,22 +1,23 @@
 import ./parser
+import ./printer
 
-fn report_on(original: Str, rewritten: Str, random_samples: Size, seed: u64 = 1) -> Report {
-  var report = Report()
+fn comparison_of(original: Str, rewritten: Str, random_samples: Size, seed: u64 = 1) -> Comparison {
+  var comparison = Comparison()
   trials = Trials { random_samples, seed, max_steps: 1000 }
-  report.compare(parser.parse(original), parser.parse(rewritten), :big, trials)
-  report
+  comparison.try_program(parser.parse(original), parser.parse(rewritten), :big, trials)
+  comparison
 }
 
 test "a difference is counted every time, and described once" {
-  report = report_on("routine f() \{\nreturn 1, 2\n}", "routine f() \{\nreturn 1, 3\n}", 5)
-  expect report.total == Tally { differing: 5 }
-  expect report.remarks == ["big: f() DIFFERS: it returned 1, 2, and now 1, 3"]
-  expect report.text().ends_with("# Runs: 0 the same, 5 different, 0 skipped.\n")
+  comparison = comparison_of("routine f() \{\nreturn 1, 2\n}", "routine f() \{\nreturn 1, 3\n}", 5)
+  expect comparison.total == Tally { differing: 5 }
+  expect comparison.report.remarks == ["big: f() DIFFERS: it returned 1, 2, and now 1, 3"]
+  expect comparison.text().ends_with("# Runs: 0 the same, 5 different, 0 skipped.\n")
 }
 
 test "each written sample is described, even if it's skipped" {
   text = "routine f(i) \{\nlocal a 4\nstore1 a[i of 4 by 1], 0\nreturn\n}\nsample f(3)\nsample f(4)"
-  expect report_on(text, text, 0).remarks == [
+  expect comparison_of(text, text, 0).report.remarks == [
     "big: f(3) returns nothing and writes 0 bytes outside, before and after",
     "big: f(4) is skipped: an index is out of range at `store1 a[i of 4 by 1], 0` in f",
   ]
@@ -30,17 +31,17 @@ fn routine_text(statements: Str) -> Text {
 test "every written sample is counted, in its row and in the total" {
   samples = "sample f(0, 1)\nsample f(1, 1)\nsample f(1, 2)\nsample f(2, 0)"
   check = "local a 2; x = load1 a[p of 2 by 1]"
-  report =
-    report_on(routine_text("{check}; return p") + samples, routine_text("{check}; return q"), 0)
-  expect (report.total.same, report.total.differing, report.total.skipped) == (1, 2, 1)
-  expect report.rows.map(row => row[..5].join(" ")) == ["f big 1 2 1"]
+  comparison =
+    comparison_of(routine_text("{check}; return p") + samples, routine_text("{check}; return q"), 0)
+  expect (comparison.total.same, comparison.total.differing, comparison.total.skipped) == (1, 2, 1)
+  expect comparison.report.rows.map(row => row[..5].join(" ")) == ["f big 1 2 1"]
 }
 
 test "each kind of difference is described" {
   original = routine_text("store1 [p], 1; return") + "sample f(8, 4)"
-  expect report_on(original, routine_text("store1 [q], 1; return"), 0).remarks
+  expect comparison_of(original, routine_text("store1 [q], 1; return"), 0).report.remarks
     == ["big: f(8, 4) DIFFERS: its outside writes have changed"]
-  expect report_on(original, routine_text("top:; goto top"), 0).remarks
+  expect comparison_of(original, routine_text("top:; goto top"), 0).report.remarks
     == ["big: f(8, 4) DIFFERS: the rewrite stops, because it ran out of steps in f"]
 }
 
@@ -53,30 +54,31 @@ test "the random runs notice a rewrite that's only wrong on some arguments or ou
     ("copy [q], [p], 8; return", "copy [q], [p], 4; copy [q+4], [p+4], 4; return"),
   )
 
-  expect report_on(routine_text(original), routine_text(rewritten), 32).total.differing > 0
+  expect comparison_of(routine_text(original), routine_text(rewritten), 32).total.differing > 0
 }
 
 // The routine ignores its arguments, so only the outside memory can tell its runs apart.
 test "each random run has its own outside memory" {
   original = routine_text("p = 0; x = load1 [p]; x = x & 1; return x")
-  total = report_on(original, routine_text("return 0"), 200).total
+  total = comparison_of(original, routine_text("return 0"), 200).total
   expect total.same > 70 and total.differing > 70
 }
 
 test "the seed chooses the random arguments, and a written sample's outside memory" {
   reader = routine_text("x = load8 [p]; return x") + "sample f(0, 0)"
-  expect report_on(reader, reader, 0, seed: 1).remarks
-    != report_on(reader, reader, 0, seed: 2).remarks
+  expect comparison_of(reader, reader, 0, seed: 1).report.remarks
+    != comparison_of(reader, reader, 0, seed: 2).report.remarks
 
   (zero, one) = (routine_text("return 0"), routine_text("return 1"))
-  expect report_on(zero, one, 1, seed: 1).remarks != report_on(zero, one, 1, seed: 2).remarks
+  expect comparison_of(zero, one, 1, seed: 1).report.remarks
+    != comparison_of(zero, one, 1, seed: 2).report.remarks
 }
 
 test "skipped random runs are counted every time, and described once" {
   text = "routine f() \{\ntop:\ngoto top\n}"
-  report = report_on(text, text, 5)
-  expect report.total == Tally { skipped: 5 }
-  expect report.remarks == ["big: f() is skipped: it ran out of steps in f"]
+  comparison = comparison_of(text, text, 5)
+  expect comparison.total == Tally { skipped: 5 }
+  expect comparison.report.remarks == ["big: f() is skipped: it ran out of steps in f"]
 }
 
 // A run takes more steps the larger `n` is. It strays if `n` is 5, and has a bad index if it's 6.
@@ -109,14 +111,14 @@ test "each run gets the steps that it should, and the first that strays is kept"
 ) {
   samples = written.map(n => "sample f({n})\n").join("")
   program = parser.parse(counter_text("f") + counter_text("g") + samples)
-  var report = Report(), rows = List<Text>(), first_strays = Map<Text, Text>()
+  var comparison = Comparison(), rows = List<Text>(), first_strays = Map<Text, Text>()
   for order in Order.all {
-    report.compare(program, program, order, Trials { random_samples: 24, seed, max_steps })
+    comparison.try_program(program, program, order, Trials { random_samples: 24, seed, max_steps })
     for name, routine in program.routines {
       var runs = program.samples.filter(one => one.routine == name).map(one => (one, seed, false))
       var rng = random.new(seed)
       for _ in 0..24 {
-        runs.push((compare.random_sample(routine, edit rng), rng.next(), true))
+        runs.push((verdicts.random_sample(routine, edit rng), rng.next(), true))
       }
 
       var steps = max_steps, skipped = 0
@@ -134,8 +136,8 @@ test "each run gets the steps that it should, and the first that strays is kept"
     }
   }
 
-  expect report.rows.map(row => row[..5].join(" ")) == rows
-  expect report.first_strays.map((name, text) => "{name} {text.cut_text(" is skipped").0}")
+  expect comparison.report.rows.map(row => row[..5].join(" ")) == rows
+  expect comparison.first_strays.map((name, text) => "{name} {text.cut_text(" is skipped").0}")
     == first_strays.map((name, run) => "{name} {run}")
 }
 
@@ -144,9 +146,14 @@ test "a twentieth of the steps is rounded up" {
   text = routine_text("{"x = 0;".repeat(6)} x = 1 < p; top:; if x goto top; return")
   program = parser.parse(text)
   same_with = [180, 181, 1000].map(max_steps => {
-    var report = Report()
-    report.compare(program, program, :big, Trials { random_samples: 64, seed: 1, max_steps })
-    report.total.same
+    var comparison = Comparison()
+    comparison.try_program(program, program, :big, Trials {
+      random_samples: 64,
+      seed: 1,
+      max_steps,
+    })
+
+    comparison.total.same
   })
 
   expect same_with[0] < same_with[1] and same_with[1] == same_with[2]
