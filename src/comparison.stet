@@ -1,12 +1,10 @@
 // Compares whole programs with their rewrites, and keeps what the command needs to know of that.
-import random
 import ./byte_order { Order }
 import ./ir { Program, Sample }
 import ./machine { Machine, Stop }
 import ./report { Report }
-import ./verdicts { Pair, Steps, Tally, Verdict }
-
-pub data Trials { random_samples: Size, seed: u64, max_steps: Steps }
+import ./schedule { Schedule, Settings }
+import ./verdicts { Pair, Tally, Verdict }
 
 pub type Comparison {
   pub readonly total: Tally = Tally {},
@@ -21,13 +19,13 @@ pub fn Comparison.new() -> Comparison { Comparison {} }
 
 pub fn Comparison.text(self) -> Text { @report.text(@total) }
 
-// Tries every routine on its written samples, and then on random ones.
+// Tries every routine under one order.
 pub fn Comparison.try_program(
   edit self,
   original: Program,
   rewritten: Program,
   order: Order,
-  trials: Trials,
+  settings: Settings,
 ) {
   claim has_counted_runs(old @total, @total)
   claim @total.differing > old @total.differing or Pair.run never returned :differs(_)
@@ -38,8 +36,7 @@ pub fn Comparison.try_program(
   claim has_noted_strays(old @first_strays, @first_strays)
 
   (before, after) = (Machine(original), Machine(rewritten))
-  pair = Pair { original: before, rewritten: after, order, max_steps: trials.max_steps }
-  hurried = Pair { ..pair, max_steps: trials.max_steps.ceil_div(20) }
+  pair = Pair { original: before, rewritten: after, order }
   written_samples = original.samples.group_by(sample => copy sample.routine)
   for name, routine in original.routines {
     invariant has_counted_runs(old @total, @total)
@@ -48,43 +45,38 @@ pub fn Comparison.try_program(
       (old @never_compared).is_empty() and has_compared_each_routine()
     }
 
-    var tally = Tally {}
-    if written_samples.get(routine.name) is some(samples) {
-      for sample in samples {
-        invariant has_counted_runs(old @total, @total)
-        invariant has_noted_strays(old @first_strays, @first_strays)
-        invariant tally.same >= 0 and tally.differing >= 0 and tally.skipped >= 0
-        invariant if @never_compared.is_empty() { is_tallying(routine.name, order, tally) }
-
-        verdict = pair.run(sample, trials.seed)
-        @report.add_remark(pair, sample, verdict)
-        tally.add(verdict)
-        @total.add(verdict)
-        @note_if_stray(pair, sample, verdict)
-      }
-    }
-
-    // If one random run doesn't end, as in a walk along a list of noise, most of the rest won't.
-    var rng = random.new(trials.seed), has_run_out = false
-    for _ in 0..trials.random_samples {
-      invariant has_counted_runs(old @total, @total)
-      invariant has_noted_strays(old @first_strays, @first_strays)
-      invariant tally.same >= 0 and tally.differing >= 0 and tally.skipped >= 0
-      invariant if @never_compared.is_empty() { is_tallying(routine.name, order, tally) }
-
-      sample = verdicts.random_sample(routine, edit rng)
-      verdict = (if has_run_out { hurried } else { pair }).run(sample, rng.next())
-      if verdict is :skipped(stop) and stop.reason is :out_of_steps { has_run_out = true }
-      if is_first_problem(verdict, tally) { @report.add_remark(pair, sample, verdict) }
-
-      tally.add(verdict)
-      @total.add(verdict)
-      @note_if_stray(pair, sample, verdict)
-    }
-
+    written: [Sample] = written_samples.get(routine.name) else []
+    tally = @try_routine(pair, Schedule(routine, written, settings))
     if tally.is_all_skipped() { @never_compared.add(name) }
     @report.add_row(routine, rewritten.routines[name], order, tally)
   }
+}
+
+// Makes all of one routine's runs, and returns how they went.
+fn Comparison.try_routine(edit self, pair: Pair, take schedule: Schedule) -> Tally {
+  claim has_counted_runs(old @total, @total)
+  claim has_noted_strays(old @first_strays, @first_strays)
+  claim result.is_all_skipped() or has_compared_each_routine()
+
+  spec name = schedule.routine.name
+  var tally = Tally {}
+  while schedule.next() is some(trial) {
+    invariant has_counted_runs(old @total, @total)
+    invariant has_noted_strays(old @first_strays, @first_strays)
+    invariant schedule.routine.name == name and is_tallying(name, pair.order, tally)
+
+    verdict = pair.run(trial.sample, trial.seed, trial.max_steps)
+    schedule.cut_steps_if_run_out(trial, verdict)
+    if not trial.is_random or is_first_problem(verdict, tally) {
+      @report.add_remark(pair, trial.sample, verdict)
+    }
+
+    @note_if_stray(pair, trial.sample, verdict)
+    @total.add(verdict)
+    tally.add(verdict)
+  }
+
+  tally
 }
 
 fn Comparison.note_if_stray(edit self, pair: Pair, sample: Sample, verdict: Verdict) {
@@ -125,12 +117,11 @@ pub spec fn was_compared(routine: Text, order: Order) -> Bool {
   }
 }
 
-// Whether the tally is right about the routine whose turn it is, and all the others were compared.
+// Whether every run so far was of this routine under this order, and the tally has counted it.
 spec fn is_tallying(routine: Text, order: Order, tally: Tally) -> Bool {
-  (if tally.same + tally.differing > 0 { was_compared(routine, order) })
+  has_counted_runs(Tally {}, tally)
     and every Pair.run(pair, sample, _) returned _ {
-      was_compared(sample.routine, pair.order)
-        or sample.routine == routine and pair.order == order and tally.skipped > 0
+      sample.routine == routine and pair.order == order
     }
 }
 

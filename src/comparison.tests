@@ -1,10 +1,11 @@
+import random
 import ./parser
 import ./printer
 
 fn comparison_of(original: Str, rewritten: Str, random_samples: Size, seed: u64 = 1) -> Comparison {
   var comparison = Comparison()
-  trials = Trials { random_samples, seed, max_steps: 1000 }
-  comparison.try_program(parser.parse(original), parser.parse(rewritten), :big, trials)
+  settings = Settings { random_samples, seed, max_steps: 1000 }
+  comparison.try_program(parser.parse(original), parser.parse(rewritten), :big, settings)
   comparison
 }
 
@@ -113,12 +114,17 @@ test "each run gets the steps that it should, and the first that strays is kept"
   program = parser.parse(counter_text("f") + counter_text("g") + samples)
   var comparison = Comparison(), rows = List<Text>(), first_strays = Map<Text, Text>()
   for order in Order.all {
-    comparison.try_program(program, program, order, Trials { random_samples: 24, seed, max_steps })
+    comparison.try_program(program, program, order, Settings {
+      random_samples: 24,
+      seed,
+      max_steps,
+    })
+
     for name, routine in program.routines {
       var runs = program.samples.filter(one => one.routine == name).map(one => (one, seed, false))
       var rng = random.new(seed)
       for _ in 0..24 {
-        runs.push((verdicts.random_sample(routine, edit rng), rng.next(), true))
+        runs.push((schedule.random_sample(routine, edit rng), rng.next(), true))
       }
 
       var steps = max_steps, skipped = 0
@@ -147,7 +153,7 @@ test "a twentieth of the steps is rounded up" {
   program = parser.parse(text)
   same_with = [180, 181, 1000].map(max_steps => {
     var comparison = Comparison()
-    comparison.try_program(program, program, :big, Trials {
+    comparison.try_program(program, program, :big, Settings {
       random_samples: 64,
       seed: 1,
       max_steps,

@@ -2,13 +2,14 @@ import cli
 import io
 import system
 import ./byte_order { Order }
-import ./comparison { Comparison, Trials, has_compared_each_routine }
+import ./comparison { Comparison, has_compared_each_routine }
 import ./follow { Followed }
 import ./ir { Program }
 import ./parser
 import ./plan
 import ./printer
 import ./rewrite
+import ./schedule { Settings }
 import ./verdicts
 
 // Breaks each routine's local records into variables, prints the rewritten routines, and compares
@@ -56,8 +57,13 @@ fn rewrite_and_compare(
   // Nothing in the rewrite is marked as followed. Each `addr` there escaped in the original, and
   // has to here too, even if the use that let it out has gone.
   rewritten = parser.parse(text) catch e { panic("the rewrite can't be read back: {e.message}") }
-  trials = Trials { random_samples: options.samples, seed: options.seed, max_steps: options.steps }
-  comparison.try_program(program.marked, rewritten, order, trials)
+  settings = Settings {
+    random_samples: options.samples,
+    seed: options.seed,
+    max_steps: options.steps,
+  }
+
+  comparison.try_program(program.marked, rewritten, order, settings)
   text
 }
 

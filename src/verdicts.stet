@@ -1,7 +1,6 @@
-// Runs routines and their rewrites on the same inputs.
-import random
+// Runs a routine and its rewrite on one input, and says whether they agree.
 import ./byte_order { Order }
-import ./ir { Routine, Sample }
+import ./ir { Sample }
 import ./machine { Machine, Outcome, Stop, Traffic }
 
 pub type Steps = Int where 1 <= it <= 1 << 48
@@ -14,13 +13,13 @@ pub type Difference = results(before: List<u64>, after: List<u64>) | writes | st
 // A run is skipped if the original stops early, since there's then nothing to agree with.
 pub type Verdict = same(before: Outcome, after: Outcome) | differs(Difference) | skipped(Stop)
 
-pub data Pair { original: read Machine, rewritten: read Machine, order: Order, max_steps: Steps }
+pub data Pair { original: read Machine, rewritten: read Machine, order: Order }
 
 // `seed` chooses what's in the outside memory.
-pub fn Pair.run(self, sample: Sample, seed: u64) -> Verdict {
+pub fn Pair.run(self, sample: Sample, seed: u64, max_steps: Steps) -> Verdict {
   // A run is the same only if both sides ran to the end, on the same input, and agreed.
   claim if result is :same(first, second) {
-    @original.run(sample, @order, seed, @max_steps) returns one
+    @original.run(sample, @order, seed, max_steps) returns one
       and @rewritten.run(sample, @order, seed, max_growth * one.steps) returns other
       and first == one
       and second == other
@@ -29,15 +28,15 @@ pub fn Pair.run(self, sample: Sample, seed: u64) -> Verdict {
   }
 
   // Nothing that the rewrite does can get a run skipped.
-  claim (result is :skipped(_)) == (@original.run(sample, @order, seed, @max_steps) fails)
+  claim (result is :skipped(_)) == (@original.run(sample, @order, seed, max_steps) fails)
 
   // There are no false alarms.
-  claim if @original.run(sample, @order, seed, @max_steps) returns one
+  claim if @original.run(sample, @order, seed, max_steps) returns one
       and @rewritten.run(sample, @order, seed, max_growth * one.steps) returns other {
     if one.results == other.results and one.writes == other.writes { result is :same(_, _) }
   }
 
-  before = @original.run(sample, @order, seed, @max_steps) catch stop { return :skipped(stop) }
+  before = @original.run(sample, @order, seed, max_steps) catch stop { return :skipped(stop) }
   after = @rewritten.run(sample, @order, seed, max_growth * before.steps) catch stop {
     return :differs(:stopped(stop))
   }
@@ -74,16 +73,3 @@ pub fn Tally.add(edit self, verdict: Verdict) {
 
 // Whether there were runs, and every one was skipped.
 pub fn Tally.is_all_skipped(self) -> Bool { @skipped > 0 and @same == 0 and @differing == 0 }
-
-// Nothing says which parameters are indexes or counts, and which are data, so each is small about
-// as often as not. Any of them will do as a pointer, and small ones make blocks overlap.
-const argument_bits = [1, 2, 3, 4, 8, 32, 64, 64]
-
-pub fn random_sample(routine: Routine, edit rng: random.Rng) -> Sample {
-  arguments = List.filled_by(routine.parameter_count, _ => {
-    bits = argument_bits[rng.below(argument_bits.size)]
-    rng.next() >> (64 - bits)
-  })
-
-  Sample { routine: routine.name, arguments }
-}

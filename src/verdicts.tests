@@ -7,8 +7,8 @@ fn program_of(statements: Str) -> ir.Program {
 
 fn verdict_on(original: ir.Program, rewritten: ir.Program) -> Verdict {
   (before, after) = (Machine(original), Machine(rewritten))
-  pair = Pair { original: before, rewritten: after, order: :little, max_steps: 1000 }
-  pair.run(Sample { routine: "f", arguments: [5] }, 0)
+  pair = Pair { original: before, rewritten: after, order: :little }
+  pair.run(Sample { routine: "f", arguments: [5] }, 0, 1000)
 }
 
 fn verdict(original: Str, rewritten: Str) -> Verdict {
@@ -39,21 +39,4 @@ test "the rewrite has enough steps to split a load into single bytes, over and o
   loads = "x = load8 a+1; ".repeat(200)
   original = program_of("local a 9; copy a+1, a, 8; {loads}return x")
   expect verdict_on(original, rewrite.split_records(original, :little, 64)) is :same(_, _)
-}
-
-test "each random argument is often a small index, often uses all 64 bits, and is its own" {
-  routine = Routine { name: "f", parameter_count: 3 }
-  var rng = random.new(1)
-  drawn = List.filled_by(800, _ => random_sample(routine, edit rng).arguments)
-  for at in 0..3 {
-    for small in 0..4 {
-      expect drawn.count(arguments => arguments[at] == u64(small)) >= 20
-    }
-
-    for bit in 0..64 {
-      expect drawn.count(arguments => ((arguments[at] >> bit) & 1) == 1) >= 50
-    }
-
-    expect drawn.count(arguments => arguments[at] == arguments[(at + 1) % 3]) < 100
-  }
 }
