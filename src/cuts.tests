@@ -7,7 +7,7 @@ fn sides(to: Offset, from: Offset, size: Offset) -> List<Block> {
 }
 
 // The slow and obvious way: go over every byte of every copy until nothing changes.
-fn plain_points(seeds: [Small], copies: [Copy], memory_start: Int, memory_end: Int) -> List<Int> {
+fn slow_points(seeds: [Small], copies: [Copy], memory_start: Int, memory_end: Int) -> List<Int> {
   var is_cut = List.filled_by(100, at => seeds.any(seed => seed == at))
   loop {
     for at in memory_start + 1..memory_end { is_cut[at] = false }
@@ -27,7 +27,7 @@ fn plain_points(seeds: [Small], copies: [Copy], memory_start: Int, memory_end: I
   List.filled_by(100, at => at).filter(at => is_cut[at])
 }
 
-test "the cuts match the plain version's" (
+test "the cuts match a slow search's" (
   seeds: List<Small>,
   copies: List<Copy>,
   memory: (Small, Small),
@@ -35,7 +35,7 @@ test "the cuts match the plain version's" (
   blocks = copies.flat_map(one => sides(one.to, one.from, one.size + 1))
   kept = Span(memory.0, memory.1 + 1)
   cuts = carry(seeds.map(seed => Offset(seed)), blocks, SpanSet.of([kept]), 40)
-  expect cuts.points.map(point => Int(point)) == plain_points(seeds, copies, kept.start, kept.end)
+  expect cuts.points.map(point => Int(point)) == slow_points(seeds, copies, kept.start, kept.end)
   expect cuts.crowded.is_empty()
 }
 

@@ -1,6 +1,6 @@
 import ./byte_order { Order }
 import ./parser
-import ./plain_model
+import ./slow_model
 import ./printer
 import ./rewrite
 import ./tangled
@@ -155,7 +155,7 @@ test "an address that's 0 in some call's frame isn't settled against 0, or as a 
     == "x = 0; goto end; end:"
 }
 
-test "random routines follow and settle just what a slow, plain model does" {
+test "random routines follow and settle just what a slow model does" {
   set_time_limit(120s)
   var followed = 0, escaped = 0, answers = 0, branches = 0
   checks = each(0, 3)
@@ -164,7 +164,7 @@ test "random routines follow and settle just what a slow, plain model does" {
     program = parser.parse(tangled.program_text(seed, size, checks))
     forms = Followed.of(program)
     body = forms.plain.routines["f"].body.filter(instruction => instruction is not :left_out)
-    expect (seed, body) == (seed, plain_model.plain_body(program.routines["f"]))
+    expect (seed, body) == (seed, slow_model.plain_body(program.routines["f"]))
     expect printer.program_text(forms.marked) == printer.program_text(program)
 
     places = forms.marked.routines["f"].body.flat_map(instruction => instruction.places())
@@ -196,7 +196,7 @@ test "a routine is rewritten exactly as if it had been written with plain places
   program = parser.parse(tangled.program_text(seed, 12, checks: seed % 3))
   var by_hand = copy program
   for name, routine in program.routines {
-    by_hand.routines[name].body = plain_model.plain_body(routine)
+    by_hand.routines[name].body = slow_model.plain_body(routine)
   }
 
   expect rewrite.split_followed(Followed.of(program), order, 64)

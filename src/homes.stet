@@ -19,11 +19,11 @@ pub data Segment { offset: Offset, size: Offset, holder: Holder }
 pub type Homes {
   pub readonly original: ProofOnly<Routine>,
   pub readonly order: Order,
-  pub readonly layout: Plan,
+  pub readonly plan: Plan,
   pub readonly scalars: List<Variable?>,  // Each piece has its variable here, if it's a scalar.
 }
-  claim @original.is_well_formed() and @layout.is_right_for(@original)
-  claim are_scalars_of(@scalars, @layout.pieces, @original)
+  claim @original.is_well_formed() and @plan.is_right_for(@original)
+  claim are_scalars_of(@scalars, @plan.pieces, @original)
 
 // Whether each scalar has a new variable of its own, and no other piece has one.
 pub spec fn are_scalars_of(scalars: [Variable?], pieces: [plan.Piece], original: Routine) -> Bool {
@@ -41,37 +41,37 @@ pub spec fn are_scalars_of(scalars: [Variable?], pieces: [plan.Piece], original:
 pub fn Homes.new(
   original: Routine,
   order: Order,
-  take layout: Plan,
+  take plan: Plan,
   take scalars: List<Variable?>,
 ) -> Homes {
-  proved require original.is_well_formed() and layout.is_right_for(original)
-  proved require are_scalars_of(scalars, layout.pieces, original)
+  proved require original.is_well_formed() and plan.is_right_for(original)
+  proved require are_scalars_of(scalars, plan.pieces, original)
 
-  Homes { original: proof_only(original), order, layout, scalars }
+  Homes { original: proof_only(original), order, plan, scalars }
 }
 
 // Whether the plan allows for this instruction, as it does for each of the original's.
 pub spec fn Homes.handles(self, instruction: Instruction) -> Bool {
   instruction.fits(@original.variables.size, @original.records)
-    and @layout.suits(@original, instruction)
+    and @plan.suits(@original, instruction)
 }
 
 // Whether the plan allows for an access to this place.
 pub spec fn Homes.is_access(self, place: Place, size: Int) -> Bool {
   place.fits(size, @original.variables.size, @original.records) and every byte: Int {
-    if pins.index_can_reach(place, size, byte) { @layout.has_in_memory(byte) }
+    if pins.index_can_reach(place, size, byte) { @plan.has_in_memory(byte) }
   }
 }
 
 // Whether the holder has the bytes from `start` to `end` of an access at this place.
 pub spec fn Homes.holds(self, holder: Holder, place: Place, start: Int, end: Int) -> Bool {
   0 <= start < end and match (holder, place) {
-    (:variable(scalar), :local(first)) => any position, piece in @layout.pieces {
+    (:variable(scalar), :local(first)) => any position, piece in @plan.pieces {
       @scalars[position] == scalar and piece.span.is_at(first + start, end - start)
     }
-    (:nothing, :local(first)) => every byte in first + start..first + end { @layout.drops(byte) }
+    (:nothing, :local(first)) => every byte in first + start..first + end { @plan.drops(byte) }
     (:memory(at), :local(first)) => is_past(at, place, start)
-      and every byte in first + start..first + end { @layout.has_in_memory(byte) }
+      and every byte in first + start..first + end { @plan.has_in_memory(byte) }
     (:memory(at), _) => is_past(at, place, start)
     else => false
   }
@@ -110,7 +110,7 @@ pub spec fn is_in(offset: Int, segments: [Segment], position: Int) -> Bool {
 // Whether an access lies in one stretch of memory.
 pub spec fn Homes.is_whole(self, place: Place, size: Int) -> Bool {
   :local(first) = place else return true
-  any piece in @layout.pieces { piece.span.start <= first and first + size <= piece.span.end }
+  any piece in @plan.pieces { piece.span.start <= first and first + size <= piece.span.end }
 }
 
 pub fn Homes.segments(self, place: Place, size: Offset) -> List<Segment> {
@@ -120,21 +120,21 @@ pub fn Homes.segments(self, place: Place, size: Offset) -> List<Segment> {
   claim if @is_whole(place, size) { result.size == 1 }
 
   :local(first) = place else return [Segment { offset: 0, size, holder: :memory(place) }]
-  prove every byte in first..first + size { @layout.has(byte) }
-  prove @layout.has(first) and @layout.has(first + size - 1)
+  prove every byte in first..first + size { @plan.has(byte) }
+  prove @plan.has(first) and @plan.has(first + size - 1)
 
   var segments = List<Segment>()
-  (low, high) = (@layout.position_of(first), @layout.position_of(first + size - 1))
+  (low, high) = (@plan.position_of(first), @plan.position_of(first + size - 1))
   for position in low..high + 1 {
     invariant segments.size == position - low
     invariant position == low
-      or make_up(segments, min(@layout.pieces[position - 1].span.end - first, size))
+      or make_up(segments, min(@plan.pieces[position - 1].span.end - first, size))
     invariant every segment in segments {
       @holds(segment.holder, place, segment.offset, segment.end())
     }
 
-    piece = @layout.pieces[position]
-    prove position == low or @layout.has(@layout.pieces[position - 1].span.end)
+    piece = @plan.pieces[position]
+    prove position == low or @plan.has(@plan.pieces[position - 1].span.end)
     part = Span { start: max(piece.span.start, first), end: min(piece.span.end, first + size) }
     holder: Holder = if @scalars[position] is some(variable) {
       if part != piece.span { panic("the plan cuts at both ends of every access") }

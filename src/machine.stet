@@ -236,7 +236,8 @@ fn Run.locate(self, machine: Machine, frame: Frame, place: Place, size: Offset) 
       if element >= u64(index.count) { fail Reason.bad_index }
       :in_stack(frame.first_byte + offset + Int(element) * index.stride)
     }
-    :pointer(base, offset) => @follow(machine, @value(frame, :variable(base)) +% offset, size)
+    :pointer(base, offset) =>
+      @locate_unfollowed(machine, @value(frame, :variable(base)) +% offset, size)
     // This goes by what the pointer really holds, so a wrong guess at that would show in the
     // comparison.
     :followed(base, offset) => {
@@ -246,8 +247,8 @@ fn Run.locate(self, machine: Machine, frame: Frame, place: Place, size: Offset) 
   }
 }
 
-// Any other pointer reaches outside memory, or escaped bytes of a call that's still in progress.
-fn Run.follow(self, machine: Machine, address: u64, size: Offset) -> Location {
+// A pointer that isn't followed reaches outside memory, or escaped bytes of a call in progress.
+fn Run.locate_unfollowed(self, machine: Machine, address: u64, size: Offset) -> Location {
   // Every bit of an outside address counts.
   claim if succeeds {
     if result is :in_outside(reached) { reached == address }

@@ -40,12 +40,12 @@ test "the options reach the plan and the runs" with scenarios {
       "in",
       "routine f(p) \{\nlocal a 9\nx = load8 [p]\ncopy [p], a, 9\nreturn x\n}\nsample f(0)",
     )
-    plain = run_command("in").stdout
-    expect plain.contains("# a: 0..8 | 8..9\n")
+    usual = run_command("in").stdout
+    expect usual.contains("# a: 0..8 | 8..9\n")
     expect run_command("in --limit 8").stdout
       .contains("# a: 0..9 in memory (it only moves in bulk)\n")
     expect run_command("in --steps 2").stdout.ends_with("0 the same, 0 different, 66 skipped.\n")
-    expect run_command("in --seed 2").stdout != plain
+    expect run_command("in --seed 2").stdout != usual
   })
 }
 

@@ -18,7 +18,7 @@ pub spec fn Homes.matches(self, before: State, after: State) -> Bool {
     and (every at in 0..before.memory.size {
       if @is_in_place(at) { before.memory[at] == after.memory[at] }
     })
-    and every position, piece in @layout.pieces {
+    and every position, piece in @plan.pieces {
       if @scalars[position] is some(scalar) {
         after.variable(scalar)
           == @order.value_of(before.read(piece.span.start, piece.span.size()), piece.span.size())
@@ -32,7 +32,7 @@ pub spec fn Homes.is_setting_of(self, state: State) -> Bool {
 
 // Whether both routines keep this byte in memory. That's true of any that's in no record.
 pub spec fn Homes.is_in_place(self, offset: Int) -> Bool {
-  every piece in @layout.pieces {
+  every piece in @plan.pieces {
     piece.home is :memory or not piece.span.start <= offset < piece.span.end
   }
 }
@@ -56,7 +56,7 @@ pub spec fn Homes.replaces(self, code: [Instruction], instruction: Instruction) 
 // Whether the code may stand for the instruction. A label, a jump, a call, a return and an `addr`
 // can only stand for themselves.
 pub spec fn Homes.translates(self, code: [Instruction], instruction: Instruction) -> Bool {
-  if meaning.is_plain(instruction) {
+  if meaning.is_data_operation(instruction) {
     meaning.is_straight(code)
       and @replaces(code, instruction)
       and meaning.traffic_of(code) <= meaning.bytes_moved(instruction)

@@ -1,4 +1,4 @@
-// What a routine's instructions do, as plainly as it can be said. The proofs about the rewrite are
+// What a routine's instructions do, as simply as it can be said. The proofs about the rewrite are
 // in these terms. Nothing here is built into the program.
 part lemmas/meaning
 
@@ -224,7 +224,7 @@ pub spec fn State.set_all(self, variables: [Variable], values: [u64]) -> State {
 }
 
 // Whether an instruction only works on variables and memory.
-pub spec fn is_plain(instruction: Instruction) -> Bool {
+pub spec fn is_data_operation(instruction: Instruction) -> Bool {
   instruction is :move(_, _)
     | :compute(_, _, _, _)
     | :load(_, _, _)
@@ -235,10 +235,10 @@ pub spec fn is_plain(instruction: Instruction) -> Bool {
 }
 
 pub spec fn is_straight(code: [Instruction]) -> Bool {
-  every instruction in code { is_plain(instruction) }
+  every instruction in code { is_data_operation(instruction) }
 }
 
-// Returns none if the instruction faults, or isn't plain.
+// Returns none if the instruction faults, or isn't a data operation.
 pub spec fn State.step(self, instruction: Instruction) -> State? {
   if not @allows(instruction) { return none }
   match instruction {

@@ -17,7 +17,7 @@ fn positions_from(routine: Routine, start: Size, variable: Variable?) -> Set<Siz
   seen
 }
 
-test "a definition reaches just the labels that a plain search from it finds" {
+test "a definition reaches just the labels that a slow search from it finds" {
   for seed in 0..300 {
     // The long routines have variables with more definitions than fit in a word.
     routine =

@@ -23,7 +23,7 @@ fn relays_of(routine: Routine) -> Relays {
   Relays.of(routine, Blocks.of(routine), List.filled(routine.variables.size, true))
 }
 
-test "a relayed variable is listed at just the labels where a plain search finds it live" {
+test "a relayed variable is listed at just the labels where a slow search finds it live" {
   var relayed = 0, left = 0
   for seed in 0..2000 {
     routine = parser.parse(tangled.program_text(seed, seed % 40)).routines["f"]

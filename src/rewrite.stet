@@ -99,8 +99,8 @@ fn split_routine(routine: Routine, order: Order, limit: Limit) -> Routine {
 }
 
 // Gives each piece a variable or a record, which is named for its offset.
-fn Rewriter.new(routine: Routine, order: Order, take layout: Plan) -> Rewriter {
-  proved require routine.is_well_formed() and layout.is_right_for(routine)
+fn Rewriter.new(routine: Routine, order: Order, take plan: Plan) -> Rewriter {
+  proved require routine.is_well_formed() and plan.is_right_for(routine)
   claim result.homes.original == routine
     and result.homes.order == order
     and result.out.body.is_empty()
@@ -112,17 +112,17 @@ fn Rewriter.new(routine: Routine, order: Order, take layout: Plan) -> Rewriter {
     parameter_count: routine.parameter_count,
     variables: routine.variables,
     labels: routine.labels,
-    comments: routine.records.map(record => describe(record, layout)),
+    comments: routine.records.map(record => describe(record, plan)),
   }
 
   var taken_names = Set.of(routine.variables + routine.records.map(record => record.name))
   var scalars = List<Variable?>()
-  for done, piece in layout.pieces {
+  for done, piece in plan.pieces {
     invariant every scalar in scalars {
       if scalar is some(variable) { variable < out.variables.size }
     }
 
-    invariant every earlier in layout.pieces[..done] {
+    invariant every earlier in plan.pieces[..done] {
       if earlier.home is :memory { ir.lie_in(out.records, earlier.span.start, earlier.span.end) }
     }
 
@@ -143,7 +143,7 @@ fn Rewriter.new(routine: Routine, order: Order, take layout: Plan) -> Rewriter {
     )
   }
 
-  Rewriter { homes: Homes(routine, order, layout, scalars), out, taken_names }
+  Rewriter { homes: Homes(routine, order, plan, scalars), out, taken_names }
 }
 
 fn fresh_name(take wanted: Text, edit taken_names: Set<Text>) -> Text {
@@ -162,8 +162,8 @@ fn new_variable(
 }
 
 // Says what becomes of each piece of a record.
-fn describe(record: Record, layout: Plan) -> Text {
-  pieces = layout.pieces[layout.position_of(record.start)..layout.position_of(record.end())]
+fn describe(record: Record, plan: Plan) -> Text {
+  pieces = plan.pieces[plan.position_of(record.start)..plan.position_of(record.end())]
   "{record.name}: {pieces.map(piece => describe_piece(piece, record)).join(" | ")}"
 }
 
@@ -391,7 +391,7 @@ fn Rewriter.fill(edit self, to: Place, byte: u8, size: Offset) {
     spec earlier = self
     if fill_of(segment, byte) is some(part) { @emit(part) }
     prove @since(earlier) == listed(fill_of(segment, byte))
-    proof fill_of_is_right(@homes, to, byte, size, segment)
+    proof @fill_of_is_right(to, byte, size, segment)
     proof wrote_next(old self, earlier, self, instruction, segment)
   }
 
@@ -438,7 +438,7 @@ fn Rewriter.copy_block(edit self, to: Place, from: Place, size: Offset) {
     part = Span { start: done, end }
     (into, out_of) = (targets[target].holder_of(part), sources[source].holder_of(part))
     move = move_between(into, out_of, part.size())
-    proof copied_next(@homes, moves, move, to, from, size, part, into, out_of)
+    proof @copied_next(moves, move, to, from, size, part, into, out_of)
     if move is some(one) { moves.push(one) }
     if targets[target].end() == end { target += 1 }
     if sources[source].end() == end { source += 1 }

@@ -232,7 +232,7 @@ fn fitted(spot: Spot, width: Int) -> Int { min(width, 12 - spot % 12) }
 
 // This model shares nothing with the machine, so it would notice if that had a byte order wrong
 // too.
-test "overlapping reads see the bits of a plain array of bytes" (steps: List<Step>, order: Order) {
+test "overlapping reads see the bits of a simple array of bytes" (steps: List<Step>, order: Order) {
   var bytes = [u8(0); 24], text = "routine f() \{\nlocal a 12\nlocal b 12\n"
   var names = List<Text>(), expected = List<u64>()
   for step in steps + [:get(0, 8), :get(4, 8), :get(12, 8), :get(16, 8)] {

@@ -35,7 +35,7 @@ proof fn write_both(
   )
 
   next = before.write(start, bytes, is_by_pointer)
-  prove every piece in homes.layout.pieces {
+  prove every piece in homes.plan.pieces {
     if piece.home is :scalar {
       next.read(piece.span.start, piece.span.size())
         == before.read(piece.span.start, piece.span.size())
@@ -52,11 +52,11 @@ proof fn write_both(
 
 proof fn write_dropped(homes: Homes, before: State, after: State, start: Int, bytes: [u8]) {
   require homes.matches(before, after),
-    every at in start..start + bytes.size { homes.layout.drops(at) }
+    every at in start..start + bytes.size { homes.plan.drops(at) }
   claim homes.matches(before.write(start, bytes, false), after)
 
   next = before.write(start, bytes, false)
-  prove every piece in homes.layout.pieces {
+  prove every piece in homes.plan.pieces {
     if piece.home is :scalar {
       next.read(piece.span.start, piece.span.size())
         == before.read(piece.span.start, piece.span.size())
@@ -85,7 +85,7 @@ proof fn write_scalar(
   )
 
   next = before.write(start, bytes, false)
-  prove every position, piece in homes.layout.pieces {
+  prove every position, piece in homes.plan.pieces {
     if piece.home is :scalar and homes.scalars[position] != scalar {
       next.read(piece.span.start, piece.span.size())
         == before.read(piece.span.start, piece.span.size())
@@ -121,7 +121,7 @@ proof fn same_address(
   if place is :pointer(_, _) {
     prove after.address(at) == first + start
     prove every byte: Int {
-      if pins.escapes(homes.original, byte) { homes.layout.has_in_memory(byte) }
+      if pins.escapes(homes.original, byte) { homes.plan.has_in_memory(byte) }
     }
   }
 }

@@ -29,24 +29,24 @@ proof fn wrote_next(
   )
 }
 
-proof fn fill_of_is_right(layout: Homes, to: Place, byte: u8, size: Offset, segment: Segment) {
+proof fn Rewriter.fill_of_is_right(self, to: Place, byte: u8, size: Offset, segment: Segment) {
   spec instruction = Instruction.fill(to, byte, size)
 
-  require layout.handles(instruction),
+  require @homes.handles(instruction),
     segment.end() <= size,
-    layout.holds(segment.holder, to, segment.offset, segment.end())
+    @homes.holds(segment.holder, to, segment.offset, segment.end())
 
-  claim layout.writes(listed(fill_of(segment, byte)), instruction, segment.offset, segment.end())
+  claim @homes.writes(listed(fill_of(segment, byte)), instruction, segment.offset, segment.end())
 
   if fill_of(segment, byte) is some(code) {
     if code is :move(_, :constant(word)) {
-      byte_order.repeats_byte(layout.order, byte, segment.size)
-      byte_order.loads_back(layout.order, word, segment.size)
+      byte_order.repeats_byte(@homes.order, byte, segment.size)
+      byte_order.loads_back(@homes.order, word, segment.size)
     }
 
-    homes.fills_part(layout, code, to, byte, size, segment)
+    homes.fills_part(@homes, code, to, byte, size, segment)
   } else {
-    homes.skips_part(layout, instruction, segment.offset, segment.end())
+    homes.skips_part(@homes, instruction, segment.offset, segment.end())
   }
 }
 
@@ -57,18 +57,18 @@ spec fn lowest_bit(segments: [Segment], count: Int, order: Order, width: Width) 
 }
 
 // Whether the segments have the bits of a load, from the highest to the lowest.
-spec fn are_descending(segments: [Segment], layout: Homes, offset: Offset, width: Width) -> Bool {
-  lowest_bit(segments, segments.size, layout.order, width) == 0
+spec fn are_descending(segments: [Segment], homes: Homes, offset: Offset, width: Width) -> Bool {
+  lowest_bit(segments, segments.size, homes.order, width) == 0
     and every position, segment in segments {
       segment.end() <= width
-        and layout.holds(segment.holder, :local(offset), segment.offset, segment.end())
-        and lowest_bit(segments, position + 1, layout.order, width) + 8 * segment.size
-          == lowest_bit(segments, position, layout.order, width)
+        and homes.holds(segment.holder, :local(offset), segment.offset, segment.end())
+        and lowest_bit(segments, position + 1, homes.order, width) + 8 * segment.size
+          == lowest_bit(segments, position, homes.order, width)
     }
 }
 
-proof fn copied_next(
-  layout: Homes,
+proof fn Rewriter.copied_next(
+  self,
   moves: [Instruction],
   move: Instruction?,
   to: Place,
@@ -82,34 +82,34 @@ proof fn copied_next(
   spec is_backward = (to, from) is (:local(high), :local(low)) and high > low
   spec all = moves + listed(move)
 
-  require layout.handles(instruction), part.end <= size
-  require layout.holds(into, to, part.start, part.end),
-    layout.holds(out_of, from, part.start, part.end)
+  require @homes.handles(instruction), part.end <= size
+  require @homes.holds(into, to, part.start, part.end),
+    @homes.holds(out_of, from, part.start, part.end)
   require if move is some(one) {
     homes.is_move(one, into, out_of, part.size())
   } else {
     into is :nothing
   }
 
-  require part.start == 0 or not (layout.is_whole(to, size) and layout.is_whole(from, size))
-  require layout.writes(
+  require part.start == 0 or not (@homes.is_whole(to, size) and @homes.is_whole(from, size))
+  require @homes.writes(
     if is_backward { moves.reversed() } else { moves },
     instruction,
     0,
     part.start,
   )
 
-  claim layout.writes(if is_backward { all.reversed() } else { all }, instruction, 0, part.end)
+  claim @homes.writes(if is_backward { all.reversed() } else { all }, instruction, 0, part.end)
 
   if move is some(one) {
-    homes.copies_part(layout, one, to, from, size, part, into, out_of)
+    homes.copies_part(@homes, one, to, from, size, part, into, out_of)
   } else {
-    homes.skips_part(layout, instruction, part.start, part.end)
+    homes.skips_part(@homes, instruction, part.start, part.end)
   }
 
   if is_backward {
-    homes.writes_backward(layout, listed(move), moves.reversed(), instruction, part.start, part.end)
+    homes.writes_backward(@homes, listed(move), moves.reversed(), instruction, part.start, part.end)
   } else {
-    homes.writes_in_turn(layout, moves, listed(move), instruction, part.start, part.end)
+    homes.writes_in_turn(@homes, moves, listed(move), instruction, part.start, part.end)
   }
 }

@@ -57,19 +57,19 @@ spec fn source_of(starts: [Int], at: Int) -> Int {
   }
 }
 
-// An instruction that isn't plain is in the rewritten routine just where it was in the original.
+// Anything but a data operation is in the rewritten routine just where it was in the original.
 proof fn same_landmarks(homes: Homes, code: [Instruction], starts: [Int]) {
   spec body = homes.original.body
 
   require is_rewrite(homes, code, starts)
 
   claim every position, instruction in body {
-    meaning.is_plain(instruction)
+    meaning.is_data_operation(instruction)
       or starts[position + 1] == starts[position] + 1 and code[starts[position]] == instruction
   }
 
   claim every at, instruction in code {
-    meaning.is_plain(instruction)
+    meaning.is_data_operation(instruction)
       or any position, same in body { same == instruction and starts[position] == at }
   } by {
     if at < starts[0] {
@@ -122,7 +122,7 @@ proof fn starts_matching(homes: Homes, start: State, clearing: [Instruction]) {
     and homes.matches(start, end)
     and every variable in 0..1 << 32 { end.variable(variable) == start.variable(variable) }
 
-  prove every piece in homes.layout.pieces {
+  prove every piece in homes.plan.pieces {
     if piece.home is :scalar {
       homes.order.value_of(start.read(piece.span.start, piece.span.size()), piece.span.size()) == 0
     }
@@ -141,7 +141,7 @@ proof fn look_alike(homes: Homes, before: State, after: State, operands: [Operan
   }
 
   prove every byte: Int {
-    if pins.escapes(homes.original, byte) { homes.layout.has_in_memory(byte) }
+    if pins.escapes(homes.original, byte) { homes.plan.has_in_memory(byte) }
   }
 }
 
@@ -184,7 +184,7 @@ proof fn reply_to_both(
   claim homes.matches(next, State { ..after, memory: after.memory_after(reply), calls })
 
   look_alike(homes, before, after, [])
-  prove every piece in homes.layout.pieces {
+  prove every piece in homes.plan.pieces {
     if piece.home is :scalar {
       next.read(piece.span.start, piece.span.size())
         == before.read(piece.span.start, piece.span.size())
@@ -195,7 +195,7 @@ proof fn reply_to_both(
 proof fn perform_on_both(homes: Homes, before: State, after: State, instruction: Instruction) {
   require homes.matches(before, after),
     homes.handles(instruction),
-    not meaning.is_plain(instruction)
+    not meaning.is_data_operation(instruction)
   claim after.jump_by(instruction) == before.jump_by(instruction)
   claim if before.perform(instruction) is some(next) {
     after.perform(instruction) is some(other) and homes.matches(next, other)
@@ -286,7 +286,7 @@ proof fn takes_one_step(
       and homes.matches(next, other)
   }
 
-  if meaning.is_plain(body[position]) {
+  if meaning.is_data_operation(body[position]) {
     walks_through(start, code, taken, after, starts[position], starts[position + 1])
   } else {
     perform_on_both(homes, before, after, body[position])

@@ -1,4 +1,4 @@
-// The rules for following addresses and settling tests, as plainly as they can be said. It keeps
+// The rules for following addresses and settling tests, as simply as they can be said. It keeps
 // every variable at every statement, and goes over the whole routine until nothing changes.
 import ./ir { Instruction, Operand, Place, Routine }
 import ./machine
