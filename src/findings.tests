@@ -1,4 +1,4 @@
-import ./blocks { Blocks }
+import ./sections { Sections }
 import ./parser
 
 fn routine_of(statements: Str) -> Routine {
@@ -7,7 +7,7 @@ fn routine_of(statements: Str) -> Routine {
 }
 
 fn reaching_of(routine: Routine, is_tracked: Bool = true) -> Reaching {
-  Reaching.of(routine, Blocks.of(routine), List.filled(routine.variables.size, is_tracked))
+  Reaching.of(routine, Sections.of(routine), List.filled(routine.variables.size, is_tracked))
 }
 
 // Applies the right definitions, with these results, to statements that are separated by

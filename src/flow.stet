@@ -6,7 +6,7 @@
 // most twice, so no loop is gone through again and again.
 import bitset { BitSet }
 import graph { Graph }
-import ./blocks { Blocks }
+import ./sections { Sections }
 import ./ir { Routine, Variable }
 import ./reaching { Reaching }
 import ./relays { Relays }
@@ -27,11 +27,11 @@ pub type Flow {
 }
 
 pub fn Flow.of(routine: Routine) -> Flow {
-  (blocks, is_wanted) = (Blocks.of(routine), wanted_variables(routine))
-  relays = Relays.of(routine, blocks, is_wanted)
+  (sections, is_wanted) = (Sections.of(routine), wanted_variables(routine))
+  relays = Relays.of(routine, sections, is_wanted)
   is_tracked = List.filled_by(is_wanted.size, at => is_wanted[at] and not relays.is_relayed[at])
   var flow = Flow {
-    reaching: Reaching.of(routine, blocks, is_tracked),
+    reaching: Reaching.of(routine, sections, is_tracked),
     nodes: List.filled(routine.body.size, Node {}),
     sources: List.filled(routine.body.size, []),
   }

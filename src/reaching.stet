@@ -1,6 +1,6 @@
 // Finds which assignments to a variable may be the latest when a run comes to each label.
 import bitset { BitSet }
-import ./blocks { Blocks, entry_block }
+import ./sections { Sections, entry_section }
 import ./ir { Routine, Variable }
 
 // An assignment. With no position, it's the value that the variable starts with.
@@ -25,24 +25,24 @@ spec fn are_in_order(definitions: [Definition]) -> Bool {
 }
 
 // Only the variables that are tracked get definitions, since each takes a bit at every label.
-pub fn Reaching.of(routine: Routine, blocks: Blocks, is_tracked: [Bool]) -> Reaching {
+pub fn Reaching.of(routine: Routine, sections: Sections, is_tracked: [Bool]) -> Reaching {
   definitions = definitions_of(routine, is_tracked)
 
-  // Taking 64 definitions at a time limits how often a block is visited, however the loops nest.
+  // Taking 64 definitions at a time limits how often a section is visited, however the loops nest.
   var words = List.filled(routine.labels.size, List<u64>())
   for first in 0..definitions.size by 64 {
-    arriving = spread(blocks, effects_of(blocks, definitions, first))
-    for label, block in blocks.of_label { words[label].push(arriving[block]) }
+    arriving = spread(sections, effects_of(sections, definitions, first))
+    for label, section in sections.of_label { words[label].push(arriving[section]) }
   }
 
   var at_label = List<BitSet?>()
   for label, bits in take words {
     at_label.push(
-      if blocks.is_reached[blocks.of_label[label]] { BitSet.of_words(bits) } else { none }
+      if sections.is_reached[sections.of_label[label]] { BitSet.of_words(bits) } else { none }
     )
   }
 
-  is_reached = blocks.of_position.map(block => blocks.is_reached[block])
+  is_reached = sections.of_position.map(section => sections.is_reached[section])
   Reaching { is_tracked, definitions, at_label, is_reached }
 }
 
@@ -108,21 +108,21 @@ pub fn Reaching.among(self, set: BitSet, variable: Variable) -> List<Size> {
   numbers
 }
 
-// What a block does to 64 definitions, which have a bit each.
+// What a section does to 64 definitions, which have a bit each.
 data Effect { replaced: u64 = 0, made: u64 = 0 }
 
-// Returns each block's effect on the 64 definitions that start at `first`.
-fn effects_of(blocks: Blocks, definitions: [Definition], first: Size) -> List<Effect> {
-  var effects = List.filled(blocks.flow.node_count, Effect {})
+// Returns each section's effect on the 64 definitions that start at `first`.
+fn effects_of(sections: Sections, definitions: [Definition], first: Size) -> List<Effect> {
+  var effects = List.filled(sections.edges.node_count, Effect {})
   group = definitions[first..].first_items(64)
   for variable in Set.of(group.map(definition => definition.variable)) {
     (start, end) = (first_of(definitions, variable), first_of(definitions, Int(variable) + 1))
     var siblings: u64 = 0
     for number in start..end { siblings |= bit_of(number - first) }
     for number in start..end {
-      block =
-        definitions[number].position.map(position => blocks.of_position[position]) else entry_block
-      edit effect = effects[block]
+      section = definitions[number].position.map(position => sections.of_position[position])
+        else entry_section
+      edit effect = effects[section]
       effect.replaced |= siblings
       effect.made = (effect.made & ~siblings) | bit_of(number - first)
     }
@@ -136,17 +136,17 @@ fn bit_of(offset: Int) -> u64 {
   if 0 <= offset < 64 { u64(1) << offset } else { 0 }
 }
 
-// Returns the bits that arrive at each block. It starts with one pass in order, so that the bits
+// Returns the bits that arrive at each section. It starts with one pass in order, so that the bits
 // travel together.
-fn spread(blocks: Blocks, effects: [Effect]) -> List<u64> {
+fn spread(sections: Sections, effects: [Effect]) -> List<u64> {
   var arriving = List.filled(effects.size, u64(0))
-  var is_pending = copy blocks.is_reached, pending = Deque<Size>()
-  for block in blocks.in_order { pending.push_back(block) }
+  var is_pending = copy sections.is_reached, pending = Deque<Size>()
+  for section in sections.in_order { pending.push_back(section) }
 
-  while pending.pop_front() is some(block) {
-    is_pending[block] = false
-    leaving = (arriving[block] & ~effects[block].replaced) | effects[block].made
-    for next in blocks.flow.successors(block) {
+  while pending.pop_front() is some(section) {
+    is_pending[section] = false
+    leaving = (arriving[section] & ~effects[section].replaced) | effects[section].made
+    for next in sections.edges.successors(section) {
       if (leaving & ~arriving[next]) == 0 { continue }
       arriving[next] |= leaving
       if not replace(edit is_pending[next], true) { pending.push_back(next) }

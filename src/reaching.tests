@@ -22,7 +22,7 @@ test "a definition reaches just the labels that a slow search from it finds" {
     // The long routines have variables with more definitions than fit in a word.
     routine =
       parser.parse(tangled.program_text(seed, if seed % 10 == 0 { 400 } else { 20 })).routines["f"]
-    reaching = Reaching.of(routine, Blocks.of(routine), List.filled(routine.variables.size, true))
+    reaching = Reaching.of(routine, Sections.of(routine), List.filled(routine.variables.size, true))
     reached = positions_from(routine, 0, none)
     expect reaching.is_reached == List.filled_by(routine.body.size, at => reached.has(at))
     for number, definition in reaching.definitions {
@@ -44,7 +44,7 @@ test "a definition reaches just the labels that a slow search from it finds" {
 test "only a tracked variable has definitions, and each is listed with its own" {
   text = "routine f(x, y, z) \{\nx = 1\ny = 2\nif z goto end\nx = 3\nz = 4\nend:\nreturn\n}"
   routine = parser.parse(text).routines["f"]
-  reaching = Reaching.of(routine, Blocks.of(routine), [true, false, true])
+  reaching = Reaching.of(routine, Sections.of(routine), [true, false, true])
   at_end = reaching.at_label[0] else panic("the label is reached")
   for (variable, expected) in [(u32(0), "0 3"), (1, ""), (2, "-1 4")] {
     numbers = reaching.among(at_end, variable)

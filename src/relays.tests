@@ -20,18 +20,18 @@ fn is_live(routine: Routine, start: Size, variable: Variable) -> Bool {
 }
 
 fn relays_of(routine: Routine) -> Relays {
-  Relays.of(routine, Blocks.of(routine), List.filled(routine.variables.size, true))
+  Relays.of(routine, Sections.of(routine), List.filled(routine.variables.size, true))
 }
 
 test "a relayed variable is listed at just the labels where a slow search finds it live" {
   var relayed = 0, left = 0
   for seed in 0..2000 {
     routine = parser.parse(tangled.program_text(seed, seed % 40)).routines["f"]
-    (blocks, relays) = (Blocks.of(routine), relays_of(routine))
+    (sections, relays) = (Sections.of(routine), relays_of(routine))
     for position, instruction in routine.body {
       :label(label) = instruction else continue
       live = List.filled_by(routine.variables.size, number => Variable(number)).filter(variable => {
-        blocks.is_reached[blocks.of_label[label]] and is_live(routine, position, variable)
+        sections.is_reached[sections.of_label[label]] and is_live(routine, position, variable)
       })
 
       expected = live.filter(variable => relays.is_relayed[variable])
