@@ -5,7 +5,8 @@ import ./parser
 fn index_after(statements: Str) -> Text {
   body = "{statements}; y = load1 a[i of 16 by 1]; return 0".replace(";", "\n")
   routine = parser.parse("routine f(c) \{\nlocal a 16\n{body}\n}").routines["f"]
-  known = Flow.of(routine).known_at(routine.body.size - 2) else return "not reached"
+  carrying = Carrying.of(routine)
+  known = Flow.of(routine, carrying).known_at(routine.body.size - 2) else return "not reached"
   match known.value_at(0) {
     :number(number) => "{Int.wrap(number)}"
     :address(_, offset, _) => "a + {Int.wrap(offset)}"

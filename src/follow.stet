@@ -1,5 +1,6 @@
 // Decides which addresses are followed, turns the accesses that are known into plain places, and
 // settles the tests on known addresses.
+import ./carrying { Carrying }
 import ./findings { Findings }
 import ./flow { Flow }
 import ./forms { Forms }
@@ -53,7 +54,8 @@ fn has_address_or_index(instruction: Instruction) -> Bool {
 fn findings_of(routine: Routine) -> Findings {
   proved require routine.is_well_formed()
 
-  flow = Flow.of(routine)
+  carrying = Carrying.of(routine)
+  flow = Flow.of(routine, carrying)
   escaped = escaped_addresses(routine, flow)
   var results = List<Value>(), pointers = Set<Variable>()
   for position, instruction in routine.body {
@@ -62,12 +64,12 @@ fn findings_of(routine: Routine) -> Findings {
     results.push(result)
   }
 
-  var relayed = List.filled_by(routine.labels.size, label => flow.relayed_to(label))
+  var relayed = List.filled_by(routine.labels.size, label => flow.relayed_values(label))
   for edit known in relayed {
     for _, edit value in known { value = with_fate(value, escaped) }
   }
 
-  Findings { reaching: flow.reaching, relayed, results, pointers }
+  Findings { reaching: carrying.reaching, relayed, results, pointers }
 }
 
 fn with_fate(value: Value, escaped: Set<Size>) -> Value {

@@ -35,7 +35,7 @@ test "a relayed variable is listed at just the labels where a slow search finds 
       })
 
       expected = live.filter(variable => relays.is_relayed[variable])
-      expect (seed, relays.at_label[label]) == (seed, expected)
+      expect (seed, relays.at_label[label].map(relay => relay.variable)) == (seed, expected)
       relayed += expected.size
       left += live.size - expected.size
     }
