@@ -3,7 +3,7 @@ import io
 import system
 import ./byte_order { Order }
 import ./comparison { Comparison, has_compared_each_routine }
-import ./follow { Followed }
+import ./following/follow { Followed }
 import ./ir { Program }
 import ./parser
 import ./plan

@@ -1,5 +1,5 @@
 // The proofs are about meaning.stet, and the command runs machine.stet. These compare the two.
-import ./follow { Followed }
+import ./following/follow { Followed }
 import ./machine { Machine }
 import ./parser
 

@@ -2,7 +2,7 @@
 part lemmas/rewrite
 
 import ./byte_order { Order, Part }
-import ./follow { Followed }
+import ./following/follow { Followed }
 import ./homes { Holder, Homes, Segment }
 import ./in_step
 import ./ir { Instruction, Offset, Operand, Place, Program, Record, Routine, Variable, Width }

@@ -1,4 +1,4 @@
-import ./parser
+import ../parser
 
 // Takes statements that are separated by semicolons, and says what's known of the index `i` after
 // them.

@@ -1,5 +1,5 @@
 import ./sections { Sections }
-import ./parser
+import ../parser
 
 fn routine_of(statements: Str) -> Routine {
   text = "routine f(c) \{\nlocal a 8\n{statements.replace(";", "\n")}\nreturn\n}"

@@ -1,7 +1,7 @@
 // Chooses which variables are carried past labels, and whether each is tracked or relayed.
 // follow.stet says what those words mean.
 import graph { Graph }
-import ./ir { Label, Routine, Variable }
+import ../ir { Label, Routine, Variable }
 import ./reaching { Reaching }
 import ./sections { Sections }
 

@@ -1,11 +1,35 @@
 // Decides which addresses are followed, turns the accesses that are known into plain places, and
-// settles the tests on known addresses.
+// settles the tests on known addresses. The rest of the program uses this folder only through here.
+//
+// A search proposes what's known, and a check decides. The search is these modules, in the order
+// that they run. Its answers are only tested.
+// - sections divides a routine at its labels and jumps, and finds the paths between the sections.
+// - carrying chooses how each variable's value gets past a label, as below.
+// - reaching finds which assignments may be the latest at each label.
+// - flow works out the values.
+// This module then judges which addresses escape, and gathers it all as Findings.
+//
+// The check is findings.stet. It goes through the routine once, refuses whatever doesn't hold, and
+// makes the marked routine and the plain one. It's proved, so a slip in the search can follow too
+// little or cause a panic, but can't make a wrong rewrite.
+//
+// The search and the check share two modules, which the proof covers. values says what can be known
+// of a variable, and forms rewrites one statement by that.
+//
+// Keeping every variable's value at every label would cost too much in a long routine. So a
+// variable is only *carried* past labels if it's read after one, and may be an address or an index,
+// or go into one. The others are unknown after a label. There are two ways to carry a variable,
+// which find the same values, and each gets the one that costs it less.
+// - A *tracked* variable's assignments each have a bit at every label, which says whether it may be
+//   the latest there. That suits one that's seldom assigned, however long it's kept.
+// - A *relayed* variable's value is handed from label to label, but only where it's live, which
+//   means that it may yet be read. That suits one that's often assigned, or soon done with.
 import ./carrying { Carrying }
 import ./findings { Findings }
 import ./flow { Flow }
 import ./forms { Forms }
-import ./in_step
-import ./ir { Instruction, Program, Routine, Variable }
+import ../in_step
+import ../ir { Instruction, Program, Routine, Variable }
 import ./values { Value, value_in }
 
 // Two forms of a program. Each statement has the same position in both.

@@ -6,7 +6,7 @@
 // twice, so no loop is gone through again and again.
 import bitset { BitSet }
 import ./carrying { Carrying, Relay }
-import ./ir { Label, Routine, Variable }
+import ../ir { Label, Routine, Variable }
 import ./values { Known, Value }
 
 // A statement's node is its position. The relays' nodes come next, and then the others.

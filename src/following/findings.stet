@@ -6,16 +6,16 @@ part lemmas/findings
 
 import bitset { BitSet }
 import ./forms { Forms }
-import ./in_step
-import ./ir { Instruction, Label, Routine, Variable }
-import ./machine
-import ./meaning { State, Steps }
+import ../in_step
+import ../ir { Instruction, Label, Routine, Variable }
+import ../machine
+import ../meaning { State, Steps }
 import ./reaching { Definition, Reaching }
 import ./values { Cell, Known, Value, value_in }
 
 pub data Findings {
-  reaching: Reaching,
-  relayed: List<Known>,     // What some variables hold at each label, with no definitions.
+  reaching: Reaching,       // Which assignments to the tracked variables reach each label.
+  relayed: List<Known>,     // What the relayed variables hold at each label.
   results: List<Value>,     // What each statement assigns.
   pointers: Set<Variable>,  // No other variable is ever given a followed address.
 }

@@ -1,7 +1,7 @@
 // What can be known of a variable without running its routine.
-import ./ir { Instruction, Operand, Operator, Routine, Variable }
-import ./machine
-import ./meaning { State }
+import ../ir { Instruction, Operand, Operator, Routine, Variable }
+import ../machine
+import ../meaning { State }
 
 // An address has the position of the `addr` that it came from. Its offset is in the frame, and
 // wraps.

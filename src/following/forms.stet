@@ -1,7 +1,7 @@
 // Rewrites one statement by what's known of its variables.
-import ./in_step
-import ./ir { Instruction, Offset, Place, Routine, Variable }
-import ./meaning { State }
+import ../in_step
+import ../ir { Instruction, Offset, Place, Routine, Variable }
+import ../meaning { State }
 import ./values { Known, value_in, value_of }
 
 // A statement as it was written, with what's followed marked, and as it is with plain places and

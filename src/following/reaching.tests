@@ -1,5 +1,5 @@
-import ./parser
-import ./tangled
+import ../parser
+import ../tangled
 
 // Walks from a definition along every path, until its variable is assigned again.
 fn positions_from(routine: Routine, start: Size, variable: Variable?) -> Set<Size> {

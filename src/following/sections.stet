@@ -1,6 +1,6 @@
 // Divides a routine into sections, and finds the paths between them.
 import graph { Graph }
-import ./ir { Routine }
+import ../ir { Routine }
 
 // Runs of statements that are only entered at the top, and only left at the bottom. Compilers call
 // them basic blocks, but here a block is bytes that are copied or filled.

@@ -1,7 +1,7 @@
 // Finds which assignments to a variable may be the latest when a run comes to each label.
 import bitset { BitSet }
 import ./sections { Sections, entry_section }
-import ./ir { Routine, Variable }
+import ../ir { Routine, Variable }
 
 // An assignment. With no position, it's the value that the variable starts with.
 pub data Definition { variable: Variable, position: Size? }

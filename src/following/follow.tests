@@ -1,9 +1,9 @@
-import ./byte_order { Order }
-import ./parser
-import ./slow_model
-import ./printer
-import ./rewrite
-import ./tangled
+import ../byte_order { Order }
+import ../parser
+import ../slow_model
+import ../printer
+import ../rewrite
+import ../tangled
 
 // Takes statements that are separated by semicolons, and returns their plain form in the same way.
 fn plain(statements: Str) -> Text {

@@ -1,5 +1,5 @@
-import ./parser
-import ./tangled
+import ../parser
+import ../tangled
 
 // Walks along every path from a statement, and says whether one reads the variable before assigning
 // it.
