@@ -1,6 +1,7 @@
 import random
 import ./parser
 import ./printer
+import ./snippets { routine_text }
 
 fn comparison_of(original: Str, rewritten: Str, random_samples: Size, seed: u64 = 1) -> Comparison {
   var comparison = Comparison()
@@ -10,39 +11,39 @@ fn comparison_of(original: Str, rewritten: Str, random_samples: Size, seed: u64 
 }
 
 test "a difference is counted every time, and described once" {
-  comparison = comparison_of("routine f() \{\nreturn 1, 2\n}", "routine f() \{\nreturn 1, 3\n}", 5)
+  comparison =
+    comparison_of(routine_text("f()", "return 1, 2"), routine_text("f()", "return 1, 3"), 5)
   expect comparison.total == Tally { differing: 5 }
   expect comparison.report.remarks == ["big: f() DIFFERS: it returned 1, 2, and now 1, 3"]
   expect comparison.text().ends_with("# Runs: 0 the same, 5 different, 0 skipped.\n")
 }
 
 test "each written sample is described, even if it's skipped" {
-  text = "routine f(i) \{\nlocal a 4\nstore1 a[i of 4 by 1], 0\nreturn\n}\nsample f(3)\nsample f(4)"
+  text =
+    routine_text("f(i)", "local a 4; store1 a[i of 4 by 1], 0; return") + "sample f(3)\nsample f(4)"
   expect comparison_of(text, text, 0).report.remarks == [
     "big: f(3) returns nothing and writes 0 bytes outside, before and after",
     "big: f(4) is skipped: an index is out of range at `store1 a[i of 4 by 1], 0` in f",
   ]
 }
 
-// A routine `f(p, q)`, from statements that are separated by semicolons.
-fn routine_text(statements: Str) -> Text {
-  "routine f(p, q) \{\n{statements.replace(";", "\n")}\n}\n"
-}
-
 test "every written sample is counted, in its row and in the total" {
   samples = "sample f(0, 1)\nsample f(1, 1)\nsample f(1, 2)\nsample f(2, 0)"
   check = "local a 2; x = load1 a[p of 2 by 1]"
-  comparison =
-    comparison_of(routine_text("{check}; return p") + samples, routine_text("{check}; return q"), 0)
+  comparison = comparison_of(
+    routine_text("f(p, q)", "{check}; return p") + samples,
+    routine_text("f(p, q)", "{check}; return q"),
+    0,
+  )
   expect (comparison.total.same, comparison.total.differing, comparison.total.skipped) == (1, 2, 1)
   expect comparison.report.rows.map(row => row[..5].join(" ")) == ["f big 1 2 1"]
 }
 
 test "each kind of difference is described" {
-  original = routine_text("store1 [p], 1; return") + "sample f(8, 4)"
-  expect comparison_of(original, routine_text("store1 [q], 1; return"), 0).report.remarks
+  original = routine_text("f(p, q)", "store1 [p], 1; return") + "sample f(8, 4)"
+  expect comparison_of(original, routine_text("f(p, q)", "store1 [q], 1; return"), 0).report.remarks
     == ["big: f(8, 4) DIFFERS: its outside writes have changed"]
-  expect comparison_of(original, routine_text("top:; goto top"), 0).report.remarks
+  expect comparison_of(original, routine_text("f(p, q)", "top:; goto top"), 0).report.remarks
     == ["big: f(8, 4) DIFFERS: the rewrite stops, because it ran out of steps in f"]
 }
 
@@ -55,28 +56,32 @@ test "the random runs notice a rewrite that's only wrong on some arguments or ou
     ("copy [q], [p], 8; return", "copy [q], [p], 4; copy [q+4], [p+4], 4; return"),
   )
 
-  expect comparison_of(routine_text(original), routine_text(rewritten), 32).total.differing > 0
+  expect comparison_of(
+    routine_text("f(p, q)", original),
+    routine_text("f(p, q)", rewritten),
+    32,
+  ).total.differing > 0
 }
 
 // The routine ignores its arguments, so only the outside memory can tell its runs apart.
 test "each random run has its own outside memory" {
-  original = routine_text("p = 0; x = load1 [p]; x = x & 1; return x")
-  total = comparison_of(original, routine_text("return 0"), 200).total
+  original = routine_text("f(p, q)", "p = 0; x = load1 [p]; x = x & 1; return x")
+  total = comparison_of(original, routine_text("f(p, q)", "return 0"), 200).total
   expect total.same > 70 and total.differing > 70
 }
 
 test "the seed chooses the random arguments, and a written sample's outside memory" {
-  reader = routine_text("x = load8 [p]; return x") + "sample f(0, 0)"
+  reader = routine_text("f(p, q)", "x = load8 [p]; return x") + "sample f(0, 0)"
   expect comparison_of(reader, reader, 0, seed: 1).report.remarks
     != comparison_of(reader, reader, 0, seed: 2).report.remarks
 
-  (zero, one) = (routine_text("return 0"), routine_text("return 1"))
+  (zero, one) = (routine_text("f(p, q)", "return 0"), routine_text("f(p, q)", "return 1"))
   expect comparison_of(zero, one, 1, seed: 1).report.remarks
     != comparison_of(zero, one, 1, seed: 2).report.remarks
 }
 
 test "skipped random runs are counted every time, and described once" {
-  text = "routine f() \{\ntop:\ngoto top\n}"
+  text = routine_text("f()", "top:; goto top")
   comparison = comparison_of(text, text, 5)
   expect comparison.total == Tally { skipped: 5 }
   expect comparison.report.remarks == ["big: f() is skipped: it ran out of steps in f"]
@@ -149,7 +154,7 @@ test "each run gets the steps that it should, and the first that strays is kept"
 
 // Only an argument of 0 or 1 returns, and that takes 10 steps.
 test "a twentieth of the steps is rounded up" {
-  text = routine_text("{"x = 0;".repeat(6)} x = 1 < p; top:; if x goto top; return")
+  text = routine_text("f(p, q)", "{"x = 0;".repeat(6)} x = 1 < p; top:; if x goto top; return")
   program = parser.parse(text)
   same_with = [180, 181, 1000].map(max_steps => {
     var comparison = Comparison()

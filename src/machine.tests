@@ -1,4 +1,5 @@
 import ./parser
+import ./snippets { program_of, routine_text }
 
 const helpers = """
   routine bump(p) \{
@@ -23,10 +24,9 @@ const helpers = """
   }
   """
 
-// Runs statements that are separated by semicolons, with a record `a` of 16 bytes.
+// Runs statements that may use a record `a` of 16 bytes, and call the helpers.
 fn outcome(statements: Str, order: Order = :little) -> Outcome {
-  program =
-    parser.parse("routine f() \{\nlocal a 16\n{statements.replace(";", "\n")}\n}\n{helpers}")
+  program = parser.parse(routine_text("f()", "local a 16; {statements}") + helpers)
   Machine(program).run(Sample { routine: "f", arguments: [] }, order, 0, 100_000)
 }
 
@@ -130,10 +130,8 @@ test "a pointer can't stray from the bytes that escaped" {
 // Runs a routine whose first `addr` and first store are marked as followed, from another's frame.
 fn outcome_with_marks(statements: Str) -> Outcome {
   inner = "local a 16; p = addr a, 16; p = p + 9; store2 [p-1], 0x0102; {statements}; return x"
-  var program = parser.parse(
-    "routine f() \{\nlocal b 8\nx = call g()\nreturn x\n}\nroutine g() \{\n{inner.replace(";", "\n")}\n}"
-  )
-
+  outer = "local b 8; x = call g(); return x"
+  var program = parser.parse(routine_text("f()", outer) + routine_text("g()", inner))
   program.routines["g"].body[0] = :followed_address(0, 0, 16)
   program.routines["g"].body[2] = :store(:followed(0, u64.max_value()), :constant(0x0102), 2)
   Machine(program).run(Sample { routine: "f", arguments: [] }, :little, 0, 1000)
@@ -189,16 +187,16 @@ test "outside addresses that differ in any one bit are different bytes, and are 
 }
 
 test "a step is an instruction, or 8 bytes of a block or a frame" {
-  text = "routine f() \{\nlocal a 80\nfill a, 1, 16\ncopy a+40, a, 24\nreturn\n}"
-  (program, sample) = (parser.parse(text), Sample { routine: "f", arguments: [] })
+  program = program_of("f()", "local a 80; fill a, 1, 16; copy a+40, a, 24; return")
+  sample = Sample { routine: "f", arguments: [] }
   expect Machine(program).run(sample, :little, 0, 18).steps == 3 + 2 + 3 + 10
   expect Machine(program).run(sample, :little, 0, 17) fails Stop { reason: :out_of_steps, .. }
   expect Machine(program).run(sample, :little, 0, 9) fails Stop { reason: :out_of_steps, .. }
 }
 
 test "every 8 values that a routine returns take a step" {
-  text = "routine f() \{\nreturn {List.filled(80, "1").join(", ")}\n}"
-  (program, sample) = (parser.parse(text), Sample { routine: "f", arguments: [] })
+  program = program_of("f()", "return {List.filled(80, "1").join(", ")}")
+  sample = Sample { routine: "f", arguments: [] }
   expect Machine(program).run(sample, :little, 0, 11).steps == 1 + 10
   expect Machine(program).run(sample, :little, 0, 10) fails Stop { reason: :out_of_steps, .. }
 }

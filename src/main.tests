@@ -1,5 +1,6 @@
 // These tests run the real main on a simulated machine.
 import server/scenarios { CommandResult, run_command, write_file }
+import ./snippets { routine_text }
 
 const union: [u8] = embed "../examples/union.ir"
 const union_output: [u8] = embed "../examples/union.out"
@@ -324,15 +325,14 @@ test "a stray pointer gets a warning, even if no comment describes its run" with
   })
 }
 
-// Runs a routine `f()` once under each order. Its statements are separated by semicolons.
-fn run_routine(statements: Str) -> CommandResult {
-  input = "routine f() \{\n{statements.replace(";", "\n")}\n}\nsample f()"
-  run_command("--samples 0", input: input)
+// Runs a routine `f()` once under each order.
+fn run_once(statements: Str) -> CommandResult {
+  run_command("--samples 0", input: routine_text("f()", statements) + "sample f()")
 }
 
 test "an index that's known and out of range stays, and faults" with scenarios {
   with_tool(() => {
-    ran = run_routine("local v 32; i = 4; x = load4 v[i of 4 by 4]; return x")
+    ran = run_once("local v 32; i = 4; x = load4 v[i of 4 by 4]; return x")
     expect ran.exit_code == 4 and ran.stdout.contains("  i = 4\n  x = load4 v.0[i of 4 by 4]\n")
     expect ran.stdout.contains("is skipped: an index is out of range")
   })
@@ -340,7 +340,7 @@ test "an index that's known and out of range stays, and faults" with scenarios {
 
 test "a fault is shown at the statement as it was written" with scenarios {
   with_tool(() => {
-    ran = run_routine("local a 16; p = addr a, 16; q = addr a+8, 8; copy [p+1], [q-1], 8; return")
+    ran = run_once("local a 16; p = addr a, 16; q = addr a+8, 8; copy [p+1], [q-1], 8; return")
     expect ran.stdout.contains("haven't escaped at `copy [p+1], [q-1], 8` in f\n")
   })
 }
@@ -348,7 +348,7 @@ test "a fault is shown at the statement as it was written" with scenarios {
 test "an address still escapes in the rewrite if the store that let it out has gone"
     with scenarios {
   with_tool(() => {
-    ran = run_routine(
+    ran = run_once(
       "local a 16; local b 8; p = addr a, 8; store8 b, p; q = addr a+8, 8; x = load8 [q-8]; return x"
     )
     expect ran.stdout.contains("  p = addr a, 8\n  q = addr a+8, 8\n")
@@ -360,7 +360,7 @@ test "the output is valid if a variable that's read only ever had a followed add
     with scenarios {
   statements = each("x = p + 1; p = addr a, 8; return x", "p = addr a, 8; return 1; return p")
   with_tool(() => {
-    ran = run_routine("local a 8; {statements}")
+    ran = run_once("local a 8; {statements}")
     expect ran.exit_code == 0 and ran.stdout.contains("unused\n  p = 0\n")
     expect run_command("", input: ran.stdout).exit_code == 0
   })
@@ -404,7 +404,7 @@ test "a branch on a known address keeps no record in memory, unless that escapes
 test "output with settled tests is valid input, and is judged afresh" with scenarios {
   with_tool(() => {
     first =
-      run_routine("local a 8; p = addr a, 8; x = p != 0; if p goto end; return p; end:; return x")
+      run_once("local a 8; p = addr a, 8; x = p != 0; if p goto end; return p; end:; return x")
     expect first.stdout.contains("  p = addr a, 8\n  x = 1\n  goto end\n  return p\n")
 
     second = run_command("", input: first.stdout)

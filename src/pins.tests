@@ -1,9 +1,8 @@
-import ./parser
+import ./snippets { routine_of }
 
-// Lists the pins of statements that are separated by semicolons, and use a record `a` of 32 bytes.
+// Lists the pins of statements that use a record `a` of 32 bytes.
 fn pins_of(statements: Str) -> Text {
-  text = "routine f(p, i) \{\nlocal a 32\n{statements.replace(";", "\n")}\nreturn\n}"
-  routine = parser.parse(text).routines["f"]
+  routine = routine_of("f(p, i)", "local a 32; {statements}; return")
   required(routine).map(pin => "{pin.span.start}..{pin.span.end} {pin.reason.name}").join(", ")
 }
 

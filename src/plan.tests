@@ -1,11 +1,11 @@
 import ./generated
 import ./parser
+import ./snippets { routine_of }
 
-// Describes the plan for statements that are separated by semicolons. A record's pieces are listed
-// by their sizes, with `-` if they're unused, or else any reasons that keep them in memory.
+// Describes the plan for these statements. A record's pieces are listed by their sizes, with `-` if
+// they're unused, or else any reasons that keep them in memory.
 fn plan_of(statements: Str, limit: Limit = 64) -> Text {
-  text = "routine f(p, i) \{\n{statements.replace(";", "\n")}\nreturn\n}"
-  routine = parser.parse(text).routines["f"]
+  routine = routine_of("f(p, i)", "{statements}; return")
   var out = ""
   for piece in make(routine, limit).pieces {
     record = routine.record_at(piece.span.start)

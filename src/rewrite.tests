@@ -4,12 +4,13 @@ import ./machine { Machine }
 import ./outside { WriteLog }
 import ./parser
 import ./printer
+import ./snippets { program_of }
 import ./tangled
 
 // Rewrites statements that are separated by semicolons, and returns them in that form, less
 // comments.
 fn rewritten(statements: Str, order: Order = :little) -> Text {
-  program = parser.parse("routine f(p, v) \{\n{statements.replace(";", "\n")}\n}")
+  program = program_of("f(p, v)", statements)
   text = printer.program_text(split_records(program, order, 64))
   text.lines()
     .filter(line => line.starts_with("  ") and not line.has('#'))
@@ -69,10 +70,8 @@ test "a piece that's never written is 0, and its name is its own" {
 }
 
 test "a variable is set to 0 if it's still read, and its assignments were all left out" {
-  var program = parser.parse(
-    "routine f(p) \{\nlocal a 1\nx = q + p\nq = 1\nr = 2\np = 3\ny = load1 a\nreturn x\n}"
-  )
-
+  var program =
+    program_of("f(p)", "local a 1; x = q + p; q = 1; r = 2; p = 3; y = load1 a; return x")
   for position in 1..4 { program.routines["f"].body[position] = :left_out }
   expect printer.program_text(split_records(program, :little, 64))
     .ends_with("  a.0 = 0\n  q = 0\n  x = q + p\n  y = a.0\n  return x\n}\n")

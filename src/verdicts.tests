@@ -1,9 +1,5 @@
-import ./parser
 import ./rewrite
-
-fn program_of(statements: Str) -> ir.Program {
-  parser.parse("routine f(p) \{\n{statements.replace(";", "\n")}\n}")
-}
+import ./snippets { program_of }
 
 fn verdict_on(original: ir.Program, rewritten: ir.Program) -> Verdict {
   (before, after) = (Machine(original), Machine(rewritten))
@@ -12,7 +8,7 @@ fn verdict_on(original: ir.Program, rewritten: ir.Program) -> Verdict {
 }
 
 fn verdict(original: Str, rewritten: Str) -> Verdict {
-  verdict_on(program_of(original), program_of(rewritten))
+  verdict_on(program_of("f(p)", original), program_of("f(p)", rewritten))
 }
 
 test "a wrong rewrite is noticed" {
@@ -37,6 +33,6 @@ test "a run whose original stops is never counted as the same" {
 
 test "the rewrite has enough steps to split a load into single bytes, over and over" {
   loads = "x = load8 a+1; ".repeat(200)
-  original = program_of("local a 9; copy a+1, a, 8; {loads}return x")
+  original = program_of("f(p)", "local a 9; copy a+1, a, 8; {loads}return x")
   expect verdict_on(original, rewrite.split_records(original, :little, 64)) is :same(_, _)
 }

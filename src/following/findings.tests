@@ -1,25 +1,30 @@
 import ./sections { Sections }
-import ../parser
+import ../snippets { routine_of }
 
-fn routine_of(statements: Str) -> Routine {
-  text = "routine f(c) \{\nlocal a 8\n{statements.replace(";", "\n")}\nreturn\n}"
-  parser.parse(text).routines["f"]
-}
+// `c` is variable 0, and the others are numbered as they appear.
+fn with_record(statements: Str) -> Routine { routine_of("f(c)", "local a 8; {statements}; return") }
 
-fn reaching_of(routine: Routine, is_tracked: Bool = true) -> Reaching {
-  Reaching.of(routine, Sections.of(routine), List.filled(routine.variables.size, is_tracked))
-}
+// Findings with these results for the first statements. If there are `relays`, variable 1 is
+// relayed to each label that has a value there, and nothing is tracked. Otherwise every variable
+// is.
+fn findings_for(routine: Routine, results: [Value], relays: [Value?] = []) -> Findings {
+  is_tracked = List.filled(routine.variables.size, relays.is_empty())
+  relayed = List.filled_by(routine.labels.size, label => {
+    if relays.get(label) is some(some(value)) { Map.of_pairs([(u32(1), value)]) } else { Known() }
+  })
 
-// Applies the right definitions, with these results, to statements that are separated by
-// semicolons.
-fn applied(statements: Str, results: [Value], has_pointers: Bool = true) -> List<Instruction> {
-  routine = routine_of(statements)
   Findings {
-    reaching: reaching_of(routine),
-    relayed: List.filled(routine.labels.size, Known()),
+    reaching: Reaching.of(routine, Sections.of(routine), is_tracked),
+    relayed,
     results: List.filled_by(routine.body.size, at => results.get(at) else :unknown),
-    pointers: if has_pointers { Set.of([u32(0), 1, 2]) } else { Set() },
-  }.apply(routine).1.body
+    pointers: Set.of([u32(1), 2]),
+  }
+}
+
+// Applies those findings, and returns the plain routine's body.
+fn applied(statements: Str, results: [Value], relays: [Value?] = []) -> List<Instruction> {
+  routine = with_record(statements)
+  findings_for(routine, results, relays).apply(routine).1.body
 }
 
 test "findings that are right are applied, even if they say less than they could" {
@@ -41,11 +46,12 @@ test "a wrong value is refused" {
 test "an address that escapes can't be followed" {
   use = each("call f(p)", "q = p", "store8 [p+1], 0", "if c goto join; p = c; join:; store1 [p], 0")
   expect applied("p = addr a, 8; {use}", [:address(0, 0, :followed)]) fails :missed_escape
-  expect applied(
-    "p = addr a, 8",
-    [:address(0, 0, :followed)],
-    has_pointers: false,
-  ) fails :missed_pointer
+}
+
+test "a variable that's given a followed address has to be listed as a pointer" {
+  routine = with_record("p = addr a, 8")
+  findings = Findings { ..findings_for(routine, [:address(0, 0, :followed)]), pointers: Set() }
+  expect findings.apply(routine) fails :missed_pointer
 }
 
 test "an address that escapes is still known, and its statements stay" {
@@ -58,50 +64,27 @@ test "an address that escapes is still known, and its statements stay" {
 }
 
 test "definitions that miss a path are refused" {
-  text =
-    "routine f(c) \{\nlocal a 8\nif c goto one\ni = 1\none:\nstore1 a[i of 2 by 1], 0\nreturn\n}"
-  routine = parser.parse(text).routines["f"]
-  jumping = parser.parse(text.replace("if c goto", "goto")).routines["f"]
-  results = List<Value>.filled(routine.body.size, :unknown)
-  findings = Findings {
-    reaching: reaching_of(jumping),
-    relayed: [Known()],
-    results,
-    pointers: Set(),
-  }
-
-  expect findings.apply(routine) fails :missed_definition
-}
-
-// The same with no definitions. The first variable after `c` is relayed to each label, if that has
-// a value here.
-fn relaying(statements: Str, results: [Value], at_labels: [Value?]) -> List<Instruction> {
-  routine = routine_of(statements)
-  Findings {
-    reaching: reaching_of(routine, is_tracked: false),
-    relayed: at_labels.map(one => one.map(value => Map.of_pairs([(u32(1), value)])) else Known()),
-    results: List.filled_by(routine.body.size, at => results.get(at) else :unknown),
-    pointers: Set.of([u32(1)]),
-  }.apply(routine).1.body
+  rest = "goto one; i = 1; one:; store1 a[i of 2 by 1], 0"
+  expect findings_for(with_record(rest), [])
+    .apply(with_record("if c {rest}")) fails :missed_definition
 }
 
 test "a relayed value is taken only if every way to its label brings it" {
   statements = "i = 1; if c goto join; i = 2; join:; store1 a[i of 8 by 1], 0"
   results: List<Value> = [:number(1), :unknown, :number(2)]
-  expect relaying(statements, results, [Value.number(each(0, 1, 2))]) fails :wrong_relay
-  expect relaying(statements, results, [Value.unknown])[4] is :store(:indexed(_, _), _, _)
+  expect applied(statements, results, [Value.number(each(0, 1, 2))]) fails :wrong_relay
+  expect applied(statements, results, [Value.unknown])[4] is :store(:indexed(_, _), _, _)
 
   same = statements.replace("2", "1")
-  expect relaying(same, [:number(1), :unknown, :number(1)], [Value.number(1)])[4]
+  expect applied(same, [:number(1), :unknown, :number(1)], [Value.number(1)])[4]
     == :store(:local(1), :constant(0), 1)
 }
 
 test "a followed address has to be relayed to every label on its way" {
   statements = "p = addr a, 8; one:; two:; store1 [p], 0"
   address = Value.address(0, 0, :followed)
-  expect relaying(statements, [address], [address, address])[3]
-    == :store(:local(0), :constant(0), 1)
-  expect relaying(statements, [address], [none, address]) fails :wrong_relay
-  expect relaying(statements, [address], [address, none]) fails :missed_pointer
-  expect relaying(statements, [address], [address, Value.unknown]) fails :missed_escape
+  expect applied(statements, [address], [address, address])[3] == :store(:local(0), :constant(0), 1)
+  expect applied(statements, [address], [none, address]) fails :wrong_relay
+  expect applied(statements, [address], [address, none]) fails :missed_pointer
+  expect applied(statements, [address], [address, Value.unknown]) fails :missed_escape
 }

@@ -1,10 +1,8 @@
-import ../parser
+import ../snippets { routine_of }
 
-// Takes statements that are separated by semicolons, and says what's known of the index `i` after
-// them.
+// Says what's known of the index `i` after these statements.
 fn index_after(statements: Str) -> Text {
-  body = "{statements}; y = load1 a[i of 16 by 1]; return 0".replace(";", "\n")
-  routine = parser.parse("routine f(c) \{\nlocal a 16\n{body}\n}").routines["f"]
+  routine = routine_of("f(c)", "local a 16; {statements}; y = load1 a[i of 16 by 1]; return 0")
   carrying = Carrying.of(routine)
   known = Flow.of(routine, carrying).known_at(routine.body.size - 2) else return "not reached"
   match known.value_at(0) {

@@ -3,12 +3,12 @@ import ../parser
 import ../slow_model
 import ../printer
 import ../rewrite
+import ../snippets { program_of }
 import ../tangled
 
-// Takes statements that are separated by semicolons, and returns their plain form in the same way.
+// Returns the plain form of these statements, with semicolons between them.
 fn plain(statements: Str) -> Text {
-  body = "{statements}; return 0".replace(";", "\n")
-  program = parser.parse("routine f(c) \{\nlocal a 16\nlocal b 16\n{body}\n}")
+  program = program_of("f(c)", "local a 16; local b 16; {statements}; return 0")
   lines = printer.program_text(Followed.of(program).plain).lines().map(line => Text(line.trim()))
   lines[3..lines.size - 2].filter(line => not line.is_empty()).join("; ")
 }

@@ -1,4 +1,5 @@
 import ../parser
+import ../snippets { routine_of }
 import ../tangled
 
 // Walks from a definition along every path, until its variable is assigned again.
@@ -42,8 +43,7 @@ test "a definition reaches just the labels that a slow search from it finds" {
 }
 
 test "only a tracked variable has definitions, and each is listed with its own" {
-  text = "routine f(x, y, z) \{\nx = 1\ny = 2\nif z goto end\nx = 3\nz = 4\nend:\nreturn\n}"
-  routine = parser.parse(text).routines["f"]
+  routine = routine_of("f(x, y, z)", "x = 1; y = 2; if z goto end; x = 3; z = 4; end:; return")
   reaching = Reaching.of(routine, Sections.of(routine), [true, false, true])
   at_end = reaching.at_label[0] else panic("the label is reached")
   for (variable, expected) in [(u32(0), "0 3"), (1, ""), (2, "-1 4")] {
