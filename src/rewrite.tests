@@ -115,9 +115,8 @@ test "random routines return and write the same, and move no more bytes" {
 test "following addresses changes no result, outside write or traffic of a tangled routine" {
   set_time_limit(120s)
   var compared = 0
-  checks = each(0, 3)
-  for seed in 0..3000 {
-    original = parser.parse(tangled.program_text(seed, seed % 25, checks))
+  for seed in 0..7000 {
+    original = parser.parse(tangled.program_text(seed, seed % 25))
     order = Order.all[seed % 2]
     (marked, split) = (Followed.of(original).marked, followed_rewrite(original, order))
     for run in 0..4 {
@@ -138,7 +137,7 @@ test "following addresses changes no result, outside write or traffic of a tangl
     }
   }
 
-  expect compared > 8000
+  expect compared > 16_000
 }
 
 // A random program whose `f` has no `return`, and goes back to its first statement instead.

@@ -4,19 +4,16 @@ import random
 
 const variables = ["p", "q", "r", "i", "j"]
 
-type Writer { rng: random.Rng, label_count: Int, text: Text = "" }
+type Writer { rng: random.Rng, label_count: Int, skip_count: Int = 0 }
 
 // The first routine is `f(out, c)`, which branches on the bits of `c`. It has about this many
-// parts, and `checks` adds some that test a pointer.
-pub fn program_text(seed: Int, size: Size, checks: Size = 0) -> Text {
+// parts.
+pub fn program_text(seed: Int, size: Size) -> Text {
   var rng = random.new(seed)
   label_count = 1 + rng.below(1 + size / 4)
   var writer = Writer { rng, label_count }
   var parts = List.filled_by(size, _ => writer.part())
   for label in 0..label_count { parts.insert(writer.rng.below(parts.size + 1), "l{label}:") }
-  for number in 0..checks {
-    parts.insert(writer.rng.below(parts.size + 1), writer.check(number))
-  }
 
   // The last lines are never run, and just give each variable an assignment.
   """
@@ -71,7 +68,7 @@ fn Writer.place(edit self) -> Text {
 fn Writer.part(edit self) -> Text {
   size = @pick(["1", "2", "4", "8"])
   label = "l{@rng.below(@label_count)}"
-  match @rng.below(40) {
+  match @rng.below(45) {
     0..=3 => "{@pointer()} = addr {@pick(["a, 16", "a+4, 8", "b, 16", "b+8, 8"])}"
     4..=5 => "{@pointer()} = {@pointer()}"
     6..=8 => "{@pointer()} = {@pointer()} {@pick(["+", "+", "-"])} {@number()}"
@@ -84,19 +81,22 @@ fn Writer.part(edit self) -> Text {
     29 => "fill {@place()}, 7, {size}"
     30..=35 => "x = c & 1\nc = c >> 1\nif x goto {label}"
     36 => @pick(["goto {label}", "return h", "if 0 goto {label}"])
+    37..=41 => @pointer_test()
     else => @rare_part(label)
   }
 }
 
 // Most of these are settled, if their pointers are known. An answer goes on to be used as a number.
-fn Writer.check(edit self, number: Int) -> Text {
+fn Writer.pointer_test(edit self) -> Text {
   // This makes `r` 0 if `p` is the frame's first byte.
   may_wrap = @rng.chance(0.05)
   (setup, tested) = if may_wrap { ("r = p - 0x700000000000", "r") } else { ("", @pointer()) }
 
   // A branch that's always taken would never end if it went backward, so this one skips a part.
   if @rng.chance(0.25) {
-    return "{setup}\nif {tested} goto k{number}\n{@part()}\nk{number}:"
+    @skip_count += 1
+    label = "k{@skip_count}"
+    return "{setup}\nif {tested} goto {label}\n{@part()}\n{label}:"
   }
 
   var left = tested

@@ -158,10 +158,9 @@ test "an address that's 0 in some call's frame isn't settled against 0, or as a 
 test "random routines follow and settle just what a slow model does" {
   set_time_limit(120s)
   var followed = 0, escaped = 0, answers = 0, branches = 0
-  checks = each(0, 3)
-  for seed in 0..3000 {
+  for seed in 0..7000 {
     size = if seed % 100 == 0 { 200 } else { seed % 25 }
-    program = parser.parse(tangled.program_text(seed, size, checks))
+    program = parser.parse(tangled.program_text(seed, size))
     forms = Followed.of(program)
     body = forms.plain.routines["f"].body.filter(instruction => instruction is not :left_out)
     expect (seed, body) == (seed, slow_model.plain_body(program.routines["f"]))
@@ -180,20 +179,15 @@ test "random routines follow and settle just what a slow model does" {
     escaped += body.count(instruction => instruction is :address(_, _, _))
   }
 
-  // The routines have plenty of each. Fewer are followed in those with checks, since one that isn't
-  // settled is an escape.
-  if checks == 0 {
-    expect followed > 2000 and escaped > 2000
-  } else {
-    expect followed > 1000 and escaped > 2000 and answers > 2000 and branches > 500
-  }
+  // The routines have plenty of each.
+  expect followed > 3000 and escaped > 4000 and answers > 2000 and branches > 500
 }
 
 test "a routine is rewritten exactly as if it had been written with plain places" (
   seed: u32,
   order: Order,
 ) {
-  program = parser.parse(tangled.program_text(seed, 12, checks: seed % 3))
+  program = parser.parse(tangled.program_text(seed, 14))
   var by_hand = copy program
   for name, routine in program.routines {
     by_hand.routines[name].body = slow_model.plain_body(routine)
