@@ -1,6 +1,6 @@
 #!/bin/sh
-# Runs large and awkward inputs through the built program, $PROGRAM. Any work that grew with the
-# square of the input, or with the size of a record, would take hours.
+# Runs inputs with very many records, copies, calls or routines through the built program, $PROGRAM.
+# Any work that grew with the square of the input, or with the size of a record, would take hours.
 set -eu
 
 expect_line() { grep -qxF -- "$1" out || { echo "expected '$1', but got: $(tail -n 8 out)"; exit 1; }; }
