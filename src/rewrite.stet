@@ -24,6 +24,7 @@ type Rewriter { homes: Homes, out: Routine, taken_names: Set<Text>, scratch: Var
       and @out == Routine { ..old @out, variables: @out.variables, body: @out.body }
   }
 
+// The command's rewrite. It splits the plain program, which stands for the one that was written.
 pub fn split_followed(program: Followed, order: Order, limit: Limit) -> Program {
   claim result.order == order
 
@@ -36,7 +37,7 @@ pub fn split_followed(program: Followed, order: Order, limit: Limit) -> Program 
       and keeps_reachable(plain, rewritten)
   }
 
-  split = split_records(program.plain, order, limit)
+  split = split_plain(program.plain, order, limit)
   prove every name, routine in program.marked.routines {
     split.routines.get(name) is some(rewritten) and meaning.does_the_same(routine, rewritten, order)
   } by {
@@ -46,12 +47,14 @@ pub fn split_followed(program: Followed, order: Order, limit: Limit) -> Program 
   split
 }
 
-// To this, every `addr` is an escape, and every index is unknown.
-pub fn split_records(program: Program, order: Order, limit: Limit) -> Program {
+// Splits a program just as it stands. Nothing is followed here, so each `addr` that's left keeps
+// its bytes in memory, and so does each index that's a variable.
+pub fn split_plain(program: Program, order: Order, limit: Limit) -> Program {
   proved require program.is_well_formed()
   claim result.order == order
 
-  // The spec's promises, for every routine that the parser accepts.
+  // This only speaks of the routines that it's given. `split_followed` carries it back to those
+  // that were written.
   claim every name, routine in program.routines {
     result.routines.get(name) is some(rewritten)
       and keeps_reachable(routine, rewritten)

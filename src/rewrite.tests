@@ -1,3 +1,5 @@
+// Most of these tests call `split_plain`, which follows nothing. So any `addr` or variable index in
+// them keeps its bytes in memory, even if it's never read. `command_rewrite` is the whole job.
 import splitmix
 import ./generated
 import ./machine { Machine }
@@ -7,11 +9,11 @@ import ./printer
 import ./snippets { program_of }
 import ./tangled
 
-// Rewrites statements that are separated by semicolons, and returns them in that form, less
+// Returns what `split_plain` makes of these statements, with semicolons between them and no
 // comments.
-fn rewritten(statements: Str, order: Order = :little) -> Text {
+fn split_statements(statements: Str, order: Order = :little) -> Text {
   program = program_of("f(p, v)", statements)
-  text = printer.program_text(split_records(program, order, 64))
+  text = printer.program_text(split_plain(program, order, 64))
   text.lines()
     .filter(line => line.starts_with("  ") and not line.has('#'))
     .map(line => line.trim())
@@ -20,52 +22,53 @@ fn rewritten(statements: Str, order: Order = :little) -> Text {
 
 test "a copy of a whole record becomes a move for each piece that's needed" {
   records = "local a 16; local b 16; store4 a, 7; store8 a+8, v; copy b, a, 16"
-  expect rewritten("{records}; x = load4 b; y = load8 b+8; return x, y")
+  expect split_statements("{records}; x = load4 b; y = load8 b+8; return x, y")
     == "a.0 = 7; a.8 = v; b.8 = a.8; b.0 = a.0; x = b.0; y = b.8; return x, y"
 }
 
 test "copies to and from outside become loads and stores" {
-  expect rewritten("local a 12; copy a, [p], 12; fill a+8, 1, 2; copy [v-4], a+4, 8; return")
+  expect split_statements("local a 12; copy a, [p], 12; fill a+8, 1, 2; copy [v-4], a+4, 8; return")
     == "a.4 = load4 [p+4]; a.8 = load2 [p+8]; a.10 = load2 [p+10]; a.8 = 257; "
       + "store4 [v-4], a.4; store2 [v], a.8; store2 [v+2], a.10; return"
 }
 
 test "a union is split and joined by the byte order" {
   union = "local u 4; store4 u, v; store1 u, 9; x = load4 u; return x"
-  expect rewritten(union, :little)
+  expect split_statements(union, :little)
     == "u.0 = v & 255; u.1 = v >> 8; u.1 = u.1 & 0xffffff; u.0 = 9; x = u.1 << 8; x = x | u.0; return x"
-  expect rewritten(union, :big)
+  expect split_statements(union, :big)
     == "u.0 = v >> 24; u.0 = u.0 & 255; u.1 = v & 0xffffff; u.0 = 9; x = u.0 << 24; x = x | u.1; return x"
 }
 
 test "an access may be partly in memory, and that part keeps its place" {
-  expect rewritten("local a 8; p = addr a+4, 4; store8 a, v; x = load8 a; return x")
+  expect split_statements("local a 8; p = addr a+4, 4; store8 a, v; x = load8 a; return x")
     == "local a.4 4 at 4; p = addr a.4, 4; a.0 = v & 0xffffffff; t = v >> 32; store4 a.4, t; "
       + "x = load4 a.4; x = x << 32; x = x | a.0; return x"
 }
 
 test "a part gets no shift or mask that it doesn't need" {
-  expect rewritten("local a 8; store8 a, v; x = load4 a+4; return x")
+  expect split_statements("local a 8; store8 a, v; x = load4 a+4; return x")
     == "a.4 = v >> 32; x = a.4; return x"
-  expect rewritten("local a 8; p = addr a, 4; store8 a, v; x = load4 a; return x")
+  expect split_statements("local a 8; p = addr a, 4; store8 a, v; x = load4 a; return x")
     == "local a.0 4; p = addr a.0, 4; store4 a.0, v; x = load4 a.0; return x"
-  expect rewritten("local a 2; p = addr a+1, 1; store2 a, 0x0102; return")
+  expect split_statements("local a 2; p = addr a+1, 1; store2 a, 0x0102; return")
     == "local a.1 1 at 1; p = addr a.1, 1; store1 a.1, 1; return"
 }
 
 test "a copy of a large record with a few fields in use becomes no more moves than the limit" {
   fields = List.filled_by(32, number => "store8 a+{72 * number}, v").join("; ")
-  statements = rewritten("local a 2304; {fields}; copy [p], a, 2304; return").split(';').list()
+  statements =
+    split_statements("local a 2304; {fields}; copy [p], a, 2304; return").split(';').list()
   expect statements.count(statement => statement.contains("[p")) <= 64
 }
 
 test "a record that's wholly indexed is left alone" {
   statements = "local a 16; copy a, [p], 16; x = load4 a[v of 4 by 4]; return x"
-  expect rewritten(statements) == statements
+  expect split_statements(statements) == statements
 }
 
 test "a piece that's never written is 0, and its name is its own" {
-  expect rewritten("local a 4; a.0 = 1; x = load4 a; return x, a.0")
+  expect split_statements("local a 4; a.0 = 1; x = load4 a; return x, a.0")
     == "a.0_ = 0; a.0 = 1; x = a.0_; return x, a.0"
 }
 
@@ -73,17 +76,17 @@ test "a variable is set to 0 if it's still read, and its assignments were all le
   var program =
     program_of("f(p)", "local a 1; x = q + p; q = 1; r = 2; p = 3; y = load1 a; return x")
   for position in 1..4 { program.routines["f"].body[position] = :left_out }
-  expect printer.program_text(split_records(program, :little, 64))
+  expect printer.program_text(split_plain(program, :little, 64))
     .ends_with("  a.0 = 0\n  q = 0\n  x = q + p\n  y = a.0\n  return x\n}\n")
 }
 
-// Rewrites a program, and reads back what that prints.
-fn printed_rewrite(program: Program, order: Order, limit: Limit) -> Program {
-  parser.parse(printer.program_text(split_records(program, order, limit)))
+// Splits a program without following anything, and reads back what that prints.
+fn plain_rewrite(program: Program, order: Order, limit: Limit) -> Program {
+  parser.parse(printer.program_text(split_plain(program, order, limit)))
 }
 
-// The same, as the command does it.
-fn followed_rewrite(program: Program, order: Order) -> Program {
+// Follows what it can first, as the command does.
+fn command_rewrite(program: Program, order: Order) -> Program {
   parser.parse(printer.program_text(split_followed(Followed.of(program), order, 64)))
 }
 
@@ -94,13 +97,13 @@ test "random routines return and write the same, and move no more bytes" {
     noise = splitmix.mix(u64(seed))
     sample = ir.Sample { routine: "f", arguments: [1000, 1000 + noise % 300, noise, noise >> 20] }
     for order in Order.all {
-      once = printed_rewrite(original, order, if seed % 3 == 0 { 8 } else { 64 })
-      with_few_words = printed_rewrite(original, order, 9 + seed % 16)
+      once = plain_rewrite(original, order, if seed % 3 == 0 { 8 } else { 64 })
+      with_few_words = plain_rewrite(original, order, 9 + seed % 16)
       before = Machine(original).run(sample, order, noise, 1_000_000)
 
       // Rewriting the output tries records that have an `at`, and names that are already taken.
-      again = printed_rewrite(once, order, 64)
-      for program in [once, with_few_words, again, followed_rewrite(original, order)] {
+      again = plain_rewrite(once, order, 64)
+      for program in [once, with_few_words, again, command_rewrite(original, order)] {
         after = Machine(program).run(sample, order, noise, 1_000_000)
         expect (seed, after.results, after.writes) == (seed, before.results, before.writes)
         expect after.traffic.local_bytes <= before.traffic.local_bytes
@@ -118,7 +121,7 @@ test "following addresses changes no result, outside write or traffic of a tangl
   for seed in 0..7000 {
     original = parser.parse(tangled.program_text(seed, seed % 25))
     order = Order.all[seed % 2]
-    (marked, split) = (Followed.of(original).marked, followed_rewrite(original, order))
+    (marked, split) = (Followed.of(original).marked, command_rewrite(original, order))
     for run in 0..4 {
       noise = splitmix.mix(u64(4 * seed + run))
       sample = ir.Sample { routine: "f", arguments: [1000, noise] }
@@ -164,7 +167,7 @@ test "random routines that never return are printed with the same writes" {
       expect not expected.bytes.is_empty()
       program = parser.parse(original)
       for split in [
-        split_records(program, order, 64),
+        split_plain(program, order, 64),
         split_followed(Followed.of(program), order, 64),
       ] {
         expect (seed, writes_in_laps(printer.program_text(split), order, u64(seed)))
@@ -205,7 +208,7 @@ test "reachable bytes stay in memory, and a small record with none leaves it" (
   order: Order,
 ) {
   original = parser.parse(generated.program_text(seed))
-  for name, routine in printed_rewrite(original, order, 64).routines {
+  for name, routine in plain_rewrite(original, order, 64).routines {
     reachable = reachable_bytes(original.routines[name])
     for byte in reachable {
       expect routine.records.any(part => part.start <= byte < part.end())
@@ -258,7 +261,7 @@ test "overlapping reads see the bits of a simple array of bytes" (steps: List<St
     }
   }
 
-  program = printed_rewrite(parser.parse("{text}return {names.join(", ")}\n}"), order, 64)
+  program = plain_rewrite(parser.parse("{text}return {names.join(", ")}\n}"), order, 64)
   outcome = Machine(program).run(ir.Sample { routine: "f", arguments: [] }, order, 0, 1_000_000)
   expect outcome.results == expected
   expect outcome.traffic.accesses == 0

@@ -34,5 +34,5 @@ test "a run whose original stops is never counted as the same" {
 test "the rewrite has enough steps to split a load into single bytes, over and over" {
   loads = "x = load8 a+1; ".repeat(200)
   original = program_of("f(p)", "local a 9; copy a+1, a, 8; {loads}return x")
-  expect verdict_on(original, rewrite.split_records(original, :little, 64)) is :same(_, _)
+  expect verdict_on(original, rewrite.split_plain(original, :little, 64)) is :same(_, _)
 }

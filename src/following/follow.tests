@@ -194,5 +194,5 @@ test "a routine is rewritten exactly as if it had been written with plain places
   }
 
   expect rewrite.split_followed(Followed.of(program), order, 64)
-    == rewrite.split_records(by_hand, order, 64)
+    == rewrite.split_plain(by_hand, order, 64)
 }
