@@ -466,30 +466,42 @@ fn move_between(to: Holder, from: Holder, size: Offset) -> Instruction? {
   }
 }
 
-// Sets each scalar that's never written, and each variable that's still read though its assignments
-// were all left out. They start at 0 anyway, but the parser takes one that's never assigned for a
-// typo.
+// Sets to 0 each variable that's in use but never assigned. It starts at 0 anyway, but the parser
+// would take it for a typo.
 fn Rewriter.clearing(self) -> List<Instruction> {
   proved require @out.parameter_count == @homes.original.parameter_count
   claim @homes.only_clears(result)
 
-  var is_written = List.filled(@out.variables.size, false), is_read = copy is_written
-  for instruction in @out.body {
-    for variable in instruction.assigned_variables() { is_written[variable] = true }
-    for variable in instruction.read_variables() { is_read[variable] = true }
-  }
-
+  var is_assigned = flag_variables(@out, instruction => instruction.assigned_variables())
   var clearing = List<Instruction>()
-  for scalar in @homes.scalars {
-    if scalar is some(to) and not is_written[to] {
-      clearing.push(:move(to, :constant(0)))
-      is_written[to] = true
-    }
-  }
-
-  for to in @out.parameter_count..@out.variables.size {
-    if is_read[to] and not is_written[to] { clearing.push(:move(Variable(to), :constant(0))) }
+  for to in @variables_in_use() {
+    if not replace(edit is_assigned[to], true) { clearing.push(:move(to, :constant(0))) }
   }
 
   clearing
+}
+
+// Lists the scalars, and then whatever is read, but for the parameters. That includes a variable
+// whose assignments were all left out. A scalar may be listed twice.
+fn Rewriter.variables_in_use(self) -> List<Variable> {
+  claim every variable in result {
+    variable >= min(@out.parameter_count, @homes.original.variables.size)
+  }
+
+  var in_use = @homes.scalars.filter_map(scalar => scalar)
+  is_read = flag_variables(@out, instruction => instruction.read_variables())
+  for variable in @out.parameter_count..@out.variables.size {
+    if is_read[variable] { in_use.push(Variable(variable)) }
+  }
+
+  in_use
+}
+
+fn flag_variables(routine: Routine, named_by: fn(Instruction) -> List<Variable>) -> List<Bool> {
+  var flags = List.filled(routine.variables.size, false)
+  for instruction in routine.body {
+    for variable in named_by(instruction) { flags[variable] = true }
+  }
+
+  flags
 }
