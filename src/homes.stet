@@ -84,7 +84,7 @@ pub spec fn is_past(later: Place, place: Place, distance: Int) -> Bool {
     :indexed(offset, index) =>
       later is :indexed(moved, same) and moved == offset + distance and same == index
     :pointer(base, offset) => later == :pointer(base, offset +% u64.wrap(distance))
-    :followed(base, offset) => later == :followed(base, offset +% u64.wrap(distance))
+    :followed(_, _) => false  // No plain routine has one, so any answer would do.
   }
 }
 
@@ -176,6 +176,6 @@ fn advanced(place: Place, distance: Offset) -> Place {
     :local(offset) => :local(offset + distance)
     :indexed(offset, index) => :indexed(offset + distance, index)
     :pointer(base, offset) => :pointer(base, offset +% u64(distance))
-    :followed(base, offset) => :followed(base, offset +% u64(distance))
+    :followed(_, _) => never  // Only a plain routine is split.
   }
 }

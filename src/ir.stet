@@ -2,6 +2,9 @@
 //
 // A routine's records all lie in one frame, and a local byte is named by its offset in that frame.
 // Records never touch, so two runs of bytes that touch are always in the same record.
+//
+// A routine is either marked or plain. A marked one may have `followed` and `followed_address`, and
+// is only ever run. A plain one has neither, as `is_well_formed` says, and only that kind is split.
 import ./byte_order { Order }
 
 pub const max_frame_size = 1 << 32

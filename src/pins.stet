@@ -60,7 +60,7 @@ pub spec fn can_overlap(routine: Routine, other: Place, known: Span) -> Bool {
     :indexed(_, _) => any byte in known.start..known.end {
       index_can_reach(other, known.size(), byte)
     }
-    :followed(_, _) => true
+    :followed(_, _) => true  // No plain routine has one, so any answer would do.
     :pointer(_, _) => any start in known.start - known.size() + 1..known.end {
       all_escape(routine, start, start + known.size())
     }
@@ -114,7 +114,8 @@ fn reachable(routine: Routine) -> List<Pin> {
         pin_if_indexed(from, size, edit pins)
       }
       :move(_, _) | :compute(_, _, _, _) | :label(_) | :jump(_) | :jump_if(_, _) => {}
-      :call(_, _, _) | :leave(_) | :followed_address(_, _, _) | :left_out => {}
+      :call(_, _, _) | :leave(_) | :left_out => {}
+      :followed_address(_, _, _) => never  // Only a plain routine is split.
     }
   }
 
@@ -204,7 +205,7 @@ fn may_overlap_unknowably(known: Span, other: Place, escaped: SpanSet) -> Bool {
   match other {
     :local(_) => false
     :indexed(offset, index) => indexed_span(offset, index, known.size()).overlaps(known)
-    :followed(_, _) => true
+    :followed(_, _) => never  // Only a plain routine is split.
     // A pointer's block lies in one escaped run. It's as long as `known`, so if the two overlap,
     // that run has one of the ends of `known`.
     :pointer(_, _) => [known.start, known.end - 1].any(offset => {

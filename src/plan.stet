@@ -200,7 +200,8 @@ fn survey(routine: Routine) -> Uses {
       }
       :copy_block(to, from, size) => uses.add_copy(to, from, size)
       :move(_, _) | :compute(_, _, _, _) | :address(_, _, _) | :label(_) | :jump(_) => {}
-      :jump_if(_, _) | :call(_, _, _) | :leave(_) | :followed_address(_, _, _) | :left_out => {}
+      :jump_if(_, _) | :call(_, _, _) | :leave(_) | :left_out => {}
+      :followed_address(_, _, _) => never  // Only a plain routine is split.
     }
   }
 
