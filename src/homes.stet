@@ -1,7 +1,8 @@
 // Says where the rewritten routine keeps the bytes of each access.
 //
 // A scalar's variable holds what a load of its bytes would give, so its high bits are always 0.
-part matching, lemmas/matching, lemmas/writes, lemmas/parts, lemmas/loads, lemmas/runs
+part lemmas/homes/terms, lemmas/homes/matching, lemmas/homes/writes
+part lemmas/homes/parts, lemmas/homes/loads, lemmas/homes/runs
 
 import ./byte_order { Order, Part, high_bits }
 import ./ir { Instruction, Offset, Operand, Place, Routine, Variable, Width }

@@ -1,4 +1,6 @@
-// Facts about the model.
+// Facts about the model, of two kinds. The first few are steps that other proofs use. The rest
+// prove that the model can tell two routines apart, so that `does_the_same` isn't true of
+// everything. Nothing calls the `_is_noticed` proofs, but they have to stay.
 part of meaning
 
 pub proof fn read_beside_write(

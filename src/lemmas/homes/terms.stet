@@ -1,4 +1,5 @@
-// What it means for rewritten code to do what the original does.
+// What it means for rewritten code to do what the original does. The rewriter's claims, and the
+// lemmas in this folder, are in these terms.
 part of homes
 
 // Whether a run of the rewritten routine has got to the same point as a run of the original.
