@@ -141,27 +141,13 @@ pub proof fn repeats_byte(order: Order, byte: u8, width: Width) {
   }
 }
 
-// A load is joined by shifting each part, and or-ing them together. A shifted part has its own
-// bytes in their places, and zeros in those of the other parts.
-pub proof fn joining_keeps_bytes(order: Order, part: Part, value: u64, position: Int) {
-  require value <= mask(part.size), 0 <= position < part.width
-
-  claim byte_at(order, value <<% part.shift(order), part.width, position)
-    == if part.offset <= position < part.offset + part.size {
-      byte_at(order, value, part.size, position - part.offset)
-    } else {
-      0
-    }
-
-  claim (value <<% part.shift(order)) <= mask(part.width)
-}
-
 // Clears the bits below `lowest`.
 pub spec fn high_bits(value: u64, lowest: Int) -> u64 {
   if 0 <= lowest < 64 { (value >> lowest) <<% lowest } else { 0 }
 }
 
-// Each part that's or-ed in gives a load more of its bits, from the top down.
+// A load is joined by shifting each part, and or-ing them together. Each part gives it more of its
+// bits, from the top down.
 pub proof fn joining_adds_bits(order: Order, part: Part, whole: u64) {
   spec shift = part.shift(order)
   claim (high_bits(whole, shift + 8 * part.size) | (part.extract(order, whole) <<% shift))
