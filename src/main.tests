@@ -4,6 +4,7 @@ import server/scenarios { CommandResult, run_command }
 import ./snippets { routine_text }
 
 pub const union: [u8] = embed "../examples/union.ir"
+pub const readme: [u8] = embed "../README.md"
 const cases = embed "../test/cases/"
 
 pub fn with_tool(scene: fn()) { scenarios.run(main, autostart: false, scene) }

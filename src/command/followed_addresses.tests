@@ -1,6 +1,6 @@
 // What becomes of addresses that are followed, and of indexes that are known.
 import server/scenarios { run_command }
-import ../main { expect_case, run_once, with_tool }
+import ../main { expect_case, readme, run_once, with_tool }
 
 const fields: [u8] = embed "../../examples/fields.ir"
 
@@ -70,6 +70,7 @@ test "README's example of followed addresses" with scenarios {
     }
     """
 
+  expect readme.contains(fields) and readme.contains(expected)
   with_tool(() => {
     expect run_command("", input: fields).stdout.contains(expected)
   })

@@ -1,6 +1,6 @@
 // What the command prints, and how its options change that.
 import server/scenarios { CommandResult, run_command, write_file }
-import ../main { expect_case, union, with_tool }
+import ../main { expect_case, readme, union, with_tool }
 
 const union_output: [u8] = embed "../../examples/union.out"
 const tour: [u8] = embed "../../examples/tour.ir"
@@ -10,6 +10,10 @@ test "the routines are printed, and then the comparison" with scenarios {
     write_file("union.ir", union)
     expect run_command("union.ir") == CommandResult { stdout: union_output.utf8_lossy() }
   })
+}
+
+test "README shows that input and its output in full" {
+  expect readme.contains(union) and readme.contains(union_output)
 }
 
 test "the output can be read again, and is then compared under its own order alone" with scenarios {

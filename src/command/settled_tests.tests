@@ -1,6 +1,6 @@
 // What becomes of null checks, self-copy checks and branches on known addresses.
 import server/scenarios { run_command }
-import ../main { expect_case, run_once, with_tool }
+import ../main { expect_case, readme, run_once, with_tool }
 
 const checked: [u8] = embed "../../examples/checked.ir"
 
@@ -85,6 +85,7 @@ test "README's example of settled tests" with scenarios {
     }
     """
 
+  expect readme.contains(checked) and readme.contains(expected)
   with_tool(() => {
     expect run_command("", input: checked).stdout.contains(expected)
   })
