@@ -28,6 +28,7 @@ pub fn Comparison.try_program(
   settings: Settings,
 ) {
   claim has_counted_runs(old @total, @total)
+  claim @total.differing >= old @total.differing
   claim @total.differing > old @total.differing or Pair.run never returned :differs(_)
   claim if @never_compared.is_empty() {
     (old @never_compared).is_empty() and has_compared_each_routine()
@@ -37,7 +38,7 @@ pub fn Comparison.try_program(
 
   (before, after) = (Machine(original), Machine(rewritten))
   pair = Pair { original: before, rewritten: after, order }
-  written_samples = original.samples.group_by(sample => copy sample.routine)
+  var written_samples = original.samples.group_by(sample => copy sample.routine)
   for name, routine in original.routines {
     invariant has_counted_runs(old @total, @total)
     invariant has_noted_strays(old @first_strays, @first_strays)
@@ -45,7 +46,7 @@ pub fn Comparison.try_program(
       (old @never_compared).is_empty() and has_compared_each_routine()
     }
 
-    written: [Sample] = written_samples.get(routine.name) else []
+    written = written_samples.swap_remove(routine.name) else []
     tally = @try_routine(pair, Schedule(routine, written, settings))
     if tally.is_all_skipped() { @never_compared.add(name) }
     @report.add_row(routine, rewritten.routines[name], order, tally)

@@ -16,30 +16,38 @@ const step_divisor = 20
 // One routine's trials under one order. Its written samples come first, and then the random ones.
 pub type Schedule {
   pub readonly routine: read Routine,
-  written: [Sample],
+  written: List<Sample>,  // Those that are left, with the next one last.
   settings: Settings,
   rng: random.Rng,
+  random_left: Size,
   random_steps: Steps,  // What the next random trial gets.
-  done: Int = 0,
 }
   claim every sample in @written { sample.routine == @routine.name }
 
-pub fn Schedule.new(routine: Routine, written: [Sample], settings: Settings) -> Schedule {
+pub fn Schedule.new(routine: Routine, take written: List<Sample>, settings: Settings) -> Schedule {
   proved require every sample in written { sample.routine == routine.name }
 
+  written.reverse()
   rng = random.new(settings.seed)
-  Schedule { routine, written, settings, rng, random_steps: settings.max_steps }
+  Schedule {
+    routine,
+    written,
+    settings,
+    rng,
+    random_left: settings.random_samples,
+    random_steps: settings.max_steps,
+  }
 }
 
 pub fn Schedule.next(edit self) -> Trial? {
   claim if result is some(trial) { trial.sample.routine == @routine.name }
 
-  if @done == @written.size + @settings.random_samples { return none }
-  @done += 1
-  if @written.get(@done - 1) is some(sample) {
+  if @written.pop() is some(sample) {
     return Trial { sample, seed: @settings.seed, max_steps: @settings.max_steps, is_random: false }
   }
 
+  if @random_left == 0 { return none }
+  @random_left -= 1
   sample = random_sample(@routine, edit @rng)
   Trial { sample, seed: @rng.next(), max_steps: @random_steps, is_random: true }
 }
