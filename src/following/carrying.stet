@@ -59,7 +59,7 @@ fn affecting_places(routine: Routine) -> List<Bool> {
 }
 
 // A relayed variable at a label where it's live. A routine's relays are numbered from 0.
-pub data Relay { variable: Variable, number: u32 }
+pub data Relay { variable: Variable, number: u32 = 0 }
 
 pub data Relays { is_relayed: List<Bool>, at_label: List<List<Relay>>, count: u32 = 0 }
 
@@ -89,16 +89,23 @@ fn Relays.of(routine: Routine, sections: Sections, is_carried: [Bool]) -> Relays
     live = search.live_sections(variable, own, max_edges) else continue
     relays.is_relayed[variable] = true
     for section in live {
-      if label_of[section] is some(label) { relays.add(label, variable) }
+      if label_of[section] is some(label) { relays.at_label[label].push(Relay { variable }) }
     }
   }
 
+  relays.give_numbers()
   relays
 }
 
-fn Relays.add(edit self, label: Label, variable: Variable) {
-  @at_label[label].push(Relay { variable, number: @count })
-  @count += 1
+// Going label by label puts the flow's nodes in the order that they're visited. Any other order is
+// slower on a long routine whose jumps go anywhere.
+fn Relays.give_numbers(edit self) {
+  for edit own in @at_label {
+    for edit relay in own {
+      relay.number = @count
+      @count += 1
+    }
+  }
 }
 
 fn uses_of(routine: Routine, sections: Sections, is_carried: [Bool]) -> List<Uses> {
