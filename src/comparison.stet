@@ -46,6 +46,13 @@ pub fn Comparison.try_program(
       (old @never_compared).is_empty() and has_compared_each_routine()
     }
 
+    // The samples that are left are still filed under their own routines.
+    invariant every owner: Text {
+      if written_samples.get(owner) is some(own) {
+        every sample in own { sample.routine == owner }
+      }
+    }
+
     written = written_samples.swap_remove(routine.name) else []
     tally = @try_routine(pair, Schedule(routine, written, settings))
     if tally.is_all_skipped() { @never_compared.add(name) }
