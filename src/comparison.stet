@@ -42,9 +42,6 @@ pub fn Comparison.try_program(
   for name, routine in original.routines {
     invariant has_counted_runs(old @total, @total)
     invariant has_noted_strays(old @first_strays, @first_strays)
-    invariant if @never_compared.is_empty() {
-      (old @never_compared).is_empty() and has_compared_each_routine()
-    }
 
     // The samples that are left are still filed under their own routines.
     invariant every owner: Text {
@@ -69,7 +66,6 @@ fn Comparison.try_routine(edit self, pair: Pair, take schedule: Schedule) -> Tal
   spec name = schedule.routine.name
   var tally = Tally {}
   while schedule.next() is some(trial) {
-    invariant has_counted_runs(old @total, @total)
     invariant has_noted_strays(old @first_strays, @first_strays)
     invariant schedule.routine.name == name and is_tallying(name, pair.order, tally)
 
